@@ -1,0 +1,14 @@
+# Notes
+
+## Open questions
+- **Should the steps go on once a grasp holds, to widen its margin?** SPEC.md says "until", so they stop at the first grasp that holds, and its margin may be small.
+- **Which limit is named when either could be blamed?** The stroke, if the steps found contacts inside the friction cone, and otherwise the cone.
+- **Should an outline that crosses itself be rejected?** It's accepted, so that one small loop in a scan doesn't cost the whole part. Inward is then the side on which most of the area lies, which is the wrong side along a loop that winds the other way.
+
+## Rules that must always hold
+1. A grasp that I'm given won't slip: at each contact, the angle between the inward normal and the line to the other contact is within the friction angle.
+2. A grasp that I'm given fits my gripper: its opening lies between the two stroke limits.
+3. The numbers describe my part: the contacts are on the outline, the normals point into it whichever way round I listed the points, and the opening and the margin are those of these contacts.
+4. A contact's segment index is always from zero up to, but not including, the number of segments.
+5. An outline with fewer than three control points is rejected.
+6. When the steps stall, the limit that I'm told of is one that the contacts really miss.
