@@ -1,0 +1,58 @@
+// One piece of an outline: the cubic curve from one control point to the next.
+
+import extra/dual
+import ./plane { Point, Vector }
+
+// A fraction runs from 0 at `start` to 1 at `start + chord`. The velocities at those two ends are
+// derivatives with respect to it.
+pub type Segment { start: Point, pub readonly chord: Point, leaving: Point, arriving: Point }
+
+// Returns the piece from `start` to `end` of the centripetal Catmull-Rom spline through these four
+// points. Unlike the uniform spline, it has no loop or cusp, however unevenly they are spaced.
+pub fn Segment.new(before: Point, start: Point, end: Point, after: Point) -> Segment {
+  chord = end - start
+  leaving = end_velocity(chord, start - before)
+  arriving = end_velocity(chord, after - end)
+  Segment { start, chord, leaving, arriving }
+}
+
+// Returns a segment's velocity at the end where its chord meets a neighbor's. It bisects their
+// directions, so both segments have the same normal there.
+fn end_velocity(chord: Point, neighbor: Point) -> Point {
+  own_span = chord.length().sqrt()
+  neighbor_span = neighbor.length().sqrt()
+  (chord.unit() + neighbor.unit()) * (chord.length() * (neighbor_span / (own_span + neighbor_span)))
+}
+
+pub fn Segment.point<T: Float>(self, fraction: T) -> Vector<T> {
+  rest = 1.0 - fraction
+  offset = lift<T>(@chord) * (fraction * fraction * (1.0 + 2.0 * rest))
+    + lift<T>(@leaving) * (fraction * rest * rest)
+    - lift<T>(@arriving) * (fraction * fraction * rest)
+
+  lift<T>(@start) + offset
+}
+
+pub fn Segment.velocity<T: Float>(self, fraction: T) -> Vector<T> {
+  Vector {
+    x: dual.derivative(t => @point(t).x, fraction),
+    y: dual.derivative(t => @point(t).y, fraction),
+  }
+}
+
+// Returns the area that a ray from `pivot` sweeps as it follows the segment, with counterclockwise
+// positive. It's in squares of side `scale`, so that it neither overflows nor underflows.
+pub fn Segment.swept_area(self, pivot: Point, scale: F64) -> F64 {
+  // Gauss's three-point rule is exact here, since the integrand's degree is at most five.
+  spread = F64(0.15).sqrt()
+  var area = 0.0
+  for (fraction, weight) in [(0.5 - spread, 5.0), (0.5, 8.0), (0.5 + spread, 5.0)] {
+    ray = (@point(fraction) - pivot) / scale
+    area += ray.cross(@velocity(fraction) / scale) / 2.0 * (weight / 18.0)
+  }
+
+  area
+}
+
+// Returns a point as a constant of type T, whose derivatives are all zero.
+fn lift<T: Float>(point: Point) -> Vector<T> { Vector { x: T(point.x), y: T(point.y) } }
