@@ -2,6 +2,11 @@
 
 pub module
 
+import ./outline
 import ./plane
 
 pub type Point = plane.Point
+pub type Outline = outline.Outline
+pub type OutlineError = outline.OutlineError
+pub type Position = outline.Position
+pub type Contact = outline.Contact

@@ -1,0 +1,119 @@
+// A part's outline: a smooth closed curve through control points.
+
+import extra/dual { Elementary }
+import ./plane { Point, Vector }
+import ./segment { Segment }
+
+// A place on an outline. The segment may be any number, and wraps, so -1 is the last one.
+pub data Position { segment: Int, fraction: F64 = 0.0 } where 0.0 <= fraction <= 1.0
+
+// Where a jaw touches the part. The normal has length 1 and points into the part.
+pub data Contact { position: Position, point: Point, normal: Point }
+
+pub type OutlineError =
+  | too_few_points
+  | not_finite(Int)      // The index of a point with a NaN or an infinity.
+  | too_large            // Distances along the outline would overflow.
+  | no_area              // There is no inside for the normals to point to.
+  | doubles_back(Point)  // The tip of a spike with no width, which has no normal.
+
+OutlineError is Shown {
+  fn text(self) -> Text {
+    match self {
+      :too_few_points => "an outline needs at least three control points, not counting repeats"
+      :not_finite(index) => "control point {index} isn't finite"
+      :too_large => "the outline is too large to measure"
+      :no_area => "the outline encloses no area"
+      :doubles_back(tip) => "the outline doubles back on itself at ({tip.x}, {tip.y})"
+    }
+  }
+}
+
+// Segment i runs from points[i] to the next point, and the last one returns to points[0].
+pub type Outline { pub readonly points: List<Point>, segments: List<Segment>, is_clockwise: Bool }
+  where points.size >= 3 and segments.size == points.size
+
+// Makes the curve through `control_points`, which may run either way round. A point that repeats
+// the one before it is left out, and so is a last point that repeats the first.
+pub fn Outline.new(control_points: [Point]) -> Outline fails OutlineError {
+  claim if control_points.size < 3 { fails :too_few_points }
+
+  if control_points.size < 3 { fail :too_few_points }
+  if control_points.find_where(point => not point.is_finite()) is some(i) { fail :not_finite(i) }
+
+  resolution = resolution_of(control_points)
+  points = without_repeats(control_points, resolution)
+  count = points.size
+  if count < 3 { fail :too_few_points }
+
+  segments = List.filled_by(count, i => {
+    Segment(
+      points[(i + count - 1) % count],
+      points[i],
+      points[(i + 1) % count],
+      points[(i + 2) % count],
+    )
+  })
+
+  perimeter = segments.sum(piece => piece.chord.length())
+  if not (perimeter * headroom).is_finite() { fail :too_large }
+
+  area = segments.sum(piece => piece.swept_area(points[0], scale: perimeter))
+  if not area.is_finite() { fail :too_large }
+  if area.abs() <= resolution / perimeter { fail :no_area }
+
+  for i, piece in segments {
+    previous = segments[(i + count - 1) % count]
+    if doubles_back(previous.chord, piece.chord, resolution) { fail :doubles_back(points[i]) }
+  }
+
+  Outline { points, segments, is_clockwise: area < 0.0 }
+}
+
+// The curve's velocities and their derivatives can be several times its perimeter.
+const headroom = 64.0
+
+// Returns the distance below which these points differ only by rounding, as those that are computed
+// for angles of 0 and of a full turn do.
+fn resolution_of(points: [Point]) -> F64 {
+  var largest = 0.0
+  for point in points { largest = max(largest, max(point.x.abs(), point.y.abs())) }
+  largest * (8.0 * F64.epsilon())
+}
+
+fn without_repeats(points: [Point], resolution: F64) -> List<Point> {
+  var kept = List<Point>()
+  for point in points {
+    if kept.last() is some(last) and (point - last).length() <= resolution { continue }
+    kept.push(point)
+  }
+
+  while kept.size > 1 and (kept[kept.size - 1] - kept[0]).length() <= resolution { _ = kept.pop() }
+  kept
+}
+
+fn doubles_back(incoming: Point, outgoing: Point, resolution: F64) -> Bool {
+  width = (incoming.unit() + outgoing.unit()).length() * min(incoming.length(), outgoing.length())
+  incoming.unit().dot(outgoing.unit()) < 0.0 and width <= resolution
+}
+
+pub fn Outline.segment_count(self) -> Int { @segments.size }
+
+// Returns the contact at a position, whose segment index it wraps into range.
+pub fn Outline.contact(self, position: Position) -> Contact {
+  claim 0 <= result.position.segment < @segment_count()
+  claim (result.position.segment - position.segment) % @segment_count() == 0
+  claim result.position.fraction == position.fraction
+
+  segment = position.segment.floor_mod(@segments.size)
+  Contact {
+    position: Position { ..position, segment },
+    point: @segments[segment].point(position.fraction),
+    normal: @inward_normal(@segments[segment], position.fraction),
+  }
+}
+
+fn Outline.inward_normal<T: Elementary>(self, piece: Segment, fraction: T) -> Vector<T> {
+  left = piece.velocity(fraction).unit().turned_left()
+  if @is_clockwise { -left } else { left }
+}

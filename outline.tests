@@ -1,0 +1,85 @@
+import math { tau }
+import ./shapes { blob, ellipse, point }
+
+const triangle = [point(0.0, 0.0), point(4.0, 0.0), point(0.0, 3.0)]
+
+test "fewer than three control points are rejected" {
+  expect Outline(triangle[..each(0..3)]) fails :too_few_points
+  expect Outline([triangle[0], triangle[1], triangle[1], triangle[0]]) fails :too_few_points
+  expect Outline(triangle).segment_count() == 3
+}
+
+test "points that make no outline are rejected" {
+  bad = each(F64.nan(), F64.infinity())
+  expect Outline([triangle[0], point(1.0, bad), triangle[2]]) fails :not_finite(1)
+  expect Outline(triangle.map(corner => corner * 4e307)) fails :too_large
+  expect Outline([point(0.1, 0.3), point(0.2, 0.6), point(0.7, 2.1)]) fails :no_area
+
+  spiked = [triangle[0], triangle[1], point(9.0, 0.0), triangle[1], triangle[2]]
+  expect Outline(spiked) fails :doubles_back(_)
+  _ = Outline(spiked) catch e { expect e == :doubles_back(point(9.0, 0.0)) }
+}
+
+test "repeated points are left out" {
+  [a, b, c] = triangle
+  expect Outline([a, b, b, c, a]).points == [a, b, c]
+
+  circle = ellipse(5.0, 5.0, 12)
+  expect Outline(circle + [point(tau.cos(), tau.sin()) * 5.0]).points == circle
+}
+
+test "a segment index wraps" {
+  (given, wrapped) = each((2, 2), (3, 0), (-1, 2), (-3, 0), (Int.min_value(), 1))
+  outline = Outline(triangle)
+  contact = outline.contact(Position { segment: given, fraction: 0.25 })
+  expect contact.position == Position { segment: wrapped, fraction: 0.25 }
+  expect contact == outline.contact(contact.position)
+}
+
+test "the curve passes smoothly through every control point" (seed: u32) {
+  points = blob(seed)
+  outline = Outline(points)
+  for i, control in points {
+    leaving = outline.contact(Position { segment: i })
+    arriving = outline.contact(Position { segment: i - 1, fraction: 1.0 })
+    expect leaving.point == control
+    expect (arriving.point - control).length() < 1e-13
+    expect (arriving.normal - leaving.normal).length() < 1e-13
+  }
+}
+
+test "a circle's normals point at its center, at any scale and either way round" {
+  radius = each(1e-300, 1.0, 1e300)
+  circle = ellipse(radius, radius, 64)
+  outline = Outline(if each(false, true) { circle.reversed() } else { circle })
+  for segment in 0..64 {
+    contact = outline.contact(Position { segment, fraction: 0.3 })
+    expect (contact.normal + contact.point / radius).length() < 1e-4
+  }
+}
+
+// Counts the edges that a ray to the right of `probe` crosses.
+fn is_inside(corners: [Point], probe: Point) -> Bool {
+  var inside = false
+  for i, a in corners {
+    b = corners[(i + 1) % corners.size]
+    if (a.y > probe.y) == (b.y > probe.y) { continue }
+    if probe.x < a.x + (b.x - a.x) * (probe.y - a.y) / (b.y - a.y) { inside = not inside }
+  }
+
+  inside
+}
+
+test "a normal leads into a lumpy part, and not out" (seed: u32, is_reversed: Bool) {
+  outline = Outline(if is_reversed { blob(seed).reversed() } else { blob(seed) })
+  contacts = List.filled_by(outline.segment_count() * 16, i => {
+    outline.contact(Position { segment: i / 16, fraction: F64(i % 16) / 16.0 })
+  })
+
+  corners = contacts.map(contact => contact.point)
+  for contact in contacts {
+    expect contact.normal.length().is_near(1.0, 1e-15)
+    expect is_inside(corners, contact.point + contact.normal * 1e-6)
+    expect not is_inside(corners, contact.point - contact.normal * 1e-6)
+  }
+}
