@@ -113,6 +113,29 @@ pub fn Outline.contact(self, position: Position) -> Contact {
   }
 }
 
+// Returns the position on the outline that is nearest to a point. This looks at every segment.
+pub fn Outline.nearest(self, target: Point) -> Position {
+  require target.is_finite()
+
+  claim 0 <= result.segment < @segment_count()
+
+  // Starting from the nearest control point lets the loop skip most segments.
+  first = @points.find_min_by(point => (point - target).length()) else panic("there are points")
+  var best = Position { segment: first }, best_distance = (@points[first] - target).length()
+  for segment, piece in @segments {
+    if piece.least_distance(target) >= best_distance { continue }
+
+    fraction = piece.nearest_fraction(target)
+    distance = piece.distance(fraction, target)
+    if distance < best_distance {
+      best = Position { segment, fraction }
+      best_distance = distance
+    }
+  }
+
+  best
+}
+
 fn Outline.inward_normal<T: Elementary>(self, piece: Segment, fraction: T) -> Vector<T> {
   left = piece.velocity(fraction).unit().turned_left()
   if @is_clockwise { -left } else { left }

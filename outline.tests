@@ -58,6 +58,12 @@ test "a circle's normals point at its center, at any scale and either way round"
   }
 }
 
+fn samples(outline: Outline) -> List<Contact> {
+  List.filled_by(outline.segment_count() * 20, i => {
+    outline.contact(Position { segment: i / 20, fraction: F64(i % 20) / 20.0 })
+  })
+}
+
 // Counts the edges that a ray to the right of `probe` crosses.
 fn is_inside(corners: [Point], probe: Point) -> Bool {
   var inside = false
@@ -72,14 +78,25 @@ fn is_inside(corners: [Point], probe: Point) -> Bool {
 
 test "a normal leads into a lumpy part, and not out" (seed: u32, is_reversed: Bool) {
   outline = Outline(if is_reversed { blob(seed).reversed() } else { blob(seed) })
-  contacts = List.filled_by(outline.segment_count() * 16, i => {
-    outline.contact(Position { segment: i / 16, fraction: F64(i % 16) / 16.0 })
-  })
-
+  contacts = samples(outline)
   corners = contacts.map(contact => contact.point)
   for contact in contacts {
     expect contact.normal.length().is_near(1.0, 1e-15)
     expect is_inside(corners, contact.point + contact.normal * 1e-6)
     expect not is_inside(corners, contact.point - contact.normal * 1e-6)
+  }
+}
+
+test "no sample of the outline is nearer than the nearest position" (seed: u32, x: i8, y: i8) {
+  outline = Outline(blob(seed))
+  target = point(F64(x), F64(y)) / 3.0
+  distance = (outline.contact(outline.nearest(target)).point - target).length()
+  expect samples(outline).all(sample => distance <= (sample.point - target).length() + 1e-12)
+}
+
+test "a point of a thin part is found on its own side" {
+  outline = Outline([point(0.0, 0.0), point(100.0, 0.0), point(97.0, 0.2), point(7.0, 0.2)])
+  for sample in samples(outline) {
+    expect (outline.contact(outline.nearest(sample.point)).point - sample.point).length() < 1e-6
   }
 }

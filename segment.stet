@@ -54,5 +54,35 @@ pub fn Segment.swept_area(self, pivot: Point, scale: F64) -> F64 {
   area
 }
 
+// Returns a distance that no point of the segment is nearer to `target` than.
+pub fn Segment.least_distance(self, target: Point) -> F64 {
+  // Each velocity's weight in `point` is at most 4/27.
+  reach = @chord.length() + (@leaving.length() + @arriving.length()) * (4.0 / 27.0)
+  (target - @start).length() - reach
+}
+
+pub fn Segment.distance(self, fraction: F64, target: Point) -> F64 {
+  (@point(fraction) - target).length()
+}
+
+// Returns the fraction at which the segment is nearest to `target`.
+pub fn Segment.nearest_fraction(self, target: Point) -> F64 {
+  // The distance can dip more than once, so this samples the whole segment before it closes in.
+  var best = 0.0, spacing = 1.0 / 16.0
+  for i in 1..=16 { best = @nearer(best, F64(i) * spacing, target) }
+
+  while spacing > 1e-9 {
+    spacing /= 2.0
+    neighbor = @nearer(max(best - spacing, 0.0), min(best + spacing, 1.0), target)
+    best = @nearer(best, neighbor, target)
+  }
+
+  best
+}
+
+fn Segment.nearer(self, a: F64, b: F64, target: Point) -> F64 {
+  if @distance(b, target) < @distance(a, target) { b } else { a }
+}
+
 // Returns a point as a constant of type T, whose derivatives are all zero.
 fn lift<T: Float>(point: Point) -> Vector<T> { Vector { x: T(point.x), y: T(point.y) } }
