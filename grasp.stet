@@ -2,6 +2,7 @@
 
 pub module
 
+import ./gripper
 import ./outline
 import ./plane
 
@@ -10,3 +11,6 @@ pub type Outline = outline.Outline
 pub type OutlineError = outline.OutlineError
 pub type Position = outline.Position
 pub type Contact = outline.Contact
+pub type Gripper = gripper.Gripper
+pub type GripperError = gripper.GripperError
+pub type Placement = gripper.Placement

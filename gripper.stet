@@ -1,0 +1,53 @@
+// A two-jaw gripper, and how well a pair of contacts suits it.
+
+import extra/dual { Elementary }
+import ./outline { Contact }
+import ./plane { Vector }
+
+// `friction` is the coefficient between the jaws and the part. The openings are in the outline's
+// units, and are the two ends of the stroke.
+pub data Gripper { friction: F64, min_opening: F64, max_opening: F64 }
+
+pub type GripperError = bad_friction | bad_stroke
+
+GripperError is Shown {
+  fn text(self) -> Text {
+    match self {
+      :bad_friction => "the friction coefficient must be finite and at least 0"
+      :bad_stroke => "the stroke needs a finite min_opening, from 0 up to max_opening"
+    }
+  }
+}
+
+// Two contacts, which may or may not hold. `margin` is the friction angle less the larger of their
+// tilts, in radians, so it's negative outside the cone.
+pub data Placement { first: Contact, second: Contact, opening: F64, margin: F64 }
+
+internal fn Gripper.check(self) fails GripperError {
+  if not (@friction.is_finite() and @friction >= 0.0) { fail :bad_friction }
+  if not (@min_opening.is_finite() and 0.0 <= @min_opening <= @max_opening) { fail :bad_stroke }
+}
+
+// Returns the half-angle of the friction cone, in radians.
+pub fn Gripper.friction_angle(self) -> F64 { @friction.atan() }
+
+// Contacts at the same point have no line between them, and get a margin of NaN.
+internal fn Gripper.place(self, first: Contact, second: Contact) -> Placement {
+  first_tilt = tilt(first.normal, first.point, second.point).abs()
+  second_tilt = tilt(second.normal, second.point, first.point).abs()
+  opening = (second.point - first.point).length()
+  Placement { first, second, opening, margin: @friction_angle() - max(first_tilt, second_tilt) }
+}
+
+// Returns the signed angle from the normal at `point` to the line from there to the other contact.
+pub fn tilt<T: Elementary>(normal: Vector<T>, point: Vector<T>, other: Vector<T>) -> T {
+  normal.angle_to((other - point).unit())
+}
+
+internal fn Placement.is_in_cone(self) -> Bool { @margin >= 0.0 }
+
+internal fn Gripper.fits(self, opening: F64) -> Bool { @min_opening <= opening <= @max_opening }
+
+internal fn Gripper.holds(self, placement: Placement) -> Bool {
+  placement.is_in_cone() and @fits(placement.opening)
+}
