@@ -30,8 +30,16 @@ OutlineError is Shown {
 }
 
 // Segment i runs from points[i] to the next point, and the last one returns to points[0].
-pub type Outline { pub readonly points: List<Point>, segments: List<Segment>, is_clockwise: Bool }
-  where points.size >= 3 and segments.size == points.size
+pub type Outline {
+  pub readonly points: List<Point>,
+  segments: List<Segment>,
+  is_clockwise: Bool,
+  // The sum of the chords' lengths. Slides are measured in laps of this, so that they don't depend
+  // on the part's size or on how closely its points are spaced.
+  perimeter: F64,
+  // Segment i runs from lap marks[i] to marks[i + 1], and the marks rise from 0 to exactly 1.
+  marks: List<F64>,
+} where points.size >= 3 and segments.size == points.size and marks.size == points.size + 1
 
 // Makes the curve through `control_points`, which may run either way round. A point that repeats
 // the one before it is left out, and so is a last point that repeats the first.
@@ -55,7 +63,10 @@ pub fn Outline.new(control_points: [Point]) -> Outline fails OutlineError {
     )
   })
 
-  perimeter = segments.sum(piece => piece.chord.length())
+  var distances: List<F64> = [0.0]
+  for i, piece in segments { distances.push(distances[i] + piece.chord.length()) }
+
+  perimeter = distances[count]
   if not (perimeter * headroom).is_finite() { fail :too_large }
 
   area = segments.sum(piece => piece.swept_area(points[0], scale: perimeter))
@@ -67,7 +78,8 @@ pub fn Outline.new(control_points: [Point]) -> Outline fails OutlineError {
     if doubles_back(previous.chord, piece.chord, resolution) { fail :doubles_back(points[i]) }
   }
 
-  Outline { points, segments, is_clockwise: area < 0.0 }
+  marks = distances.map(distance => distance / perimeter)
+  Outline { points, segments, is_clockwise: area < 0.0, perimeter, marks }
 }
 
 // The curve's velocities and their derivatives can be several times its perimeter.
@@ -134,6 +146,30 @@ pub fn Outline.nearest(self, target: Point) -> Position {
   }
 
   best
+}
+
+// Returns the contact that is `laps` further round the outline, or back if that's negative.
+internal fn Outline.slide(self, contact: Contact, laps: F64) -> Contact {
+  require laps.is_finite()
+
+  Position { segment, fraction } = contact.position
+  lap = (@marks[segment] + fraction * @laps_in(segment) + laps).floor_mod(1.0)
+  reached = @marks.partition_point(mark => mark <= lap) - 1
+  @contact(Position { segment: reached, fraction: (lap - @marks[reached]) / @laps_in(reached) })
+}
+
+fn Outline.laps_in(self, segment: Int) -> F64 { @marks[segment + 1] - @marks[segment] }
+
+// Returns a contact's point and normal after a slide too small to leave its segment. If `laps` is a
+// dual number whose value is 0, that gives the rates at which sliding changes them.
+internal fn Outline.nudge<T: Elementary>(
+  self,
+  contact: Contact,
+  laps: T,
+) -> (Vector<T>, Vector<T>) {
+  piece = @segments[contact.position.segment]
+  fraction = laps * (@perimeter / piece.chord.length()) + contact.position.fraction
+  (piece.point(fraction), @inward_normal(piece, fraction))
 }
 
 fn Outline.inward_normal<T: Elementary>(self, piece: Segment, fraction: T) -> Vector<T> {

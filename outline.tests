@@ -1,4 +1,5 @@
 import math { tau }
+import extra/dual { Dual }
 import ./shapes { blob, ellipse, point }
 
 const triangle = [point(0.0, 0.0), point(4.0, 0.0), point(0.0, 3.0)]
@@ -99,4 +100,35 @@ test "a point of a thin part is found on its own side" {
   for sample in samples(outline) {
     expect (outline.contact(outline.nearest(sample.point)).point - sample.point).length() < 1e-6
   }
+}
+
+test "a slide wraps past either end" {
+  // The triangle's chords are 4, 5 and 3 long.
+  (distance, segment, fraction) =
+    each((1.0, 0, 0.5), (4.0, 1, 0.2), (-2.5, 2, 0.5), (12.0, 0, 0.25), (-32.0, 1, 0.2))
+
+  outline = Outline(triangle)
+  start = outline.contact(Position { segment: 0, fraction: 0.25 })
+  position = outline.slide(start, distance / 12.0).position
+  expect position.segment == segment and position.fraction.is_near(fraction, 1e-14)
+}
+
+test "a slide that rounds to the seam stays on the outline" {
+  outline = Outline(triangle)
+  start = outline.contact(each(Position { segment: 0 }, Position { segment: 2, fraction: 1.0 }))
+  slid = outline.slide(start, each(-1e-300, -1e-16, 0.0, 1e-16, 1.0))
+  expect 0 <= slid.position.segment < 3 and slid.point.length() < 1e-14
+}
+
+test "a nudge's derivatives match a short slide" (seed: u32, segment: Int) {
+  outline = Outline(blob(seed))
+  contact = outline.contact(Position { segment, fraction: 0.4 })
+  behind = outline.slide(contact, -1e-7)
+  ahead = outline.slide(contact, 1e-7)
+
+  [laps] = Dual.variables([0.0])
+  (moving, turning) = outline.nudge(contact, laps)
+  expect (point(moving.x.d[0], moving.y.d[0]) - (ahead.point - behind.point) / 2e-7).length() < 1e-5
+  expect (point(turning.x.d[0], turning.y.d[0]) - (ahead.normal - behind.normal) / 2e-7).length()
+    < 1e-5
 }
