@@ -1,0 +1,59 @@
+// Slides two contacts by gradient steps until a gripper holds them, or the steps stall.
+
+import ./gripper { Gripper, Placement }
+import ./objective { Aim, Objective, Pair }
+import ./outline { Outline }
+
+// No step is longer than this many laps, so that the contacts follow the outline and don't leap to
+// a far side of the part.
+const longest_step = 1.0 / 32.0
+
+// A step of fewer laps than this is lost in rounding.
+const shortest_step = 1e-17
+
+// The steps have stalled once one of them saves less than this share of the cost.
+const least_progress = 1e-6
+
+// A step must save this share of what the gradient promised, or it has overshot (Armijo's rule).
+const least_yield = 0.1
+
+const first_damping = 1e-2
+const least_damping = 1e-12
+
+type Descent { aim: Aim, placement: Placement, objective: Objective, damping: F64 = first_damping }
+
+// Returns the first placement that the gripper holds, or else the one where the steps stalled.
+pub fn descend(outline: Outline, gripper: Gripper, start: Placement, inset: F64) -> Placement {
+  aim = Aim(gripper, inset)
+  var descent = Descent { aim, placement: start, objective: Objective(outline, start, aim) }
+  while not gripper.holds(descent.placement) {
+    cost = descent.objective.cost
+    descent = descent.stepped(outline, gripper) else break
+    if descent.objective.cost >= cost * (1.0 - least_progress) { break }
+  }
+
+  descent.placement
+}
+
+// Tries shorter and shorter steps, and takes the first that gives a grasp or lowers the cost.
+fn Descent.stepped(self, outline: Outline, gripper: Gripper) -> Descent? {
+  var damping = @damping
+  loop {
+    var step = try @objective.step(damping)
+    if step.largest() < shortest_step { return none }
+    if step.largest() > longest_step { step *= longest_step / step.largest() }
+
+    placement = gripper.place(
+      outline.slide(@placement.first, step.first),
+      outline.slide(@placement.second, step.second),
+    )
+
+    objective = Objective(outline, placement, @aim)
+    promised = -@objective.gradient.dot(step)
+    if gripper.holds(placement) or @objective.cost - objective.cost >= least_yield * promised {
+      return Descent { aim: @aim, placement, objective, damping: max(damping / 4.0, least_damping) }
+    }
+
+    damping *= 4.0
+  }
+}

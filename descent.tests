@@ -1,0 +1,32 @@
+import ./outline { Position }
+import ./shapes { ellipse, point, polygon }
+
+fn place(outline: Outline, gripper: Gripper, first: Int, second: Int) -> Placement {
+  gripper.place(
+    outline.contact(Position { segment: first }),
+    outline.contact(Position { segment: second }),
+  )
+}
+
+test "contacts on a disc slide until they face each other" {
+  outline = Outline(ellipse(10.0, 10.0, 36))
+  gripper = Gripper { friction: each(1e-6, 0.3), min_opening: 0.0, max_opening: 25.0 }
+  start = place(outline, gripper, 0, each(1, 9, 30))
+  expect not gripper.holds(start)
+  expect gripper.holds(descend(outline, gripper, start, inset: 0.5))
+}
+
+test "contacts travel together along a thin wedge to where it fits" {
+  outline =
+    Outline(polygon([point(0.0, -0.5), point(400.0, -1.5), point(400.0, 1.5), point(0.0, 0.5)], 40))
+  (min_opening, max_opening) = each((1.3, 1.4), (2.6, 2.7))
+  gripper = Gripper { friction: 0.1, min_opening, max_opening }
+  expect gripper.holds(descend(outline, gripper, place(outline, gripper, 20, 100), inset: 0.5))
+}
+
+test "contacts on one straight edge have no slope to follow" {
+  outline = Outline(polygon([point(0.0, 0.0), point(9.0, 0.0), point(0.0, 9.0)], 9))
+  gripper = Gripper { friction: 0.3, min_opening: 0.0, max_opening: 25.0 }
+  start = place(outline, gripper, 3, 6)
+  expect descend(outline, gripper, start, inset: 0.5) == start
+}
