@@ -2,15 +2,63 @@
 
 pub module
 
-import ./gripper
-import ./outline
+import ./gripper as grippers
+import ./outline as outlines
 import ./plane
+import ./search { search }
 
 pub type Point = plane.Point
-pub type Outline = outline.Outline
-pub type OutlineError = outline.OutlineError
-pub type Position = outline.Position
-pub type Contact = outline.Contact
-pub type Gripper = gripper.Gripper
-pub type GripperError = gripper.GripperError
-pub type Placement = gripper.Placement
+pub type Outline = outlines.Outline
+pub type OutlineError = outlines.OutlineError
+pub type Position = outlines.Position
+pub type Contact = outlines.Contact
+pub type Gripper = grippers.Gripper
+pub type GripperError = grippers.GripperError
+pub type Placement = grippers.Placement
+
+// Two contacts that hold. Only `refine` makes one.
+pub type Grasp {
+  pub readonly first: Contact,
+  pub readonly second: Contact,
+  // The distance between the contacts.
+  pub readonly opening: F64,
+  // The angle in radians that the worse contact has left inside its friction cone.
+  pub readonly margin: F64,
+}
+
+pub type Limit = friction_cone | stroke
+
+// The steps ended without a grasp, and `nearest` is the best that they reached. If the limit is
+// :stroke, it's inside the friction cone and only its opening is wrong.
+pub data Stall { limit: Limit, nearest: Placement }
+
+Stall is Shown {
+  fn text(self) -> Text {
+    match @limit {
+      :friction_cone =>
+        "stalled {(-@nearest.margin).to_degrees().to_fixed(2)} degrees outside the friction cone"
+      :stroke => "stalled at an opening of {@nearest.opening}, outside the stroke"
+    }
+  }
+}
+
+// Both starting contacts are at one point, so there is no line between them to measure from.
+pub data SameStart {}
+
+SameStart is Shown {
+  fn text(self) -> Text { "the two starting contacts are at the same point" }
+}
+
+// Slides two rough contacts along the outline, and returns the first grasp that holds. The search
+// is local, so after a Stall, other starting contacts may still find one.
+pub fn refine(outline: Outline, first: Position, second: Position, gripper: Gripper) -> Grasp
+    fails Stall | SameStart | GripperError {
+  gripper.check()
+  start = gripper.place(outline.contact(first), outline.contact(second))
+  if start.opening == 0.0 { fail SameStart {} }
+
+  found = search(outline, gripper, start)
+  if not found.is_in_cone() { fail Stall { limit: :friction_cone, nearest: found } }
+  if not gripper.fits(found.opening) { fail Stall { limit: :stroke, nearest: found } }
+  Grasp { first: found.first, second: found.second, opening: found.opening, margin: found.margin }
+}

@@ -1,0 +1,50 @@
+// Chooses what each run of gradient steps aims for.
+
+import ./descent { descend }
+import ./gripper { Gripper, Placement }
+import ./outline { Outline }
+
+// The first aim is well inside the limits, so that a grasp tends to have some margin. Where that's
+// out of reach, the later ones can still find a grasp that barely holds.
+const insets = [0.5, 0.1, 1e-2, 1e-4, 0.0]
+
+// Returns a placement that the gripper holds, or else the nearest miss.
+//
+// The cone comes first, and the stroke second. Steps that weighed both at once would stall at a
+// compromise that misses both, and so couldn't say which was the limit.
+pub fn search(outline: Outline, gripper: Gripper, start: Placement) -> Placement {
+  var best = enter_cone(outline, gripper, start, insets)
+  if not best.is_in_cone() { return best }
+
+  for i, inset in insets {
+    if gripper.holds(best) { break }
+
+    // Reaching for the stroke may pull the contacts out of the cone, so they slide back in.
+    reached = descend(outline, gripper, best, inset)
+    settled = enter_cone(outline, gripper, reached, insets[i..])
+    if settled.is_in_cone() and stroke_gap(gripper, settled) < stroke_gap(gripper, best) {
+      best = settled
+    }
+  }
+
+  best
+}
+
+// Returns the first placement inside the cone, whatever its opening, or else the nearest to it.
+fn enter_cone(outline: Outline, gripper: Gripper, start: Placement, aims: [F64]) -> Placement {
+  any_stroke = Gripper { ..gripper, min_opening: 0.0, max_opening: F64.infinity() }
+  var best = start
+  for inset in aims {
+    if best.is_in_cone() { break }
+
+    reached = descend(outline, any_stroke, best, inset)
+    if reached.margin > best.margin { best = reached }
+  }
+
+  best
+}
+
+// Returns how far the opening is outside the stroke, which is 0 or less if it fits.
+fn stroke_gap(gripper: Gripper, placement: Placement) -> F64 {
+  max(gripper.min_opening - placement.opening, placement.opening - gripper.max_opening)
+}
