@@ -24,6 +24,8 @@ type Descent { aim: Aim, placement: Placement, objective: Objective, damping: F6
 
 // Returns the first placement that the gripper holds, or else the one where the steps stalled.
 pub fn descend(outline: Outline, gripper: Gripper, start: Placement, inset: F64) -> Placement {
+  claim if start.is_on(outline, gripper) { result.is_on(outline, gripper) }
+
   aim = Aim(gripper, inset)
   var descent = Descent { aim, placement: start, objective: Objective(outline, start, aim) }
   while not gripper.holds(descent.placement) {
@@ -37,6 +39,8 @@ pub fn descend(outline: Outline, gripper: Gripper, start: Placement, inset: F64)
 
 // Tries shorter and shorter steps, and takes the first that gives a grasp or lowers the cost.
 fn Descent.stepped(self, outline: Outline, gripper: Gripper) -> Descent? {
+  claim if result is some(next) { next.placement.is_on(outline, gripper) }
+
   var damping = @damping
   loop {
     var step = try @objective.step(damping)

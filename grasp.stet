@@ -5,6 +5,7 @@ pub module
 import ./gripper as grippers
 import ./outline as outlines
 import ./plane
+import ./rules { distance, grips, margin, margin_is_exact, off_normal }
 import ./search { search }
 
 pub type Point = plane.Point
@@ -53,12 +54,47 @@ SameStart is Shown {
 // is local, so after a Stall, other starting contacts may still find one.
 pub fn refine(outline: Outline, first: Position, second: Position, gripper: Gripper) -> Grasp
     fails Stall | SameStart | GripperError {
+  claim if succeeds {
+    off_normal(result.first, result.second) <= gripper.friction.atan()
+      and off_normal(result.second, result.first) <= gripper.friction.atan()
+  }
+
+  claim if succeeds { gripper.min_opening <= result.opening <= gripper.max_opening }
+  claim if succeeds { outline.has(result.first) and outline.has(result.second) }
+  claim if succeeds { result.opening == distance(result.first, result.second) }
+  claim if succeeds {
+    result.margin == margin(result.first, result.second, gripper.friction)
+  }
+
+  claim if fails Stall { limit, nearest } {
+    outline.has(nearest.first)
+      and outline.has(nearest.second)
+      and (limit == :stroke) == (margin(nearest.first, nearest.second, gripper.friction) >= 0.0)
+      and (limit == :friction_cone
+        or not (gripper.min_opening
+          <= distance(nearest.first, nearest.second)
+          <= gripper.max_opening))
+  }
+
+  // Neither jaw pulls, and by Coulomb's law, neither slips. The 1e-12 allows for rounding.
+  tested claim if succeeds {
+    grips(result.first, result.second, gripper.friction)
+      and grips(result.second, result.first, gripper.friction)
+  }
+
   gripper.check()
   start = gripper.place(outline.contact(first), outline.contact(second))
   if start.opening == 0.0 { fail SameStart {} }
 
+  prove outline.has(start.first) and outline.has(start.second)
   found = search(outline, gripper, start)
   if not found.is_in_cone() { fail Stall { limit: :friction_cone, nearest: found } }
   if not gripper.fits(found.opening) { fail Stall { limit: :stroke, nearest: found } }
+
+  proof margin_is_exact(
+    gripper.friction.atan(),
+    off_normal(found.first, found.second),
+    off_normal(found.second, found.first),
+  )
   Grasp { first: found.first, second: found.second, opening: found.opening, margin: found.margin }
 }

@@ -1,8 +1,9 @@
 // A two-jaw gripper, and how well a pair of contacts suits it.
 
 import extra/dual { Elementary }
-import ./outline { Contact }
+import ./outline { Contact, Outline }
 import ./plane { Vector }
+import ./rules
 
 // `friction` is the coefficient between the jaws and the part. The openings are in the outline's
 // units, and are the two ends of the stroke.
@@ -33,6 +34,9 @@ pub fn Gripper.friction_angle(self) -> F64 { @friction.atan() }
 
 // Contacts at the same point have no line between them, and get a margin of NaN.
 internal fn Gripper.place(self, first: Contact, second: Contact) -> Placement {
+  claim result.is_measured(@friction)
+  claim identical(result.first, first) and identical(result.second, second)
+
   first_tilt = tilt(first.normal, first.point, second.point).abs()
   second_tilt = tilt(second.normal, second.point, first.point).abs()
   opening = (second.point - first.point).length()
@@ -42,6 +46,16 @@ internal fn Gripper.place(self, first: Contact, second: Contact) -> Placement {
 // Returns the signed angle from the normal at `point` to the line from there to the other contact.
 pub fn tilt<T: Elementary>(normal: Vector<T>, point: Vector<T>, other: Vector<T>) -> T {
   normal.angle_to((other - point).unit())
+}
+
+// Says that the opening and the margin are those of these contacts.
+internal spec fn Placement.is_measured(self, friction: F64) -> Bool {
+  identical(@opening, rules.distance(@first, @second))
+    and identical(@margin, rules.margin(@first, @second, friction))
+}
+
+internal spec fn Placement.is_on(self, outline: Outline, gripper: Gripper) -> Bool {
+  outline.has(@first) and outline.has(@second) and @is_measured(gripper.friction)
 }
 
 internal fn Placement.is_in_cone(self) -> Bool { @margin >= 0.0 }

@@ -125,6 +125,12 @@ pub fn Outline.contact(self, position: Position) -> Contact {
   }
 }
 
+// Says that a contact has the outline's own point and normal, at a position that is in range.
+internal spec fn Outline.has(self, contact: Contact) -> Bool {
+  0 <= contact.position.segment < @segment_count()
+    and identical(contact, @contact(contact.position))
+}
+
 // Returns the position on the outline that is nearest to a point. This looks at every segment.
 pub fn Outline.nearest(self, target: Point) -> Position {
   require target.is_finite()
@@ -151,6 +157,8 @@ pub fn Outline.nearest(self, target: Point) -> Position {
 // Returns the contact that is `laps` further round the outline, or back if that's negative.
 internal fn Outline.slide(self, contact: Contact, laps: F64) -> Contact {
   require laps.is_finite()
+
+  claim @has(result)
 
   Position { segment, fraction } = contact.position
   lap = (@marks[segment] + fraction * @laps_in(segment) + laps).floor_mod(1.0)

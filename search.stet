@@ -13,6 +13,10 @@ const insets = [0.5, 0.1, 1e-2, 1e-4, 0.0]
 // The cone comes first, and the stroke second. Steps that weighed both at once would stall at a
 // compromise that misses both, and so couldn't say which was the limit.
 pub fn search(outline: Outline, gripper: Gripper, start: Placement) -> Placement {
+  claim if start.is_on(outline, gripper) { result.is_on(outline, gripper) }
+  claim if gripper.holds(start) { identical(result, start) }
+  claim if start.is_in_cone() { result.is_in_cone() }
+
   var best = enter_cone(outline, gripper, start, insets)
   if not best.is_in_cone() { return best }
 
@@ -32,6 +36,9 @@ pub fn search(outline: Outline, gripper: Gripper, start: Placement) -> Placement
 
 // Returns the first placement inside the cone, whatever its opening, or else the nearest to it.
 fn enter_cone(outline: Outline, gripper: Gripper, start: Placement, aims: [F64]) -> Placement {
+  claim if start.is_on(outline, gripper) { result.is_on(outline, gripper) }
+  claim if start.is_in_cone() { identical(result, start) }
+
   any_stroke = Gripper { ..gripper, min_opening: 0.0, max_opening: F64.infinity() }
   var best = start
   for inset in aims {
