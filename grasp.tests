@@ -1,10 +1,15 @@
-import ./shapes { ellipse, point, polygon }
+import random
+import ./shapes { blob, ellipse, point, polygon }
 
 const pads = Gripper { friction: 0.3, min_opening: 10.0, max_opening: 50.0 }
 
 // It's 60 long and 40 wide.
-fn oval() -> Outline {
-  Outline(ellipse(30.0, 20.0, 48)) catch _ { panic("it's an outline") }
+fn oval() -> Outline { Outline(ellipse(30.0, 20.0, 48)) }
+
+// Each long side has a slope of 0.25.
+fn wedge() -> Outline {
+  corners = [point(0.0, -10.0), point(400.0, -110.0), point(400.0, 110.0), point(0.0, 10.0)]
+  Outline(polygon(corners, 40))
 }
 
 fn at(segment: Int) -> Position { Position { segment } }
@@ -51,14 +56,10 @@ test "a stall at the stroke says how wide the jaws would have to open" {
 }
 
 test "a wedge holds only if half its angle is within the friction angle" {
-  // Each long side has a slope of 0.25.
-  wedge = Outline(
-    polygon([point(0.0, -10.0), point(400.0, -110.0), point(400.0, 110.0), point(0.0, 10.0)], 40)
-  )
   gripper = Gripper { friction: 0.251, min_opening: 0.0, max_opening: 500.0 }
-  expect refine(wedge, at(18), at(97), gripper).margin < 0.001
+  expect refine(wedge(), at(18), at(97), gripper).margin < 0.001
 
-  stall = stall_of(wedge, at(18), at(97), Gripper { ..gripper, friction: 0.249 })
+  stall = stall_of(wedge(), at(18), at(97), Gripper { ..gripper, friction: 0.249 })
   expect stall.limit == :friction_cone
   expect stall.nearest.margin.is_near(F64(0.249).atan() - F64(0.25).atan(), 1e-5)
   expect "{stall}" == "stalled 0.05 degrees outside the friction cone"
@@ -68,4 +69,150 @@ test "a bad gripper or a single starting point is refused" {
   expect refine(oval(), at(7), at(39), Gripper { ..pads, friction: -0.3 }) fails :bad_friction
   expect refine(oval(), at(7), at(39), Gripper { ..pads, max_opening: 9.0 }) fails :bad_stroke
   expect refine(oval(), at(7), at(7 + 48), pads) fails SameStart {}
+}
+
+type Percent = Int where 0 <= it <= 100
+
+// Works out a contact's tilt from nearby points of the curve alone, without its normal.
+fn measured_tilt(outline: Outline, contact: Contact, other: Contact) -> F64 {
+  tangent = outline.slide(contact, 1e-8).point - outline.slide(contact, -1e-8).point
+  (other.point - contact.point).unit().dot(tangent.turned_left().unit()).clamp(-1.0, 1.0).acos()
+}
+
+test "any answer for a lumpy part is true of its curve" (
+  seed: u32,
+  first: Int,
+  second: Int,
+  friction: Percent,
+  least: Percent,
+  travel: Percent,
+) {
+  outline = Outline(blob(seed))
+  gripper = Gripper {
+    friction: F64(friction) / 100.0,
+    min_opening: F64(least) / 2.0,
+    max_opening: F64(least + travel) / 2.0,
+  }
+
+  grasp = refine(
+    outline,
+    at(first),
+    Position { segment: second, fraction: 0.5 },
+    gripper,
+  ) catch Stall(stall) {
+    Placement { first: a, second: b, opening, .. } = stall.nearest
+    worst = max(measured_tilt(outline, a, b), measured_tilt(outline, b, a))
+    match stall.limit {
+      :friction_cone => expect worst > gripper.friction.atan() - 1e-5
+      :stroke => expect worst < gripper.friction.atan() + 1e-5 and not gripper.fits(opening)
+    }
+
+    return
+  }
+
+  worst = max(
+    measured_tilt(outline, grasp.first, grasp.second),
+    measured_tilt(outline, grasp.second, grasp.first),
+  )
+  expect grasp.margin >= 0.0 and grasp.margin.is_near(gripper.friction.atan() - worst, 1e-5)
+  expect gripper.min_opening
+    <= (grasp.first.point - grasp.second.point).length()
+    <= gripper.max_opening
+}
+
+test "a grasp that is known to exist is found from nearby" {
+  var rng = random.new(1), tried = 0
+  for seed in 0..200 {
+    outline = Outline(blob(u32(seed)))
+    for _ in 0..40 {
+      a = outline.contact(Position { segment: rng.below(1000), fraction: rng.float() })
+      b = outline.contact(Position { segment: rng.below(1000), fraction: rng.float() })
+      worst = max(measured_tilt(outline, a, b), measured_tilt(outline, b, a))
+      if worst > 0.4 { continue }
+
+      // This gripper only just holds those contacts.
+      opening = (a.point - b.point).length()
+      gripper = Gripper {
+        friction: (worst + 0.02).tan(),
+        min_opening: opening * 0.97,
+        max_opening: opening * 1.03,
+      }
+
+      first = outline.slide(a, 0.02 * (rng.float() - 0.5)).position
+      second = outline.slide(b, 0.02 * (rng.float() - 0.5)).position
+      _ = refine(outline, first, second, gripper)
+      tried += 1
+    }
+  }
+
+  expect tried > 500
+}
+
+test "contacts travel along a wedge that barely holds, to a narrow stroke" {
+  (min_opening, max_opening) = each((60.0, 60.001), (180.0, 180.001))
+  grasp = refine(wedge(), at(18), at(97), Gripper { friction: 0.251, min_opening, max_opening })
+  expect min_opening <= grasp.opening <= max_opening
+}
+
+test "the grasp doesn't depend on the part's unit, place or direction" {
+  usual = refine(oval(), at(2), at(31), Gripper { ..pads, max_opening: 41.0 })
+
+  scale = each(1e-290, 0.001, 1e290)
+  shift = point(each(0.0, 1e5), -70.0)
+  mirror = each(1.0, -1.0)
+  outline = Outline(oval().points.map(p => (point(p.x * mirror, p.y) + shift) * scale))
+  grasp = refine(outline, at(2), at(31), Gripper {
+    ..pads,
+    min_opening: 10.0 * scale,
+    max_opening: 41.0 * scale,
+  })
+
+  expect (grasp.opening / scale).is_near(usual.opening, 1e-6)
+  expect grasp.margin.is_near(usual.margin, 1e-6)
+}
+
+fn expect_sound_answer(points: [Point], first: Position, second: Position, gripper: Gripper) {
+  outline = Outline(points) catch _ { return }
+  grasp = refine(outline, first, second, gripper) catch e {
+    if e is Stall(stall) {
+      expect stall.nearest.margin.is_finite() and stall.nearest.opening > 0.0
+    }
+
+    return
+  }
+
+  expect grasp.margin.is_finite() and grasp.opening.is_finite()
+}
+
+test "any floats get a refusal, or an answer with finite numbers" (
+  points: [Point],
+  first: Position,
+  second: Position,
+  friction: F64,
+  a: F64,
+  b: F64,
+) {
+  expect_sound_answer(points, first, second, Gripper {
+    friction: friction.abs(),
+    min_opening: min(a.abs(), b.abs()),
+    max_opening: max(a.abs(), b.abs()),
+  })
+}
+
+type Cell = Int where 0 <= it <= 4
+
+test "so do outlines that cross, touch and repeat themselves" (
+  cells: [(Cell, Cell)],
+  first: Int,
+  second: Int,
+  least: Cell,
+  friction: Percent,
+) {
+  gripper = Gripper {
+    friction: F64(friction) / 100.0,
+    min_opening: F64(least),
+    max_opening: F64(least + 1),
+  }
+
+  expect_sound_answer(cells.map(((x, y)) => point(F64(x), F64(y))), at(first), at(second), gripper)
 }
