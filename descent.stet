@@ -11,7 +11,7 @@ const longest_step = 1.0 / 32.0
 // A step of fewer laps than this is lost in rounding.
 const shortest_step = 1e-17
 
-// The steps have stalled once one of them saves less than this share of the cost.
+// A step that saves less than this share of the cost has made no progress.
 const least_progress = 1e-6
 
 // A step must save this share of what the gradient promised, or it has overshot (Armijo's rule).
@@ -29,12 +29,17 @@ pub fn descend(outline: Outline, gripper: Gripper, start: Placement, inset: F64)
   aim = Aim(gripper, inset)
   var descent = Descent { aim, placement: start, objective: Objective(outline, start, aim) }
   while not gripper.holds(descent.placement) {
-    cost = descent.objective.cost
-    descent = descent.stepped(outline, gripper) else break
-    if descent.objective.cost >= cost * (1.0 - least_progress) { break }
+    before = descent
+    descent = before.stepped(outline, gripper) else break
+    if descent.has_stalled_since(before) { break }
   }
 
   descent.placement
+}
+
+// While the damping is still falling, a step that saves little may be followed by longer ones.
+fn Descent.has_stalled_since(self, before: Descent) -> Bool {
+  @objective.cost >= before.objective.cost * (1.0 - least_progress) and @damping >= before.damping
 }
 
 // Tries shorter and shorter steps, and takes the first that gives a grasp or lowers the cost.

@@ -24,6 +24,23 @@ test "contacts travel together along a thin wedge to where it fits" {
   expect gripper.holds(descend(outline, gripper, place(outline, gripper, 20, 100), inset: 0.5))
 }
 
+test "contacts travel most of the way along a needle without crawling" {
+  // When the steps bounced across the cone, each of these runs took about half a second.
+  set_time_limit(5s)
+
+  outline = Outline(ellipse(1000.0, 1.0, 4))
+  gripper = Gripper { friction: 0.3, min_opening: 1.0, max_opening: 1.1 }
+  for i in 1..=100 {
+    fraction = F64(i) / 500.0
+    start = gripper.place(
+      outline.contact(Position { segment: 1, fraction }),
+      outline.contact(Position { segment: 2, fraction: 1.0 - fraction }),
+    )
+
+    expect gripper.holds(descend(outline, gripper, start, inset: 0.5))
+  }
+}
+
 test "contacts on one straight edge have no slope to follow" {
   outline = Outline(polygon([point(0.0, 0.0), point(9.0, 0.0), point(0.0, 9.0)], 9))
   gripper = Gripper { friction: 0.3, min_opening: 0.0, max_opening: 25.0 }

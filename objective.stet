@@ -56,51 +56,56 @@ fn Aim.stroke_miss(self, opening: Sloped) -> Sloped {
   Sloped(0.0)
 }
 
+// A symmetric 2 by 2 matrix, which says how strongly each way of sliding the pair is resisted.
+data Stiffness { first: F64 = 0.0, second: F64 = 0.0, coupling: F64 = 0.0 }
+Stiffness is vector
+
+// Returns the stiffness that resists changing this number, which is its gradient times itself.
+fn Stiffness.against(number: Sloped) -> Stiffness {
+  [first, second] = number.d
+  Stiffness { first: first * first, second: second * second, coupling: first * second }
+}
+
+// Returns the slide at which this stiffness balances a force.
+fn Stiffness.solve(self, force: Pair) -> Pair {
+  Pair {
+    first: @second * force.first - @coupling * force.second,
+    second: @first * force.second - @coupling * force.first,
+  } / (@first * @second - @coupling * @coupling)
+}
+
 // The cost is half the sum of the squares of how far the two tilts and the opening miss their aim.
-// `curvature` and `coupling` are the diagonal and the other entry of the Gauss-Newton estimate of
-// its second derivatives.
-pub data Objective { cost: F64, gradient: Pair, curvature: Pair, coupling: F64 }
+// The curvature is an estimate of its second derivatives.
+pub type Objective { pub readonly cost: F64, pub readonly gradient: Pair, curvature: Stiffness }
 
 pub fn Objective.new(outline: Outline, placement: Placement, aim: Aim) -> Objective {
   [first_slide, second_slide] = Dual.variables([0.0, 0.0])
   (first, first_normal) = outline.nudge(placement.first, first_slide)
   (second, second_normal) = outline.nudge(placement.second, second_slide)
-  misses = [
-    aim.cone_miss(tilt(first_normal, first, second)),
-    aim.cone_miss(tilt(second_normal, second, first)),
-    aim.stroke_miss((second - first).length()),
-  ]
+  first_tilt = tilt(first_normal, first, second)
+  second_tilt = tilt(second_normal, second, first)
+  stroke_miss = aim.stroke_miss((second - first).length())
 
-  var cost = Sloped(0.0), curvature = Pair { first: 0.0, second: 0.0 }, coupling = 0.0
-  for miss in misses {
-    [by_first, by_second] = miss.d
+  var cost = Sloped(0.0), curvature = Stiffness {}
+  for miss in [aim.cone_miss(first_tilt), aim.cone_miss(second_tilt), stroke_miss] {
     cost += miss * miss / 2.0
-    curvature += Pair { first: by_first * by_first, second: by_second * by_second }
-    coupling += by_first * by_second
+    curvature += Stiffness.against(miss)
   }
 
-  Objective {
-    cost: cost.v,
-    gradient: Pair { first: cost.d[0], second: cost.d[1] },
-    curvature,
-    coupling,
-  }
+  // That is the Gauss-Newton estimate, which overlooks that the opening grows with the square of
+  // the tilt. Without this term, steps on a thin part would bounce from side to side of the cone.
+  tilting = (Stiffness.against(first_tilt) + Stiffness.against(second_tilt)) / 2.0
+  curvature += tilting * stroke_miss.v.abs()
+
+  Objective { cost: cost.v, gradient: Pair { first: cost.d[0], second: cost.d[1] }, curvature }
 }
 
-// Returns a step against the gradient, scaled by the curvature (Levenberg's method). On a long thin
-// part, an unscaled step would zigzag for thousands of steps, since sliding one contact changes the
-// cost far faster than sliding both. More `damping` gives a shorter step, nearer to the steepest
-// way down. Returns none where the cost is flat or isn't finite.
+// Returns a step against the gradient, scaled by the curvature (the Levenberg-Marquardt method). On
+// a long thin part, an unscaled step would zigzag, since sliding one contact changes the cost far
+// faster than sliding both. More `damping` gives a shorter step. Returns none where the cost is
+// flat or isn't finite.
 pub fn Objective.step(self, damping: F64) -> Pair? {
-  total = @curvature.first + @curvature.second
-  slope = @gradient / total
-  diagonal = @curvature / total + Pair { first: damping, second: damping }
-  coupling = @coupling / total
-
-  step = Pair {
-    first: coupling * slope.second - diagonal.second * slope.first,
-    second: coupling * slope.first - diagonal.first * slope.second,
-  } / (diagonal.first * diagonal.second - coupling * coupling)
-
+  drag = damping * (@curvature.first + @curvature.second)
+  step = (@curvature + Stiffness { first: drag, second: drag }).solve(-@gradient)
   if step.first.is_finite() and step.second.is_finite() { step } else { none }
 }
