@@ -12,3 +12,14 @@
 4. A contact's segment index is always from zero up to, but not including, the number of segments.
 5. An outline with fewer than three control points is rejected.
 6. When the steps stall, the limit that I'm told of is one that the contacts really miss.
+
+## Other rules
+- Starting contacts that already hold are returned where they are.
+- Starting contacts at the same point are refused, since there's no line between them.
+- A control point that repeats the one before it, to within rounding, is left out, and so is a last point that repeats the first. Segment indexes count the points that are kept, and three must remain.
+- An outline is also rejected if a coordinate isn't finite, if its size would overflow, if it encloses no area, or if it has a spike of no width.
+- The friction coefficient must be finite and at least 0. The smallest opening must be finite and from 0 up to the largest, which may be infinite.
+- Both stroke limits and the edge of the cone count as inside, with no tolerance. So a friction of 0, or a stroke whose limits are equal, often stalls within rounding of a grasp.
+- The jaws only squeeze. Contacts that would have to push outward, as on the walls of a slot, are outside the cone.
+- Nothing checks that the jaws have room to reach the contacts.
+- There's no limit on the number of steps. They stall when they stop making progress.

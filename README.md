@@ -1,3 +1,65 @@
 # grasp
+A Stet package that finds where a two-jaw gripper can hold a flat part without slipping. Give it the part's outline, two rough contacts and the gripper. It slides both contacts along the outline by gradient steps, until both normals lie inside the friction cone and the opening fits the stroke.
 
-A Stet package that refines a two-jaw grasp on a flat part. SPEC.md describes it.
+Add it to your project with `stet add DIR local/grasp`, where DIR is this folder.
+
+```stet
+import local/grasp { Gripper, Outline, Point, Stall }
+
+fn main() {
+  outline = Outline([
+    Point { x: 30.0, y: 0.0 },
+    Point { x: 0.0, y: 20.0 },
+    Point { x: -30.0, y: 0.0 },
+    Point { x: 0.0, y: -20.0 },
+  ])
+
+  gripper = Gripper { friction: 0.3, min_opening: 10.0, max_opening: 50.0 }
+  first = outline.nearest(Point { x: 12.0, y: 18.0 })
+  second = outline.nearest(Point { x: 5.0, y: -22.0 })
+
+  found = grasp.refine(outline, first, second, gripper) catch Stall(stall) {
+    match stall.limit {
+      :friction_cone => Console.print("it would slip here")
+      :stroke => Console.print("the part is {stall.nearest.opening.to_fixed(1)} across here")
+    }
+
+    return
+  }
+
+  margin = found.margin.to_degrees()
+  Console.print("open to {found.opening.to_fixed(1)}, with {margin.to_fixed(1)} degrees to spare")
+}
+```
+This prints `open to 39.2, with 6.6 degrees to spare`. demo/main.stet tries three grippers on one part. Build it with `stet build demo/main.stet -o tmp/demo`, and run `tmp/demo`.
+
+| Name | What it is |
+|-|-|
+| `Outline(points)` | The closed curve through the points, in either direction and any unit. It fails with an `OutlineError`. |
+| `Position { segment, fraction }` | A place on the outline. Segment i starts at `outline.points[i]`, any index wraps, and the fraction is from 0 to 1. |
+| `outline.nearest(point)` | The position nearest to a finite point. |
+| `outline.contact(position)` | The `Contact` there: its wrapped `position`, its `point` and its inward unit `normal`. |
+| `refine(outline, first, second, gripper)` | Returns a `Grasp`, or fails with a `Stall`. Bad input fails with a `GripperError` or `SameStart`. |
+| `Grasp` | The contacts `first` and `second`, the `opening` between them, and the `margin`: the angle in radians that the worse contact has left inside its cone. |
+| `Stall` | The `limit`, which is `:friction_cone` or `:stroke`, and the `nearest` miss, with the same fields as a grasp. |
+
+- **The curve is smooth.** It's a centripetal Catmull-Rom spline, so four corners make a rounded shape and not a rectangle. Put points along an edge to keep it straight. The curve shouldn't cross itself.
+- **The search is local.** A stall doesn't mean that the part has no grasp, so try other starting contacts. Ripples in a noisy scan can trap the contacts, so smooth it first.
+- **It stops at the first grasp that holds,** so the margin may be small. For a safety factor, pass less friction than you have.
+
+`refine` typically takes under 0.2 ms, even with a million control points. Making that outline takes about 0.25 s, and `nearest` on it 0.1 s.
+
+## What's proved
+The first two rules are checked on every call, and it's proved that no grasp is returned without passing. The angles and distances are those that 64-bit floats give.
+- At each contact of a grasp, the angle between the normal and the line to the other contact is within the friction angle.
+- A grasp's opening lies between the two stroke limits.
+- A grasp's opening and margin are those of its two contacts, and each contact is the one that `outline.contact` gives for its position.
+- Every segment index that the package returns is from zero up to, but not including, the number of segments.
+- An outline with fewer than three control points is rejected.
+- A stall names the friction cone only if its contacts are outside it. It names the stroke only if they're inside the cone and their opening doesn't fit.
+
+## What's only tested
+- That the curve matches the textbook spline, that its normals point into the part, and that `nearest` finds the nearest position.
+- That a grasp obeys Coulomb's law of friction, and that its margin matches normals which are measured from the curve.
+- That the gradient is right, that the steps end, and that they find a grasp when one is near.
+- That bad numbers and degenerate outlines are refused without a panic. Indexes are checked at run time, and a fraction outside 0 to 1, or a point for `nearest` that isn't finite, does panic.
