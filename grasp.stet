@@ -66,14 +66,15 @@ pub fn refine(outline: Outline, first: Position, second: Position, gripper: Grip
     result.margin == margin(result.first, result.second, gripper.friction)
   }
 
+  claim if fails Stall { nearest, .. } { nearest.is_on(outline, gripper) }
+
+  // The limit that a stall names is one that its contacts really miss.
   claim if fails Stall { limit, nearest } {
-    outline.has(nearest.first)
-      and outline.has(nearest.second)
-      and (limit == :stroke) == (margin(nearest.first, nearest.second, gripper.friction) >= 0.0)
-      and (limit == :friction_cone
-        or not (gripper.min_opening
-          <= distance(nearest.first, nearest.second)
-          <= gripper.max_opening))
+    (limit == :stroke) == (margin(nearest.first, nearest.second, gripper.friction) >= 0.0)
+  }
+
+  claim if fails Stall { limit: :stroke, nearest } {
+    not (gripper.min_opening <= nearest.opening <= gripper.max_opening)
   }
 
   // Neither jaw pulls, and by Coulomb's law, neither slips. The 1e-12 allows for rounding.
