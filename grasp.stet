@@ -43,7 +43,8 @@ Stall is Shown {
   }
 }
 
-// Both starting contacts are at one point, so there is no line between them to measure from.
+// Both starting contacts are at one point, to within rounding, so there is no line between them to
+// measure from.
 pub data SameStart {}
 
 SameStart is Shown {
@@ -85,7 +86,7 @@ pub fn refine(outline: Outline, first: Position, second: Position, gripper: Grip
 
   gripper.check()
   start = gripper.place(outline.contact(first), outline.contact(second))
-  if start.opening == 0.0 { fail SameStart {} }
+  if outline.is_same_point(start.first.point, start.second.point) { fail SameStart {} }
 
   prove outline.has(start.first) and outline.has(start.second)
   found = search(outline, gripper, start)

@@ -71,6 +71,33 @@ test "a bad gripper or a single starting point is refused" {
   expect refine(oval(), at(7), at(7 + 48), pads) fails SameStart {}
 }
 
+test "the end of a segment and the start of the next are one starting point" {
+  // Rounding puts these two 1.7e-16 apart.
+  outline = Outline([point(0.1, 0.7), point(4.3, 0.2), point(0.3, 3.1)])
+  expect refine(outline, Position { segment: 1, fraction: 1.0 }, at(2), pads) fails SameStart {}
+}
+
+test "so they are at every joint, whatever the part's unit and place" (seed: u32) {
+  scale = each(1e-290, 1.0, 1e290)
+  shift = point(each(0.0, 1e9), 0.0)
+  outline = Outline(blob(seed).map(p => (p + shift) * scale))
+  fraction = each(1.0, 1.0 - F64.epsilon() / 2.0)
+  for segment in 0..outline.segment_count() {
+    end = Position { segment, fraction }
+    expect refine(outline, end, at(segment + 1), pads) fails SameStart {}
+    expect refine(outline, at(segment + 1), end, pads) fails SameStart {}
+  }
+}
+
+test "starting contacts that are only just apart are accepted" {
+  scale = each(1e-290, 1.0, 1e290)
+  outline = Outline(oval().points.map(p => p * scale))
+
+  // They're 1e-13 of the part's size apart. No opening is exactly 10, so the steps stall.
+  beside = Position { segment: 7, fraction: 1e-12 }
+  expect refine(outline, at(7), beside, Gripper { ..pads, max_opening: 10.0 }) fails Stall { .. }
+}
+
 type Percent = Int where 0 <= it <= 100
 
 // Works out a contact's tilt from nearby points of the curve alone, without its normal.

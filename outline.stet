@@ -34,6 +34,8 @@ pub type Outline {
   pub readonly points: List<Point>,
   segments: List<Segment>,
   is_clockwise: Bool,
+  // Points that are no further apart than this differ only by rounding.
+  resolution: F64,
   // The sum of the chords' lengths. Slides are measured in laps of this, so that they don't depend
   // on the part's size or on how closely its points are spaced.
   perimeter: F64,
@@ -79,7 +81,7 @@ pub fn Outline.new(control_points: [Point]) -> Outline fails OutlineError {
   }
 
   marks = distances.map(distance => distance / perimeter)
-  Outline { points, segments, is_clockwise: area < 0.0, perimeter, marks }
+  Outline { points, segments, is_clockwise: area < 0.0, resolution, perimeter, marks }
 }
 
 // The curve's velocities and their derivatives can be several times its perimeter.
@@ -123,6 +125,12 @@ pub fn Outline.contact(self, position: Position) -> Contact {
     point: @segments[segment].point(position.fraction),
     normal: @inward_normal(@segments[segment], position.fraction),
   }
+}
+
+// Two positions can name one point and still round differently, as do the end of a segment and the
+// start of the next.
+internal fn Outline.is_same_point(self, a: Point, b: Point) -> Bool {
+  (b - a).length() <= @resolution
 }
 
 // Says that a contact has the outline's own point and normal, at a position that is in range.
