@@ -5,7 +5,9 @@ pub module
 import ./gripper as grippers
 import ./outline as outlines
 import ./plane
-import ./rules { distance, grips, margin, margin_is_exact, off_normal }
+import ./rules {
+  distance, grips, is_friction, is_one_point, is_stroke, margin, margin_is_exact, off_normal,
+}
 import ./search { search }
 
 pub type Point = plane.Point
@@ -55,6 +57,26 @@ SameStart is Shown {
 // is local, so after a Stall, other starting contacts may still find one.
 pub fn refine(outline: Outline, first: Position, second: Position, gripper: Gripper) -> Grasp
     fails Stall | SameStart | GripperError {
+  spec first_start = outline.contact(first)
+  spec second_start = outline.contact(second)
+  spec start_margin = margin(first_start, second_start, gripper.friction)
+  spec is_usable =
+    is_friction(gripper.friction) and is_stroke(gripper.min_opening, gripper.max_opening)
+  spec is_apart = not is_one_point(outline, first_start, second_start)
+
+  // Bad input is refused for its own reason, and good input always gets a grasp or a stall.
+  claim (fails :bad_friction) == not is_friction(gripper.friction)
+  claim (fails :bad_stroke) == (is_friction(gripper.friction) and not is_usable)
+  claim (fails SameStart {}) == (is_usable and not is_apart)
+
+  // Starting contacts that already hold are returned where they are.
+  claim if is_usable
+      and is_apart
+      and start_margin >= 0.0
+      and gripper.min_opening <= distance(first_start, second_start) <= gripper.max_opening {
+    succeeds and identical(result.first, first_start) and identical(result.second, second_start)
+  }
+
   claim if succeeds {
     off_normal(result.first, result.second) <= gripper.friction.atan()
       and off_normal(result.second, result.first) <= gripper.friction.atan()
@@ -76,6 +98,11 @@ pub fn refine(outline: Outline, first: Position, second: Position, gripper: Grip
 
   claim if fails Stall { limit: :stroke, nearest } {
     not (gripper.min_opening <= nearest.opening <= gripper.max_opening)
+  }
+
+  // The cone is blamed only if the start was outside it too, and the steps never made that worse.
+  claim if fails Stall { limit: :friction_cone, nearest } {
+    start_margin.is_nan() or start_margin <= nearest.margin < 0.0
   }
 
   // Neither jaw pulls, and by Coulomb's law, neither slips. The 1e-12 allows for rounding.

@@ -2,6 +2,7 @@
 
 import extra/dual { Elementary }
 import ./plane { Point, Vector }
+import ./rules { is_resolution_of }
 import ./segment { Segment }
 
 // A place on an outline. The segment may be any number, and wraps, so -1 is the last one.
@@ -42,6 +43,7 @@ pub type Outline {
   // Segment i runs from lap marks[i] to marks[i + 1], and the marks rise from 0 to exactly 1.
   marks: List<F64>,
 } where points.size >= 3 and segments.size == points.size and marks.size == points.size + 1
+  claim is_resolution_of(@resolution, @points)
 
 // Makes the curve through `control_points`, which may run either way round. A point that repeats
 // the one before it is left out, and so is a last point that repeats the first.
@@ -51,11 +53,11 @@ pub fn Outline.new(control_points: [Point]) -> Outline fails OutlineError {
   if control_points.size < 3 { fail :too_few_points }
   if control_points.find_where(point => not point.is_finite()) is some(i) { fail :not_finite(i) }
 
-  resolution = resolution_of(control_points)
-  points = without_repeats(control_points, resolution)
+  points = without_repeats(control_points)
   count = points.size
   if count < 3 { fail :too_few_points }
 
+  resolution = resolution_of(points)
   segments = List.filled_by(count, i => {
     Segment(
       points[(i + count - 1) % count],
@@ -90,12 +92,26 @@ const headroom = 64.0
 // Returns the distance below which these points differ only by rounding, as those that are computed
 // for angles of 0 and of a full turn do.
 fn resolution_of(points: [Point]) -> F64 {
-  var largest = 0.0
-  for point in points { largest = max(largest, max(point.x.abs(), point.y.abs())) }
-  largest * (8.0 * F64.epsilon())
+  claim if points.size > 0 and points.all(point => point.is_finite()) {
+    is_resolution_of(result, points)
+  }
+
+  var resolution = 0.0
+  for i, point in points {
+    invariant if points.all(each => each.is_finite()) {
+      if i == 0 { resolution == 0.0 } else { is_resolution_of(resolution, points[..i]) }
+    }
+
+    resolution = max(resolution, max(point.x.abs(), point.y.abs()) * (8.0 * F64.epsilon()))
+  }
+
+  resolution
 }
 
-fn without_repeats(points: [Point], resolution: F64) -> List<Point> {
+fn without_repeats(points: [Point]) -> List<Point> {
+  claim if points.all(point => point.is_finite()) { result.all(point => point.is_finite()) }
+
+  resolution = resolution_of(points)
   var kept = List<Point>()
   for point in points {
     if kept.last() is some(last) and (point - last).length() <= resolution { continue }

@@ -1,7 +1,28 @@
 // The terms that the claims use. They're written apart from the code that they judge, so that one
 // slip can't change both.
 
-import ./outline { Contact }
+import ./outline { Contact, Outline }
+import ./plane { Point }
+
+pub spec fn is_friction(coefficient: F64) -> Bool { 0.0 <= coefficient < F64.infinity() }
+
+pub spec fn is_stroke(smallest: F64, largest: F64) -> Bool {
+  0.0 <= smallest < F64.infinity() and smallest <= largest
+}
+
+// Two contacts are one point if they're within rounding of some coordinate of a control point.
+pub spec fn is_one_point(outline: Outline, a: Contact, b: Contact) -> Bool {
+  any point in outline.points { distance(a, b) <= rounding_at(point) }
+}
+
+pub spec fn is_resolution_of(resolution: F64, points: [Point]) -> Bool {
+  (every point in points { rounding_at(point) <= resolution })
+    and any point in points { rounding_at(point) == resolution }
+}
+
+spec fn rounding_at(point: Point) -> F64 {
+  max(point.x.abs(), point.y.abs()) * (8.0 * F64.epsilon())
+}
 
 pub spec fn distance(a: Contact, b: Contact) -> F64 {
   (b.point.x - a.point.x).hypot(b.point.y - a.point.y)

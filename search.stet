@@ -16,6 +16,7 @@ pub fn search(outline: Outline, gripper: Gripper, start: Placement) -> Placement
   claim if start.is_on(outline, gripper) { result.is_on(outline, gripper) }
   claim if gripper.holds(start) { identical(result, start) }
   claim if start.is_in_cone() { result.is_in_cone() }
+  claim if start.margin < 0.0 { result.margin >= start.margin }
 
   var best = enter_cone(outline, gripper, start, insets)
   if not best.is_in_cone() { return best }
@@ -38,6 +39,7 @@ pub fn search(outline: Outline, gripper: Gripper, start: Placement) -> Placement
 fn enter_cone(outline: Outline, gripper: Gripper, start: Placement, aims: [F64]) -> Placement {
   claim if start.is_on(outline, gripper) { result.is_on(outline, gripper) }
   claim if start.is_in_cone() { identical(result, start) }
+  claim if start.margin < 0.0 { result.margin >= start.margin }
 
   any_stroke = Gripper { ..gripper, min_opening: 0.0, max_opening: F64.infinity() }
   var best = start
