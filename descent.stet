@@ -20,6 +20,9 @@ const least_yield = 0.1
 const first_damping = 1e-2
 const least_damping = 1e-12
 
+// Each try at a step quadruples the damping, so after this many, even the least has overflowed.
+const most_tries = 532
+
 type Descent { aim: Aim, placement: Placement, objective: Objective, damping: F64 = first_damping }
 
 // Returns the first placement that the gripper holds, or else the one where the steps stalled.
@@ -28,14 +31,25 @@ pub fn descend(outline: Outline, gripper: Gripper, start: Placement, inset: F64)
 
   aim = Aim(gripper, inset)
   var descent = Descent { aim, placement: start, objective: Objective(outline, start, aim) }
+  var height = descent.height()
   while not gripper.holds(descent.placement) {
+    decreases (height.0, height.1)
+
     before = descent
     descent = before.stepped(outline, gripper) else break
-    if descent.has_stalled_since(before) { break }
+    next_height = descent.height()
+    if next_height >= height or descent.has_stalled_since(before) { break }
+
+    height = next_height
   }
 
   descent.placement
 }
+
+// Ranks a descent by its cost, and then by its damping, since the bits of floats that aren't
+// negative are in the same order as their values. The steps go on only while this falls, so
+// rounding can't send them round in a circle.
+fn Descent.height(self) -> (u64, u64) { (@objective.cost.bits(), @damping.bits()) }
 
 // While the damping is still falling, a step that saves little may be followed by longer ones.
 fn Descent.has_stalled_since(self, before: Descent) -> Bool {
@@ -47,7 +61,7 @@ fn Descent.stepped(self, outline: Outline, gripper: Gripper) -> Descent? {
   claim if result is some(next) { next.placement.is_on(outline, gripper) }
 
   var damping = @damping
-  loop {
+  for _ in 0..most_tries {
     var step = try @objective.step(damping)
     if step.largest() < shortest_step { return none }
     if step.largest() > longest_step { step *= longest_step / step.largest() }
@@ -65,4 +79,6 @@ fn Descent.stepped(self, outline: Outline, gripper: Gripper) -> Descent? {
 
     damping *= 4.0
   }
+
+  none
 }

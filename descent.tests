@@ -41,6 +41,12 @@ test "contacts travel most of the way along a needle without crawling" {
   }
 }
 
+test "the limit on tries at a step leaves out no finite damping" {
+  var damping = least_damping
+  for _ in 0..most_tries { damping *= 4.0 }
+  expect not damping.is_finite()
+}
+
 test "contacts on one straight edge have no slope to follow" {
   outline = Outline(polygon([point(0.0, 0.0), point(9.0, 0.0), point(0.0, 9.0)], 9))
   gripper = Gripper { friction: 0.3, min_opening: 0.0, max_opening: 25.0 }

@@ -2,6 +2,8 @@
 
 pub module
 
+must terminate
+
 import ./gripper as grippers
 import ./outline as outlines
 import ./plane

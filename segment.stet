@@ -71,7 +71,8 @@ pub fn Segment.nearest_fraction(self, target: Point) -> F64 {
   var best = 0.0, spacing = 1.0 / 16.0
   for i in 1..=16 { best = @nearer(best, F64(i) * spacing, target) }
 
-  while spacing > 1e-9 {
+  // These halvings bring the spacing below 1e-9.
+  for _ in 0..26 {
     spacing /= 2.0
     neighbor = @nearer(max(best - spacing, 0.0), min(best + spacing, 1.0), target)
     best = @nearer(best, neighbor, target)
