@@ -62,9 +62,8 @@ fn Descent.stepped(self, outline: Outline, gripper: Gripper) -> Descent? {
 
   var damping = @damping
   for _ in 0..most_tries {
-    var step = try @objective.step(damping)
+    step = shortened(try @objective.step(damping))
     if step.largest() < shortest_step { return none }
-    if step.largest() > longest_step { step *= longest_step / step.largest() }
 
     placement = gripper.place(
       outline.slide(@placement.first, step.first),
@@ -81,4 +80,13 @@ fn Descent.stepped(self, outline: Outline, gripper: Gripper) -> Descent? {
   }
 
   none
+}
+
+// Returns a step in the same direction that is no longer than `longest_step`.
+fn shortened(step: Pair) -> Pair {
+  claim if step.first.is_finite() and step.second.is_finite() {
+    result.first.is_finite() and result.second.is_finite()
+  }
+
+  if step.largest() > longest_step { step * (longest_step / step.largest()) } else { step }
 }

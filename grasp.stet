@@ -2,6 +2,7 @@
 
 pub module
 
+must not panic
 must terminate
 
 import ./gripper as grippers

@@ -105,6 +105,8 @@ pub fn Objective.new(outline: Outline, placement: Placement, aim: Aim) -> Object
 // faster than sliding both. More `damping` gives a shorter step. Returns none where the cost is
 // flat or isn't finite.
 pub fn Objective.step(self, damping: F64) -> Pair? {
+  claim if result is some(step) { step.first.is_finite() and step.second.is_finite() }
+
   drag = damping * (@curvature.first + @curvature.second)
   step = (@curvature + Stiffness { first: drag, second: drag }).solve(-@gradient)
   if step.first.is_finite() and step.second.is_finite() { step } else { none }

@@ -1,5 +1,7 @@
 // A part's outline: a smooth closed curve through control points.
 
+part proofs/outline
+
 import extra/dual { Elementary }
 import ./plane { Point, Vector }
 import ./rules { is_resolution_of }
@@ -44,6 +46,8 @@ pub type Outline {
   marks: List<F64>,
 } where points.size >= 3 and segments.size == points.size and marks.size == points.size + 1
   claim is_resolution_of(@resolution, @points)
+  claim @marks[0] == 0.0 and @marks[@points.size] == 1.0
+  claim every mark in @marks { 0.0 <= mark <= 1.0 }
 
 // Makes the curve through `control_points`, which may run either way round. A point that repeats
 // the one before it is left out, and so is a last point that repeats the first.
@@ -67,9 +71,7 @@ pub fn Outline.new(control_points: [Point]) -> Outline fails OutlineError {
     )
   })
 
-  var distances: List<F64> = [0.0]
-  for i, piece in segments { distances.push(distances[i] + piece.chord.length()) }
-
+  distances = distances_along(segments)
   perimeter = distances[count]
   if not (perimeter * headroom).is_finite() { fail :too_large }
 
@@ -82,7 +84,9 @@ pub fn Outline.new(control_points: [Point]) -> Outline fails OutlineError {
     if doubles_back(previous.chord, piece.chord, resolution) { fail :doubles_back(points[i]) }
   }
 
-  marks = distances.map(distance => distance / perimeter)
+  prove segments[0].chord.length() != 0.0
+  proof headroom_keeps_finite(perimeter)
+  marks = as_laps(distances, perimeter)
   Outline { points, segments, is_clockwise: area < 0.0, resolution, perimeter, marks }
 }
 
@@ -110,16 +114,59 @@ fn resolution_of(points: [Point]) -> F64 {
 
 fn without_repeats(points: [Point]) -> List<Point> {
   claim if points.all(point => point.is_finite()) { result.all(point => point.is_finite()) }
+  claim if points.all(point => point.is_finite()) { is_spread(result) }
 
   resolution = resolution_of(points)
   var kept = List<Point>()
   for point in points {
+    invariant if resolution >= 0.0 { is_spread(kept) }
+
     if kept.last() is some(last) and (point - last).length() <= resolution { continue }
     kept.push(point)
   }
 
-  while kept.size > 1 and (kept[kept.size - 1] - kept[0]).length() <= resolution { _ = kept.pop() }
+  while kept.size > 1 and (kept[kept.size - 1] - kept[0]).length() <= resolution {
+    invariant if resolution >= 0.0 { is_spread(kept) }
+
+    _ = kept.pop()
+  }
+
   kept
+}
+
+// Returns how far along the chords each segment starts, and then where the last one ends.
+fn distances_along(segments: [Segment]) -> List<F64> {
+  claim result.size == segments.size + 1 and result[0] == 0.0
+  claim result[segments.size].is_nan()
+    or every distance in result { 0.0 <= distance <= result[segments.size] }
+  claim if segments.size > 0 and segments[0].chord.length() != 0.0 { result[segments.size] != 0.0 }
+
+  var distances: List<F64> = [0.0]
+  for i, piece in segments {
+    invariant distances.size == i + 1 and distances[0] == 0.0
+    invariant distances[i].is_nan()
+      or every distance in distances { 0.0 <= distance <= distances[i] }
+    invariant if i > 0 and segments[0].chord.length() != 0.0 { distances[i] != 0.0 }
+
+    // A length is never negative, but the prover only knows that after `abs`.
+    distances.push(distances[i] + piece.chord.length().abs())
+  }
+
+  distances
+}
+
+// Returns each distance as a share of the perimeter.
+fn as_laps(distances: [F64], perimeter: F64) -> List<F64> {
+  proved require perimeter.is_finite() and perimeter > 0.0
+
+  claim result.size == distances.size
+  claim every i, distance in distances {
+    (if distance == 0.0 { result[i] == 0.0 })
+      and (if distance == perimeter { result[i] == 1.0 })
+      and (if 0.0 <= distance <= perimeter { 0.0 <= result[i] <= 1.0 })
+  }
+
+  List.filled_by(distances.size, i => distances[i] / perimeter)
 }
 
 fn doubles_back(incoming: Point, outgoing: Point, resolution: F64) -> Bool {
@@ -129,13 +176,19 @@ fn doubles_back(incoming: Point, outgoing: Point, resolution: F64) -> Bool {
 
 pub fn Outline.segment_count(self) -> Int { @segments.size }
 
+fn Outline.segment_at(self, position: Position) -> Int {
+  claim 0 <= result < @segments.size
+
+  position.segment.floor_mod(@segments.size)
+}
+
 // Returns the contact at a position, whose segment index it wraps into range.
 pub fn Outline.contact(self, position: Position) -> Contact {
   claim 0 <= result.position.segment < @segment_count()
   claim (result.position.segment - position.segment) % @segment_count() == 0
   claim result.position.fraction == position.fraction
 
-  segment = position.segment.floor_mod(@segments.size)
+  segment = @segment_at(position)
   Contact {
     position: Position { ..position, segment },
     point: @segments[segment].point(position.fraction),
@@ -184,13 +237,27 @@ internal fn Outline.slide(self, contact: Contact, laps: F64) -> Contact {
 
   claim @has(result)
 
-  Position { segment, fraction } = contact.position
-  lap = (@marks[segment] + fraction * @laps_in(segment) + laps).floor_mod(1.0)
+  segment = @segment_at(contact.position)
+  start = @marks[segment] + contact.position.fraction * @laps_in(segment)
+  proof small_sum_is_finite(start, laps)
+  lap = part_lap(start + laps)
   reached = @marks.partition_point(mark => mark <= lap) - 1
+  prove 0 <= reached < @segments.size
+  prove 0.0 <= @marks[reached] <= lap < @marks[reached + 1] <= 1.0
+  proof share_is_fraction(@marks[reached], lap, @marks[reached + 1])
   @contact(Position { segment: reached, fraction: (lap - @marks[reached]) / @laps_in(reached) })
 }
 
-fn Outline.laps_in(self, segment: Int) -> F64 { @marks[segment + 1] - @marks[segment] }
+// Returns what's left after any whole laps, as `floor_mod(1.0)` would, whose range isn't proved.
+fn part_lap(laps: F64) -> F64 {
+  claim if laps.is_finite() { 0.0 <= result < 1.0 } by { difference_keeps_sign(laps, laps.floor()) }
+
+  // Just short of a whole lap, the difference can round up to 1.
+  part = laps - laps.floor()
+  if part >= 1.0 { 0.0 } else { part }
+}
+
+inline fn Outline.laps_in(self, segment: Int) -> F64 { @marks[segment + 1] - @marks[segment] }
 
 // Returns a contact's point and normal after a slide too small to leave its segment. If `laps` is a
 // dual number whose value is 0, that gives the rates at which sliding changes them.
@@ -199,7 +266,7 @@ internal fn Outline.nudge<T: Elementary>(
   contact: Contact,
   laps: T,
 ) -> (Vector<T>, Vector<T>) {
-  piece = @segments[contact.position.segment]
+  piece = @segments[@segment_at(contact.position)]
   fraction = laps * (@perimeter / piece.chord.length()) + contact.position.fraction
   (piece.point(fraction), @inward_normal(piece, fraction))
 }

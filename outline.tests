@@ -120,6 +120,10 @@ test "a slide that rounds to the seam stays on the outline" {
   expect 0 <= slid.position.segment < 3 and slid.point.length() < 1e-14
 }
 
+test "a part lap is the remainder that floor_mod gives" (laps: F64) {
+  if laps.is_finite() { expect part_lap(laps) == laps.floor_mod(1.0) }
+}
+
 test "a nudge's derivatives match a short slide" (seed: u32, segment: Int) {
   outline = Outline(blob(seed))
   contact = outline.contact(Position { segment, fraction: 0.4 })

@@ -67,12 +67,16 @@ pub fn Segment.distance(self, fraction: F64, target: Point) -> F64 {
 
 // Returns the fraction at which the segment is nearest to `target`.
 pub fn Segment.nearest_fraction(self, target: Point) -> F64 {
+  claim 0.0 <= result <= 1.0
+
   // The distance can dip more than once, so this samples the whole segment before it closes in.
   var best = 0.0, spacing = 1.0 / 16.0
   for i in 1..=16 { best = @nearer(best, F64(i) * spacing, target) }
 
   // These halvings bring the spacing below 1e-9.
   for _ in 0..26 {
+    invariant 0.0 <= best <= 1.0 and 0.0 <= spacing <= 1.0
+
     spacing /= 2.0
     neighbor = @nearer(max(best - spacing, 0.0), min(best + spacing, 1.0), target)
     best = @nearer(best, neighbor, target)

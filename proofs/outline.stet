@@ -1,0 +1,27 @@
+// Facts about floats that show an outline's indexes and fractions to be in range.
+
+part of outline
+
+proof fn small_sum_is_finite(small: F64, other: F64) {
+  require -4.0 <= small <= 4.0, other.is_finite()
+  claim (small + other).is_finite()
+
+  prove -4.0 + F64.min_value() <= -4.0 + other and 4.0 + other <= 4.0 + F64.max_value()
+}
+
+proof fn difference_keeps_sign(a: F64, b: F64) {
+  claim if a.is_finite() and b.is_finite() and b <= a { 0.0 <= a - b }
+}
+
+// Says that no point is at the one before it, so that no chord between them has a length of 0.
+spec fn is_spread(points: [Point]) -> Bool {
+  every i in 1..points.size { (points[i] - points[i - 1]).length() != 0.0 }
+}
+
+proof fn headroom_keeps_finite(perimeter: F64) {
+  claim if (perimeter * headroom).is_finite() { perimeter.is_finite() }
+}
+
+proof fn share_is_fraction(low: F64, lap: F64, high: F64) {
+  claim if 0.0 <= low <= lap < high <= 1.0 { 0.0 <= (lap - low) / (high - low) <= 1.0 }
+}
