@@ -3,7 +3,7 @@
 ## Open questions
 - **Should the steps go on once a grasp holds, to widen its margin?** SPEC.md says "until", so they stop at the first grasp that holds, and its margin may be small.
 - **Which limit is named when either could be blamed?** The stroke, if the steps found contacts inside the friction cone, and otherwise the cone.
-- **Should an outline that crosses itself be rejected?** It's accepted, so that one small loop in a scan doesn't cost the whole part. Inward is then the side on which most of the area lies, which is the wrong side along a loop that winds the other way.
+- **Should an outline that crosses itself be rejected?** It's accepted, so that one small loop in a scan doesn't cost the whole part. The curve also crosses itself where it bulges through a thin wall or across a narrow notch, which is usual if the points there are much further apart than the gap. If straight lines through the points don't cross, inward is the side on which they have the part, so rule 3 holds for that part and not for the curve's loops. If the lines and the curve both cross, inward is the side on which most of the area lies, or where their areas disagree, the side that they turn toward. That's the wrong side along a loop that winds the other way.
 
 ## Rules that must always hold
 1. A grasp that I'm given won't slip: at each contact, the angle between the inward normal and the line to the other contact is within the friction angle.

@@ -2,6 +2,7 @@
 
 part proofs/outline
 
+import math { pi }
 import extra/dual { Elementary }
 import ./plane { Point, Vector }
 import ./rules { is_resolution_of }
@@ -84,10 +85,12 @@ pub fn Outline.new(control_points: [Point]) -> Outline fails OutlineError {
     if doubles_back(previous.chord, piece.chord, resolution) { fail :doubles_back(points[i]) }
   }
 
+  is_clockwise = runs_clockwise(points, curve_area: area, scale: perimeter)
+
   prove segments[0].chord.length() != 0.0
   proof headroom_keeps_finite(perimeter)
   marks = as_laps(distances, perimeter)
-  Outline { points, segments, is_clockwise: area < 0.0, resolution, perimeter, marks }
+  Outline { points, segments, is_clockwise, resolution, perimeter, marks }
 }
 
 // The curve's velocities and their derivatives can be several times its perimeter.
@@ -167,6 +170,29 @@ fn as_laps(distances: [F64], perimeter: F64) -> List<F64> {
   }
 
   List.filled_by(distances.size, i => distances[i] / perimeter)
+}
+
+// The sign of an area gives the direction, but on a thin wall it can mislead. The curve may bulge
+// through the wall, or the chords may cut across it, until most of that area winds the wrong way.
+// The curve and its chords make the same number of full turns, so where their areas disagree, that
+// number sides with whichever of them doesn't cross itself.
+fn runs_clockwise(points: [Point], curve_area: F64, scale: F64) -> Bool {
+  count = points.size
+  var chord_area = 0.0
+  for i in 2..count {
+    chord_area += ((points[i - 1] - points[0]) / scale).cross((points[i] - points[0]) / scale) / 2.0
+  }
+
+  if (chord_area < 0.0) == (curve_area < 0.0) { return curve_area < 0.0 }
+
+  var turning = 0.0
+  for i, point in points {
+    incoming = point - points[(i + count - 1) % count]
+    turning += incoming.unit().angle_to((points[(i + 1) % count] - point).unit())
+  }
+
+  // A figure of eight makes no full turn.
+  if turning.abs() < pi { curve_area < 0.0 } else { turning < 0.0 }
 }
 
 fn doubles_back(incoming: Point, outgoing: Point, resolution: F64) -> Bool {

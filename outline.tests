@@ -1,6 +1,6 @@
 import math { tau }
 import extra/dual { Dual }
-import ./shapes { blob, ellipse, point }
+import ./shapes { blob, ellipse, is_inside, point, samples }
 
 const triangle = [point(0.0, 0.0), point(4.0, 0.0), point(0.0, 3.0)]
 
@@ -59,27 +59,9 @@ test "a circle's normals point at its center, at any scale and either way round"
   }
 }
 
-fn samples(outline: Outline) -> List<Contact> {
-  List.filled_by(outline.segment_count() * 20, i => {
-    outline.contact(Position { segment: i / 20, fraction: F64(i % 20) / 20.0 })
-  })
-}
-
-// Counts the edges that a ray to the right of `probe` crosses.
-fn is_inside(corners: [Point], probe: Point) -> Bool {
-  var inside = false
-  for i, a in corners {
-    b = corners[(i + 1) % corners.size]
-    if (a.y > probe.y) == (b.y > probe.y) { continue }
-    if probe.x < a.x + (b.x - a.x) * (probe.y - a.y) / (b.y - a.y) { inside = not inside }
-  }
-
-  inside
-}
-
 test "a normal leads into a lumpy part, and not out" (seed: u32, is_reversed: Bool) {
   outline = Outline(if is_reversed { blob(seed).reversed() } else { blob(seed) })
-  contacts = samples(outline)
+  contacts = samples(outline, 20)
   corners = contacts.map(contact => contact.point)
   for contact in contacts {
     expect contact.normal.length().is_near(1.0, 1e-15)
@@ -92,12 +74,12 @@ test "no sample of the outline is nearer than the nearest position" (seed: u32, 
   outline = Outline(blob(seed))
   target = point(F64(x), F64(y)) / 3.0
   distance = (outline.contact(outline.nearest(target)).point - target).length()
-  expect samples(outline).all(sample => distance <= (sample.point - target).length() + 1e-12)
+  expect samples(outline, 20).all(sample => distance <= (sample.point - target).length() + 1e-12)
 }
 
 test "a point of a thin part is found on its own side" {
   outline = Outline([point(0.0, 0.0), point(100.0, 0.0), point(97.0, 0.2), point(7.0, 0.2)])
-  for sample in samples(outline) {
+  for sample in samples(outline, 20) {
     expect (outline.contact(outline.nearest(sample.point)).point - sample.point).length() < 1e-6
   }
 }

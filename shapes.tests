@@ -1,7 +1,8 @@
-// Control points that several modules' tests share. All of them run counterclockwise.
+// Shapes and helpers that several modules' tests share. All of the shapes run counterclockwise.
 
 import math { tau }
 import random
+import ./outline { Contact, Outline, Position }
 import ./plane { Point }
 
 pub fn point(x: F64, y: F64) -> Point { Point { x, y } }
@@ -33,4 +34,86 @@ pub fn blob(seed: u32) -> List<Point> {
     angle = tau * (F64(i) + 0.6 * rng.float()) / F64(count)
     point(angle.cos(), angle.sin()) * (12.0 + 16.0 * rng.float())
   })
+}
+
+// A block 40 wide and 60 high, with a notch of this width that goes 50 down from its top.
+pub fn notched(width: F64) -> List<Point> {
+  (left, right) = (20.0 - width / 2.0, 20.0 + width / 2.0)
+  [
+    point(0.0, 0.0),
+    point(40.0, 0.0),
+    point(40.0, 60.0),
+    point(right, 60.0),
+    point(right, 10.0),
+    point(left, 10.0),
+    point(left, 60.0),
+    point(0.0, 60.0),
+  ]
+}
+
+// A U that is 40 wide and 60 high, with walls of this thickness.
+pub fn channel(wall: F64) -> List<Point> {
+  [
+    point(0.0, 0.0),
+    point(40.0, 0.0),
+    point(40.0, 60.0),
+    point(40.0 - wall, 60.0),
+    point(40.0 - wall, wall),
+    point(wall, wall),
+    point(wall, 60.0),
+    point(0.0, 60.0),
+  ]
+}
+
+// An L that is 100 wide and 60 high, with walls of this thickness.
+pub fn bracket(wall: F64) -> List<Point> {
+  [
+    point(0.0, 0.0),
+    point(100.0, 0.0),
+    point(100.0, wall),
+    point(wall, wall),
+    point(wall, 60.0),
+    point(0.0, 60.0),
+  ]
+}
+
+// Each edge keeps its corner, and gets up to three more points. Some of them have a twin that is as
+// little as a billionth of the edge away.
+pub fn scattered(corners: [Point], seed: u32) -> List<Point> {
+  var rng = random.new(seed), points = List<Point>()
+  for i, corner in corners {
+    var fractions: List<F64> = [0.0]
+    for _ in 0..rng.below(4) { fractions.push(F64(rng.between(1, 98)) / 100.0) }
+    for fraction in copy fractions {
+      if rng.below(4) == 0 { fractions.push(fraction + F64(0.1).powi(rng.between(3, 9))) }
+    }
+
+    edge = corners[(i + 1) % corners.size] - corner
+    for fraction in fractions.sorted_by(fraction => fraction) {
+      points.push(corner + edge * fraction)
+    }
+  }
+
+  points
+}
+
+pub fn samples(outline: Outline, per_segment: Size) -> List<Contact> {
+  List.filled_by(outline.segment_count() * per_segment, i => {
+    outline.contact(Position {
+      segment: i / per_segment,
+      fraction: F64(i % per_segment) / F64(per_segment),
+    })
+  })
+}
+
+// Counts the edges that a ray to the right of `probe` crosses.
+pub fn is_inside(corners: [Point], probe: Point) -> Bool {
+  var inside = false
+  for i, a in corners {
+    b = corners[(i + 1) % corners.size]
+    if (a.y > probe.y) == (b.y > probe.y) { continue }
+    if probe.x < a.x + (b.x - a.x) * (probe.y - a.y) / (b.y - a.y) { inside = not inside }
+  }
+
+  inside
 }
