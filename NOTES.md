@@ -15,9 +15,9 @@
 
 ## Other rules
 - Starting contacts that already hold are returned where they are.
-- Starting contacts at the same point, to within rounding, are refused, since there's no line between them. Rounding is 8 float epsilons (about 1.8e-15) of the outline's largest coordinate.
+- Starting contacts at the same point, to within rounding, are refused, since there's no line between them. Rounding is 8 float epsilons (about 1.8e-15) of the outline's largest coordinate, and never less than the smallest normal float (about 2.2e-308).
 - A control point that repeats the one before it, to within rounding, is left out, and so is a last point that repeats the first. Segment indexes count the points that are kept, and three must remain.
-- An outline is also rejected if a coordinate isn't finite, if its size would overflow, if it encloses no area, or if it has a spike of no width.
+- An outline is also rejected if a coordinate isn't finite, if its size or its points could overflow, if it encloses no area, or if it has a spike of no width.
 - The friction coefficient must be finite and at least 0. The smallest opening must be finite and from 0 up to the largest, which may be infinite.
 - Both stroke limits and the edge of the cone count as inside, with no tolerance. So a friction of 0, or a stroke whose limits are equal, often stalls within rounding of a grasp.
 - The jaws only squeeze. Contacts that would have to push outward, as on the walls of a slot, are outside the cone.

@@ -17,7 +17,7 @@ pub data Contact { position: Position, point: Point, normal: Point }
 pub type OutlineError =
   | too_few_points
   | not_finite(Int)      // The index of a point with a NaN or an infinity.
-  | too_large            // Distances along the outline would overflow.
+  | too_large            // Points or distances along the outline would overflow.
   | no_area              // There is no inside for the normals to point to.
   | doubles_back(Point)  // The tip of a spike with no width, which has no normal.
 
@@ -76,6 +76,10 @@ pub fn Outline.new(control_points: [Point]) -> Outline fails OutlineError {
   perimeter = distances[count]
   if not (perimeter * headroom).is_finite() { fail :too_large }
 
+  // No point of the curve is further than this from an axis.
+  reach = max(points[0].x.abs(), points[0].y.abs()) + perimeter
+  if not reach.is_finite() { fail :too_large }
+
   area = segments.sum(piece => piece.swept_area(points[0], scale: perimeter))
   if not area.is_finite() { fail :too_large }
   if area.abs() <= resolution / perimeter { fail :no_area }
@@ -97,16 +101,21 @@ pub fn Outline.new(control_points: [Point]) -> Outline fails OutlineError {
 const headroom = 64.0
 
 // Returns the distance below which these points differ only by rounding, as those that are computed
-// for angles of 0 and of a full turn do.
+// for angles of 0 and of a full turn do. Below the smallest normal float, a difference has too few
+// digits to give a direction.
 fn resolution_of(points: [Point]) -> F64 {
   claim if points.size > 0 and points.all(point => point.is_finite()) {
     is_resolution_of(result, points)
   }
 
-  var resolution = 0.0
+  var resolution = F64.smallest_normal()
   for i, point in points {
     invariant if points.all(each => each.is_finite()) {
-      if i == 0 { resolution == 0.0 } else { is_resolution_of(resolution, points[..i]) }
+      if i == 0 {
+        resolution == F64.smallest_normal()
+      } else {
+        is_resolution_of(resolution, points[..i])
+      }
     }
 
     resolution = max(resolution, max(point.x.abs(), point.y.abs()) * (8.0 * F64.epsilon()))

@@ -118,3 +118,29 @@ test "a nudge's derivatives match a short slide" (seed: u32, segment: Int) {
   expect (point(turning.x.d[0], turning.y.d[0]) - (ahead.normal - behind.normal) / 2e-7).length()
     < 1e-5
 }
+
+test "an outline whose curve would bulge past the largest float is rejected" {
+  edge = F64.max_value()
+  points = [point(edge, 0.0), point(edge - 1e305, 8e304), point(edge - 1e305, -1e305)]
+  way = each(point(1.0, 0.0), point(0.0, 1.0), point(-1.0, 0.0), point(0.0, -1.0))
+  expect Outline(points.map(p => way * p.x + way.turned_left() * p.y)) fails :too_large
+}
+
+test "points that are too close for floats to give a direction are repeats" {
+  // At a scale of 2e-323, a normal used to have a length of 1.08.
+  scale = each(2e-323, 1e-320)
+  expect Outline(triangle.map(corner => corner * scale)) fails :too_few_points
+}
+
+test "at any scale, an outline is rejected or has finite points and unit normals" (seed: u32) {
+  for power in [-1074, -1060, -1030, -1024, -1020, -1000, 0, 1000, 1008, 1012, 1018] {
+    outline = Outline(blob(seed).map(p => p * F64(1.0).ldexp(power))) catch _ {
+      expect power.abs() > 1000
+      continue
+    }
+
+    for contact in samples(outline, 4) {
+      expect contact.point.is_finite() and contact.normal.length().is_near(1.0, 1e-14)
+    }
+  }
+}

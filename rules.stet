@@ -21,7 +21,7 @@ pub spec fn is_resolution_of(resolution: F64, points: [Point]) -> Bool {
 }
 
 spec fn rounding_at(point: Point) -> F64 {
-  max(point.x.abs(), point.y.abs()) * (8.0 * F64.epsilon())
+  max(max(point.x.abs(), point.y.abs()) * (8.0 * F64.epsilon()), F64.smallest_normal())
 }
 
 pub spec fn distance(a: Contact, b: Contact) -> F64 {
