@@ -5,7 +5,7 @@ part proofs/outline
 import math { pi }
 import extra/dual { Elementary }
 import ./plane { Point, Vector }
-import ./rules { is_resolution_of }
+import ./rules { has_no_repeats, is_resolution_of }
 import ./segment { Segment }
 
 // A place on an outline. The segment may be any number, and wraps, so -1 is the last one.
@@ -54,6 +54,16 @@ pub type Outline {
 // the one before it is left out, and so is a last point that repeats the first.
 pub fn Outline.new(control_points: [Point]) -> Outline fails OutlineError {
   claim if control_points.size < 3 { fails :too_few_points }
+  claim if control_points.size >= 3 {
+    (fails :not_finite(_)) == control_points.any(point => not point.is_finite())
+  }
+
+  claim if fails :not_finite(i) { not control_points[i].is_finite() }
+
+  // Only a repeat is left out, so a caller's segment indexes mean what it expects.
+  claim if control_points.size >= 3 and has_no_repeats(control_points) {
+    not (fails :too_few_points) and if succeeds { identical(result.points, control_points) }
+  }
 
   if control_points.size < 3 { fail :too_few_points }
   if control_points.find_where(point => not point.is_finite()) is some(i) { fail :not_finite(i) }
@@ -127,11 +137,16 @@ fn resolution_of(points: [Point]) -> F64 {
 fn without_repeats(points: [Point]) -> List<Point> {
   claim if points.all(point => point.is_finite()) { result.all(point => point.is_finite()) }
   claim if points.all(point => point.is_finite()) { is_spread(result) }
+  claim if points.all(point => point.is_finite()) and has_no_repeats(points) {
+    identical(result, points)
+  }
 
   resolution = resolution_of(points)
   var kept = List<Point>()
-  for point in points {
+  spec is_clean = points.all(point => point.is_finite()) and has_no_repeats(points)
+  for i, point in points {
     invariant if resolution >= 0.0 { is_spread(kept) }
+    invariant if is_clean { identical(kept, points[..i]) }
 
     if kept.last() is some(last) and (point - last).length() <= resolution { continue }
     kept.push(point)
@@ -139,6 +154,7 @@ fn without_repeats(points: [Point]) -> List<Point> {
 
   while kept.size > 1 and (kept[kept.size - 1] - kept[0]).length() <= resolution {
     invariant if resolution >= 0.0 { is_spread(kept) }
+    invariant if is_clean { identical(kept, points) }
 
     _ = kept.pop()
   }

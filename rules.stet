@@ -20,13 +20,21 @@ pub spec fn is_resolution_of(resolution: F64, points: [Point]) -> Bool {
     and any point in points { rounding_at(point) == resolution }
 }
 
+// Each point is clear of the one before it, and the last is clear of the first.
+pub spec fn has_no_repeats(points: [Point]) -> Bool {
+  points.size > 0 and every point in points {
+    gap(points[0], points[points.size - 1]) > rounding_at(point)
+      and every i in 1..points.size { gap(points[i - 1], points[i]) > rounding_at(point) }
+  }
+}
+
+spec fn gap(a: Point, b: Point) -> F64 { (b.x - a.x).hypot(b.y - a.y) }
+
 spec fn rounding_at(point: Point) -> F64 {
   max(max(point.x.abs(), point.y.abs()) * (8.0 * F64.epsilon()), F64.smallest_normal())
 }
 
-pub spec fn distance(a: Contact, b: Contact) -> F64 {
-  (b.point.x - a.point.x).hypot(b.point.y - a.point.y)
-}
+pub spec fn distance(a: Contact, b: Contact) -> F64 { gap(a.point, b.point) }
 
 // The angle between a contact's normal and the line from it to the other contact.
 pub spec fn off_normal(contact: Contact, other: Contact) -> F64 {
