@@ -1,5 +1,5 @@
 import ./outline { Position }
-import ./shapes { ellipse, point, polygon }
+import ./shapes { blob, ellipse, point, polygon }
 
 fn place(outline: Outline, gripper: Gripper, first: Int, second: Int) -> Placement {
   gripper.place(
@@ -38,6 +38,23 @@ test "contacts travel most of the way along a needle without crawling" {
     )
 
     expect gripper.holds(descend(outline, gripper, start, inset: 0.5))
+  }
+}
+
+test "the height falls at each step that makes progress, so it never cuts the steps short" (
+  seed: u32,
+  first: u8,
+) {
+  outline = Outline(blob(seed))
+  gripper = Gripper { friction: 0.01, min_opening: 30.0, max_opening: 31.0 }
+  start = place(outline, gripper, first, Int(first) + 3)
+  aim = Aim(gripper, 0.5)
+  var descent = Descent { aim, placement: start, objective: Objective(outline, start, aim) }
+  while descent.stepped(outline, gripper) is some(next) {
+    if gripper.holds(next.placement) or next.has_stalled_since(descent) { break }
+
+    expect next.height() < descent.height()
+    descent = next
   }
 }
 

@@ -1,5 +1,5 @@
 import random
-import ./shapes { blob, ellipse, point, polygon }
+import ./shapes { blob, channel, ellipse, notched, point, polygon, scattered }
 
 const pads = Gripper { friction: 0.3, min_opening: 10.0, max_opening: 50.0 }
 
@@ -175,6 +175,26 @@ test "a grasp that is known to exist is found from nearby" {
   expect tried > 500
 }
 
+test "four in five rough starts on a lumpy part reach a narrow cone" {
+  var rng = random.new(2), found = 0
+  for seed in 0..300 {
+    outline = Outline(blob(u32(seed)))
+    first = Position { segment: rng.below(1000), fraction: rng.float() }
+    second = outline.slide(outline.contact(first), 0.4 + 0.2 * rng.float()).position
+    _ = refine(outline, first, second, Gripper {
+      friction: 0.02,
+      min_opening: 0.0,
+      max_opening: 99.0,
+    }) catch Stall(_) {
+      continue
+    }
+
+    found += 1
+  }
+
+  expect found >= 240
+}
+
 test "contacts travel along a wedge that barely holds, to a narrow stroke" {
   (min_opening, max_opening) = each((60.0, 60.001), (180.0, 180.001))
   grasp = refine(wedge(), at(18), at(97), Gripper { friction: 0.251, min_opening, max_opening })
@@ -224,6 +244,19 @@ test "any floats get a refusal, or an answer with finite numbers" (
     min_opening: min(a.abs(), b.abs()),
     max_opening: max(a.abs(), b.abs()),
   })
+}
+
+test "so do notched and thin parts with very unevenly spaced points" (
+  seed: u32,
+  first: Position,
+  second: Position,
+  least: Percent,
+) {
+  gripper = Gripper { ..pads, min_opening: F64(least) / 2.0 }
+  for corners in [notched(0.5), channel(0.5)] {
+    expect Outline(scattered(corners, seed)) succeeds
+    expect_sound_answer(scattered(corners, seed), first, second, gripper)
+  }
 }
 
 type Cell = Int where 0 <= it <= 4

@@ -130,6 +130,21 @@ test "the walls of a notch are never a grasp, but the sides of its block are" {
   expect grasp.first.normal == point(1.0, 0.0) and grasp.second.normal == point(-1.0, 0.0)
 }
 
+test "a figure of eight has its normals pointing into its larger loop" {
+  points = [
+    point(0.0, -1.0),
+    point(6.0, 1.0),
+    point(7.0, 0.0),
+    point(6.0, -1.0),
+    point(0.0, 1.0),
+    point(-9.0, 9.0),
+    point(-18.0, 0.0),
+    point(-9.0, -9.0),
+  ]
+  outline = Outline(if each(false, true) { points.reversed() } else { points })
+  expect outline.contact(outline.nearest(point(-19.0, 0.0))).normal.x > 0.999
+}
+
 test "a small loop in a scan doesn't turn the rest of the part inside out" {
   var points = ellipse(30.0, 20.0, 48)
   for start in [4, 16, 28][..each(1..=3)] {

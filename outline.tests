@@ -21,6 +21,12 @@ test "points that make no outline are rejected" {
   _ = Outline(spiked) catch e { expect e == :doubles_back(point(9.0, 0.0)) }
 }
 
+test "a spike is rejected if only rounding gives it any width" {
+  [a, b, c] = triangle
+  expect Outline([a, b, point(9.0, 0.0), point(4.0, 4e-15), c]) fails :doubles_back(_)
+  expect Outline([a, b, point(9.0, 0.0), point(4.0, 1e-12), c]) succeeds
+}
+
 test "repeated points are left out" {
   [a, b, c] = triangle
   expect Outline([a, b, b, c, a]).points == [a, b, c]

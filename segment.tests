@@ -17,17 +17,31 @@ fn blend(a: Point, b: Point, a_time: F64, b_time: F64, time: F64) -> Point {
   (a * (b_time - time) + b * (time - a_time)) / (b_time - a_time)
 }
 
-test "points and velocities match the textbook spline" (corners: [(Coordinate, Coordinate); 4]) {
-  // Each point is nudged by a different amount, so that no two are the same.
+// Each point is nudged by a different amount, so that no two are the same.
+fn points_at(corners: [(Coordinate, Coordinate); 4]) -> [Point; 4] {
   var points = [Point { x: 0.0, y: 0.0 }; 4]
   for i, (x, y) in corners { points[i] = Point { x: F64(x) + F64(i) / 8.0, y: F64(y) } }
+  points
+}
 
+test "points and velocities match the textbook spline" (corners: [(Coordinate, Coordinate); 4]) {
+  points = points_at(corners)
   segment = Segment(points[0], points[1], points[2], points[3])
   for fraction in [0.0, 0.2, 0.5, 0.9, 1.0] {
     expect (segment.point(fraction) - textbook_point(points, fraction)).length() < 1e-10
 
     change = textbook_point(points, fraction + 1e-5) - textbook_point(points, fraction - 1e-5)
     expect (segment.velocity(fraction) - change / 2e-5).length() < 1e-5
+  }
+}
+
+test "no point of a segment is nearer than its least distance" (
+  corners: [(Coordinate, Coordinate); 4],
+) {
+  points = points_at(corners)
+  segment = Segment(points[0], points[1], points[2], points[3])
+  for i in 0..=20 {
+    expect segment.least_distance(segment.point(F64(i) / 20.0)) <= 0.0
   }
 }
 
