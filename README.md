@@ -43,23 +43,39 @@ This prints `open to 39.2, with 6.6 degrees to spare`. demo/main.stet tries thre
 | `Grasp` | The contacts `first` and `second`, the `opening` between them, and the `margin`: the angle in radians that the worse contact has left inside its cone. |
 | `Stall` | The `limit`, which is `:friction_cone` or `:stroke`, and the `nearest` miss, with the same fields as a grasp. |
 
-- **The curve is smooth.** It's a centripetal Catmull-Rom spline, so four corners make a rounded shape and not a rectangle. Put points along an edge to keep it straight. The curve shouldn't cross itself.
+- **The curve is smooth.** It's a centripetal Catmull-Rom spline, so four corners make a rounded shape and not a rectangle. Put points along an edge to keep it straight. Along a thin wall or a narrow notch, put them close together, or the curve may bulge across the gap and cross itself. That isn't rejected, but an opening that is measured there won't be the part's.
 - **The search is local.** A stall doesn't mean that the part has no grasp, so try other starting contacts. Ripples in a noisy scan can trap the contacts, so smooth it first.
 - **It stops at the first grasp that holds,** so the margin may be small. For a safety factor, pass less friction than you have.
 
 `refine` typically takes under 0.2 ms, even with a million control points. Making that outline takes about 0.25 s, and `nearest` on it 0.1 s.
 
 ## What's proved
-The first two rules are checked on every call, and it's proved that no grasp is returned without passing. The angles and distances are those that 64-bit floats give.
+The angles and distances are those that 64-bit floats give. Two points are "the same" if they're within rounding, which NOTES.md defines.
+
+These two rules are checked on every call, and it's proved that no grasp is returned without passing:
 - At each contact of a grasp, the angle between the normal and the line to the other contact is within the friction angle.
 - A grasp's opening lies between the two stroke limits.
-- A grasp's opening and margin are those of its two contacts, and each contact is the one that `outline.contact` gives for its position.
+
+These are proved for every input:
+- A grasp's opening and margin are those of its two contacts, and each contact is the one that `outline.contact` gives for its position. So are a stall's.
+- `refine` refuses its input exactly when the friction or the stroke is bad, or the starting contacts are at the same point, and it gives the right reason. Any other input gets a grasp or a stall.
+- Starting contacts that already hold, and aren't at the same point, are returned where they are.
+- A stall names the friction cone only if neither its contacts nor the starting ones are inside it, and its margin is then no worse than the start's. It names the stroke only if its contacts are inside the cone and their opening doesn't fit.
 - Every segment index that the package returns is from zero up to, but not including, the number of segments.
-- An outline with fewer than three control points is rejected.
-- A stall names the friction cone only if its contacts are outside it. It names the stroke only if they're inside the cone and their opening doesn't fit.
+- An outline with fewer than three control points is rejected, and so is one with a coordinate that isn't finite. If an outline is accepted and no point repeats its neighbor, every point is kept, in order.
+- Every call ends. Each step checks that the cost, or else the damping, has fallen, and the steps stop if it hasn't.
+- Nothing in the package panics. Two mistakes of a caller's are checked at run time, and do panic: a fraction outside 0 to 1, and a point for `nearest` that isn't finite.
+
+The proofs stop here:
+- They take the points and normals that `outline.contact` gives, and say nothing of whether those are right.
+- They would allow a stall from any start that doesn't already hold.
+- They would allow any outline to be rejected as too large, as having no area or as doubling back.
+- They put no useful limit on time. On a part that is a billion times longer than it's wide, a call can take seconds.
 
 ## What's only tested
-- That the curve matches the textbook spline, that its normals point into the part, and that `nearest` finds the nearest position.
+- That the curve matches the textbook spline, that its points and normals are finite, and that `nearest` finds the nearest position.
+- That the normals point into the part, listed either way round. The tests have round and lumpy parts, deep notches, thin walls, slivers, and points whose spacing varies a billionfold. Where the curve crosses itself, they take the part to be what straight lines through the points enclose.
 - That a grasp obeys Coulomb's law of friction, and that its margin matches normals which are measured from the curve.
-- That the gradient is right, that the steps end, and that they find a grasp when one is near.
-- That bad numbers and degenerate outlines are refused without a panic. Indexes are checked at run time, and a fraction outside 0 to 1, or a point for `nearest` that isn't finite, does panic.
+- That the gradient is right, and that the steps find a grasp when one is near.
+- That the end of a segment and the start of the next count as the same point.
+- That repeated points are left out, that degenerate outlines are rejected, and that sound ones are accepted.
