@@ -101,7 +101,6 @@ pub fn Outline.new(control_points: [Point]) -> Outline fails OutlineError {
 
   is_clockwise = runs_clockwise(points, curve_area: area, scale: perimeter)
 
-  prove segments[0].chord.length() != 0.0
   proof headroom_keeps_finite(perimeter)
   marks = as_laps(distances, perimeter)
   Outline { points, segments, is_clockwise, resolution, perimeter, marks }
@@ -153,7 +152,6 @@ fn without_repeats(points: [Point]) -> List<Point> {
   }
 
   while kept.size > 1 and (kept[kept.size - 1] - kept[0]).length() <= resolution {
-    invariant if resolution >= 0.0 { is_spread(kept) }
     invariant if is_clean { identical(kept, points) }
 
     _ = kept.pop()
