@@ -1,7 +1,7 @@
 // Slides two contacts by gradient steps until a gripper holds them, or the steps stall.
 
 import ./gripper { Gripper, Placement }
-import ./objective { Aim, Objective, Pair }
+import ./objective { Aim, Objective, Pair, Side }
 import ./outline { Outline }
 
 // No step is longer than this many laps, so that the contacts follow the outline and don't leap to
@@ -23,6 +23,9 @@ const least_damping = 1e-12
 // Each try at a step quadruples the damping, so after this many, even the least has overflowed.
 const most_tries = 532
 
+// Steps that haven't arrived after this many may be crawling.
+const patience = 64
+
 type Descent { aim: Aim, placement: Placement, objective: Objective, damping: F64 = first_damping }
 
 // Returns the first placement that the gripper holds, or else the one where the steps stalled.
@@ -31,12 +34,15 @@ pub fn descend(outline: Outline, gripper: Gripper, start: Placement, inset: F64)
 
   aim = Aim(gripper, inset)
   var descent = Descent { aim, placement: start, objective: Objective(outline, start, aim) }
-  var height = descent.height()
+  var height = descent.height(), steps = 0
   while not gripper.holds(descent.placement) {
     decreases (height.0, height.1)
 
     before = descent
     descent = before.stepped(outline, gripper) else break
+    steps = (steps + 1) % patience
+    if steps == 0 { descent = descent.stepped_singly(outline, gripper) }
+
     next_height = descent.height()
     if next_height >= height or descent.has_stalled_since(before) { break }
 
@@ -80,6 +86,24 @@ fn Descent.stepped(self, outline: Outline, gripper: Gripper) -> Descent? {
   }
 
   none
+}
+
+// Gives each contact a step of its own. One that sits on a very sharp bend needs so much damping
+// that the other hardly moves when they step together.
+fn Descent.stepped_singly(self, outline: Outline, gripper: Gripper) -> Descent {
+  claim if @placement.is_on(outline, gripper) { result.placement.is_on(outline, gripper) }
+
+  var best = self
+  for side in Side.all {
+    if gripper.holds(best.placement) { break }
+
+    alone = Descent { ..best, objective: best.objective.sliding_only(side), damping: first_damping }
+    if alone.stepped(outline, gripper) is some(next) {
+      best = Descent { ..next, damping: @damping }
+    }
+  }
+
+  best
 }
 
 // Returns a step in the same direction that is no longer than `longest_step`.

@@ -276,3 +276,21 @@ test "so do outlines that cross, touch and repeat themselves" (
 
   expect_sound_answer(cells.map(((x, y)) => point(F64(x), F64(y))), at(first), at(second), gripper)
 }
+
+test "a contact on a very sharp bend doesn't hold the other one back" {
+  // When the contacts only stepped together, each of these calls took a million steps or more.
+  set_time_limit(5s)
+
+  (seed, first, second, min_opening) = each(
+    (26, Position { segment: 7, fraction: 1e-9 }, at(1), 6.0),
+    (
+      299,
+      Position { segment: 7, fraction: 0.6037409403555377 },
+      Position { segment: 0, fraction: 0.2690558181213585 },
+      29.0,
+    ),
+  )
+
+  outline = Outline(scattered(channel(0.5), u32(seed)))
+  expect refine(outline, first, second, Gripper { ..pads, min_opening }) fails Stall { .. }
+}

@@ -12,6 +12,8 @@ pub fn Pair.dot(self, other: Pair) -> F64 { @first * other.first + @second * oth
 
 pub fn Pair.largest(self) -> F64 { max(@first.abs(), @second.abs()) }
 
+pub type Side = first | second
+
 // A number, with its derivatives with respect to sliding the first contact and the second.
 type Sloped = Dual<F64, 2>
 
@@ -110,4 +112,19 @@ pub fn Objective.step(self, damping: F64) -> Pair? {
   drag = damping * (@curvature.first + @curvature.second)
   step = (@curvature + Stiffness { first: drag, second: drag }).solve(-@gradient)
   if step.first.is_finite() and step.second.is_finite() { step } else { none }
+}
+
+// Returns this objective with one contact held still, so that its steps slide only the other.
+pub fn Objective.sliding_only(self, side: Side) -> Objective {
+  Objective {
+    cost: @cost,
+    gradient: match side {
+      :first => Pair { ..@gradient, second: 0.0 }
+      :second => Pair { ..@gradient, first: 0.0 }
+    },
+    curvature: match side {
+      :first => Stiffness { first: @curvature.first }
+      :second => Stiffness { second: @curvature.second }
+    },
+  }
 }
