@@ -3,7 +3,7 @@
 ## Open questions
 - **Should the steps go on once a grasp holds, to widen its margin?** SPEC.md says "until", so they stop at the first grasp that holds, and its margin may be small.
 - **Which limit is named when either could be blamed?** The stroke, if the steps found contacts inside the friction cone, and otherwise the cone.
-- **Should an outline that crosses itself be rejected?** It's accepted, so that one small loop in a scan doesn't cost the whole part. The curve also crosses itself where it bulges through a thin wall or across a narrow notch, which is usual if the points there are much further apart than the gap. If straight lines through the points don't cross, inward is the side on which they have the part, so rule 3 holds for that part and not for the curve's loops. If the lines and the curve both cross, inward is the side on which most of the area lies, or where their areas disagree, the side that they turn toward. That's the wrong side along a loop that winds the other way.
+- **Should an outline that crosses itself be rejected?** It's accepted, so that one small loop in a scan doesn't cost the whole part, and only a grasp on a loop is refused. The curve also crosses itself where it bulges through a thin wall or across a narrow notch, which is usual if the points there are much further apart than the gap. Near the crossing, an opening can be far from the part's, and a stall's contacts may be on the loop.
 
 ## Rules that must always hold
 1. A grasp that I'm given won't slip: at each contact, the angle between the inward normal and the line to the other contact is within the friction angle.
@@ -12,12 +12,15 @@
 4. A contact's segment index is always from zero up to, but not including, the number of segments.
 5. An outline with fewer than three control points is rejected.
 6. When the steps stall, the limit that I'm told of is one that the contacts really miss.
+7. Neither jaw of a grasp that I'm given is inside my part, even if its outline crosses itself.
 
 ## Other rules
-- Starting contacts that already hold are returned where they are.
+- Starting contacts that already hold are returned where they are, unless one is on a loop.
 - Starting contacts at the same point, to within rounding, are refused, since there's no line between them. Rounding is 8 float epsilons (about 1.8e-15) of the outline's largest coordinate, and never less than the smallest normal float (about 2.2e-308).
 - A control point that repeats the one before it, to within rounding, is left out, and so is a last point that repeats the first. Segment indexes count the points that are kept, and three must remain.
 - An outline is also rejected if a coordinate isn't finite, if its size or its points could overflow, if it encloses no area, or if it has a spike of no width.
+- If an outline crosses itself, and straight lines through its points don't, inward is the side on which they have the part. If both cross, it's the side on which most of the area lies, or where their areas disagree, the side that they turn toward. Along a loop that winds the other way, `contact` then gives a normal that points out.
+- If the steps end with a contact that the curve buries in the part, or on a loop that winds the other way, `refine` fails with `OnLoop` and doesn't search further. The faces of a thin wall that bulge through each other don't count as a loop, so long as the straight line between the two control points is on the part's outside and no other crosses it.
 - The friction coefficient must be finite and at least 0. The smallest opening must be finite and from 0 up to the largest, which may be infinite.
 - Both stroke limits and the edge of the cone count as inside, with no tolerance. So a friction of 0, or a stroke whose limits are equal, often stalls within rounding of a grasp.
 - The jaws only squeeze. Contacts that would have to push outward, as on the walls of a slot, are outside the cone.

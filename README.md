@@ -39,11 +39,12 @@ This prints `open to 39.2, with 6.6 degrees to spare`. demo/main.stet tries thre
 | `Position { segment, fraction }` | A place on the outline. Segment i starts at `outline.points[i]`, any index wraps, and the fraction is from 0 to 1. |
 | `outline.nearest(point)` | The position nearest to a finite point. |
 | `outline.contact(position)` | The `Contact` there: its wrapped `position`, its `point` and its inward unit `normal`. |
-| `refine(outline, first, second, gripper)` | Returns a `Grasp`, or fails with a `Stall`. Bad input fails with a `GripperError` or `SameStart`. |
+| `refine(outline, first, second, gripper)` | Returns a `Grasp`, or fails with a `Stall` or an `OnLoop`. Bad input fails with a `GripperError` or `SameStart`. |
 | `Grasp` | The contacts `first` and `second`, the `opening` between them, and the `margin`: the angle in radians that the worse contact has left inside its cone. |
 | `Stall` | The `limit`, which is `:friction_cone` or `:stroke`, and the `nearest` miss, with the same fields as a grasp. |
+| `OnLoop` | The steps ended on a loop where the outline crosses itself, so a jaw at its `contact` would be inside the part. Mend the outline there, or try other starting contacts. |
 
-- **The curve is smooth.** It's a centripetal Catmull-Rom spline, so four corners make a rounded shape and not a rectangle. Put points along an edge to keep it straight. Along a thin wall or a narrow notch, put them close together, or the curve may bulge across the gap and cross itself. That isn't rejected, but an opening that is measured there won't be the part's.
+- **The curve is smooth.** It's a centripetal Catmull-Rom spline, so four corners make a rounded shape and not a rectangle. Put points along an edge to keep it straight. Along a thin wall or a narrow notch, put them close together, or the curve may bulge across the gap and cross itself. That isn't rejected, but near the crossing you may get an `OnLoop`, or an opening that isn't the part's.
 - **The search is local.** A stall doesn't mean that the part has no grasp, so try other starting contacts. Ripples in a noisy scan can trap the contacts, so smooth it first.
 - **It stops at the first grasp that holds,** so the margin may be small. For a safety factor, pass less friction than you have.
 
@@ -52,14 +53,15 @@ This prints `open to 39.2, with 6.6 degrees to spare`. demo/main.stet tries thre
 ## What's proved
 The angles and distances are those that 64-bit floats give. Two points are "the same" if they're within rounding, which NOTES.md defines.
 
-These two rules are checked on every call, and it's proved that no grasp is returned without passing:
+These three rules are checked on every call, and it's proved that no grasp is returned without passing:
 - At each contact of a grasp, the angle between the normal and the line to the other contact is within the friction angle.
 - A grasp's opening lies between the two stroke limits.
+- Neither contact of a grasp is found to be on a loop. Finding loops is only tested.
 
 These are proved for every input:
 - A grasp's opening and margin are those of its two contacts, and each contact is the one that `outline.contact` gives for its position. So are a stall's.
-- `refine` refuses its input exactly when the friction or the stroke is bad, or the starting contacts are at the same point, and it gives the right reason. Any other input gets a grasp or a stall.
-- Starting contacts that already hold, and aren't at the same point, are returned where they are.
+- `refine` refuses its input exactly when the friction or the stroke is bad, or the starting contacts are at the same point, and it gives the right reason. Any other input gets a grasp, a stall or an `OnLoop`, whose contact was found to be on a loop.
+- Starting contacts that already hold, and aren't at the same point or on a loop, are returned where they are.
 - A stall names the friction cone only if neither its contacts nor the starting ones are inside it, and its margin is then no worse than the start's. It names the stroke only if its contacts are inside the cone and their opening doesn't fit.
 - Every segment index that the package returns is from zero up to, but not including, the number of segments.
 - An outline with fewer than three control points is rejected, and so is one with a coordinate that isn't finite. If an outline is accepted and no point repeats its neighbor, every point is kept, in order.
@@ -75,6 +77,7 @@ The proofs stop here:
 ## What's only tested
 - That the curve matches the textbook spline, that its points and normals are finite, and that `nearest` finds the nearest position.
 - That the normals point into the part, listed either way round. The tests have round and lumpy parts, deep notches, thin walls, slivers, and points whose spacing varies a billionfold. Where the curve crosses itself, they take the part to be what straight lines through the points enclose.
+- That both jaws of a grasp are outside the part, on tangled outlines and in slots that the curve closes, and that sound parts and thin walls get no `OnLoop`.
 - That a grasp obeys Coulomb's law of friction, and that its margin matches normals which are measured from the curve.
 - That the gradient is right, and that the steps find a grasp when one is near.
 - That the end of a segment and the start of the next count as the same point.

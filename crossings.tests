@@ -1,10 +1,11 @@
 // Tests that a grasp is on the part's surface, even where the outline crosses itself.
 
 import random
-import ./grasp { Gripper, refine }
+import ./grasp { Gripper, OnLoop, refine }
 import ./outline { Contact, Outline, Position }
-import ./plane { Point }
-import ./shapes { ellipse, notched, point, samples, scattered }
+import ./shapes {
+  blob, channel, ellipse, notched, point, polygon, samples, scattered, tangled, turns_round,
+}
 
 const pads = Gripper { friction: 0.3, min_opening: 0.0, max_opening: 100.0 }
 
@@ -12,7 +13,7 @@ test "the walls of a slot aren't a grasp where the curve bulges across it" {
   // The curve's two walls pass through each other, so that their normals meet.
   outline = Outline(if each(false, true) { notched(2.0).reversed() } else { notched(2.0) })
   (left, right) = (outline.nearest(point(19.0, 35.0)), outline.nearest(point(21.0, 35.0)))
-  expect refine(outline, left, right, pads) fails _
+  expect refine(outline, left, right, pads) fails OnLoop { .. }
 }
 
 test "a loop that winds the other way isn't gripped from inside" {
@@ -29,7 +30,7 @@ test "a loop that winds the other way isn't gripped from inside" {
 
   // The first contact is on the small loop's near side, and its normal points out of that loop.
   (near, far) = (outline.nearest(point(2.0, 1.5)), outline.nearest(point(-9.0, 9.0)))
-  expect refine(outline, near, far, Gripper { ..pads, friction: 1.5 }) fails _
+  expect refine(outline, near, far, Gripper { ..pads, friction: 1.5 }) fails OnLoop { .. }
 }
 
 // Counts the times that the curve winds round a point just behind a contact, where the jaw is. It
@@ -42,28 +43,6 @@ fn turns_behind(contact: Contact, fine: [Contact]) -> Int {
     corners[..at] + [contact.point] + corners[at..],
     contact.point - contact.normal * 1e-9,
   )
-}
-
-// Counts the edges that a ray to the right of `probe` crosses upward, less those that go down.
-fn turns_round(corners: [Point], probe: Point) -> Int {
-  var turns = 0
-  for i, a in corners {
-    b = corners[(i + 1) % corners.size]
-    if (a.y > probe.y) == (b.y > probe.y) { continue }
-    if probe.x < a.x + (b.x - a.x) * (probe.y - a.y) / (b.y - a.y) {
-      turns += if b.y > a.y { 1 } else { -1 }
-    }
-  }
-
-  turns
-}
-
-// An oval with two of its points listed in each other's place.
-fn tangled(seed: u32) -> List<Point> {
-  var rng = random.new(seed), points = ellipse(30.0, 20.0, rng.between(8, 24))
-  first = rng.below(points.size - 3)
-  points.swap(first, first + rng.between(1, 3))
-  points
 }
 
 test "both jaws of a grasp are outside the part, however its outline crosses itself" {
@@ -83,4 +62,34 @@ test "both jaws of a grasp are outside the part, however its outline crosses its
   }
 
   expect found > 1000
+}
+
+test "the failure says where the loop is" {
+  outline = Outline(notched(2.0))
+  (left, right) = (outline.nearest(point(19.0, 35.0)), outline.nearest(point(21.0, 35.0)))
+  _ = refine(outline, left, right, pads) catch OnLoop(e) {
+    expect e.contact.position.segment == 3 and (e.contact.point - point(20.0, 35.0)).length() < 1.0
+    expect "{e}".ends_with(") is on a loop where the outline crosses itself")
+  }
+}
+
+fn is_all_surface(outline: Outline) -> Bool {
+  samples(outline, 3).all(contact => outline.is_on_surface(contact))
+}
+
+test "all of a lumpy part is its surface, whatever its unit, place and direction" {
+  scale = each(1e-290, 1.0, 1e290)
+  shift = point(each(0.0, 1e9), 0.0)
+  points = blob(u32(each(0..20))).map(p => (p + shift) * scale)
+  expect is_all_surface(Outline(points)) and is_all_surface(Outline(points.reversed()))
+}
+
+test "so is all of a sliver, a narrow slot, and a wall that the curve bulges through" {
+  points = each(
+    polygon([point(0.0, 0.0), point(100.0, 0.0), point(100.0, 1e-7), point(0.0, 1e-7)], 7),
+    polygon(notched(0.5), 24),
+    channel(1.0),
+  )
+
+  expect is_all_surface(Outline(points))
 }

@@ -56,10 +56,20 @@ SameStart is Shown {
   fn text(self) -> Text { "the two starting contacts are at the same point" }
 }
 
+// The steps ended on a loop where the outline crosses itself, so that a jaw at `contact` would be
+// inside the part. Other starting contacts may still find a grasp.
+pub data OnLoop { contact: Contact }
+
+OnLoop is Shown {
+  fn text(self) -> Text {
+    "({@contact.point.x}, {@contact.point.y}) is on a loop where the outline crosses itself"
+  }
+}
+
 // Slides two rough contacts along the outline, and returns the first grasp that holds. The search
 // is local, so after a Stall, other starting contacts may still find one.
 pub fn refine(outline: Outline, first: Position, second: Position, gripper: Gripper) -> Grasp
-    fails Stall | SameStart | GripperError {
+    fails Stall | OnLoop | SameStart | GripperError {
   spec first_start = outline.contact(first)
   spec second_start = outline.contact(second)
   spec start_margin = margin(first_start, second_start, gripper.friction)
@@ -67,7 +77,7 @@ pub fn refine(outline: Outline, first: Position, second: Position, gripper: Grip
     is_friction(gripper.friction) and is_stroke(gripper.min_opening, gripper.max_opening)
   spec is_apart = not is_one_point(outline, first_start, second_start)
 
-  // Bad input is refused for its own reason, and good input always gets a grasp or a stall.
+  // Bad input is refused for its own reason, and good input is always searched.
   claim (fails :bad_friction) == not is_friction(gripper.friction)
   claim (fails :bad_stroke) == (is_friction(gripper.friction) and not is_usable)
   claim (fails SameStart {}) == (is_usable and not is_apart)
@@ -75,6 +85,8 @@ pub fn refine(outline: Outline, first: Position, second: Position, gripper: Grip
   // Starting contacts that already hold are returned where they are.
   claim if is_usable
       and is_apart
+      and outline.is_on_surface(first_start)
+      and outline.is_on_surface(second_start)
       and start_margin >= 0.0
       and gripper.min_opening <= distance(first_start, second_start) <= gripper.max_opening {
     succeeds and identical(result.first, first_start) and identical(result.second, second_start)
@@ -87,11 +99,16 @@ pub fn refine(outline: Outline, first: Position, second: Position, gripper: Grip
 
   claim if succeeds { gripper.min_opening <= result.opening <= gripper.max_opening }
   claim if succeeds { outline.has(result.first) and outline.has(result.second) }
+  claim if succeeds {
+    outline.is_on_surface(result.first) and outline.is_on_surface(result.second)
+  }
+
   claim if succeeds { result.opening == distance(result.first, result.second) }
   claim if succeeds {
     result.margin == margin(result.first, result.second, gripper.friction)
   }
 
+  claim if fails OnLoop { contact } { outline.has(contact) and not outline.is_on_surface(contact) }
   claim if fails Stall { nearest, .. } { nearest.is_on(outline, gripper) }
 
   // The limit that a stall names is one that its contacts really miss.
@@ -122,6 +139,8 @@ pub fn refine(outline: Outline, first: Position, second: Position, gripper: Grip
   found = search(outline, gripper, start)
   if not found.is_in_cone() { fail Stall { limit: :friction_cone, nearest: found } }
   if not gripper.fits(found.opening) { fail Stall { limit: :stroke, nearest: found } }
+  if not outline.is_on_surface(found.first) { fail OnLoop { contact: found.first } }
+  if not outline.is_on_surface(found.second) { fail OnLoop { contact: found.second } }
 
   proof margin_is_exact(
     gripper.friction.atan(),

@@ -2,7 +2,7 @@
 
 part proofs/outline
 
-import math { pi }
+import math { pi, tau }
 import extra/dual { Elementary }
 import ./plane { Point, Vector }
 import ./rules { has_no_repeats, is_resolution_of }
@@ -249,6 +249,53 @@ pub fn Outline.contact(self, position: Position) -> Contact {
 // start of the next.
 internal fn Outline.is_same_point(self, a: Point, b: Point) -> Bool {
   (b - a).length() <= @resolution
+}
+
+// A point that is this many times the resolution from the curve is clear of its rounding.
+const clearance = 16.0
+
+// Says whether a jaw at this contact is outside the part. It always is, unless the curve crosses
+// itself, which can bury a contact in the part or put it on a loop that is inside out.
+internal fn Outline.is_on_surface(self, contact: Contact) -> Bool {
+  backward = contact.normal * (-clearance * @resolution)
+  layers = @layers_at(contact.point + backward, detail: @resolution)
+  if layers == 0.0 { return true }
+
+  // A thin wall is also inside out where one face bulges through the other. But its chords don't
+  // cross, and its normals still point into what they enclose.
+  layers < 0.0 and @is_chord_on_surface(@segments[@segment_at(contact.position)], backward)
+}
+
+// Says whether a whole chord is on the outside of what the chords enclose.
+fn Outline.is_chord_on_surface(self, piece: Segment, backward: Point) -> Bool {
+  @layers_at(piece.start + piece.chord / 2.0 + backward, detail: F64.infinity()) == 0.0
+    and not @segments.any(other => {
+      piece.straddles(other, @resolution) and other.straddles(piece, @resolution)
+    })
+}
+
+// Returns how many times the curve winds round a point: 0 outside the part, 1 inside it, and -1 in
+// a loop that runs the other way. With an infinite `detail`, it follows the chords instead.
+fn Outline.layers_at(self, probe: Point, detail: F64) -> F64 {
+  count = @points.size
+  var angle = 0.0, at = 0
+  while at < count {
+    decreases count - at
+
+    // Segments that are too short to reach the probe sweep what a straight line across them does.
+    // Skipping them keeps this quick on an outline with many points.
+    harmless = @marks[at] + (@points[at] - probe).length() / @perimeter / 2.0
+    next = @marks.partition_point(mark => mark <= harmless) - 1
+    if next > at {
+      angle += probe.angle_along(@points[at], @points[next % count])
+      at = next
+    } else {
+      angle += @segments[at].swept_angle(probe, detail)
+      at += 1
+    }
+  }
+
+  (angle / if @is_clockwise { -tau } else { tau }).round()
 }
 
 // Says that a contact has the outline's own point and normal, at a position that is in range.

@@ -1,6 +1,6 @@
 import math { tau }
 import extra/dual { Dual }
-import ./shapes { blob, ellipse, is_inside, point, samples }
+import ./shapes { blob, ellipse, is_inside, point, samples, tangled, turns_round }
 
 const triangle = [point(0.0, 0.0), point(4.0, 0.0), point(0.0, 3.0)]
 
@@ -147,6 +147,21 @@ test "at any scale, an outline is rejected or has finite points and unit normals
 
     for contact in samples(outline, 4) {
       expect contact.point.is_finite() and contact.normal.length().is_near(1.0, 1e-14)
+    }
+  }
+}
+
+test "the layers at a point are the turns that a ray from it counts" {
+  depth = each(-0.01, 0.01, 3.0)
+  for seed in u32(0)..20 {
+    outline = Outline(tangled(seed))
+    curve = samples(outline, 200).map(contact => contact.point)
+    way = if outline.is_clockwise { -1.0 } else { 1.0 }
+    for contact in samples(outline, 2) {
+      probe = contact.point + contact.normal * depth
+      expect outline.layers_at(probe, outline.resolution) == way * F64(turns_round(curve, probe))
+      expect outline.layers_at(probe, F64.infinity())
+        == way * F64(turns_round(outline.points, probe))
     }
   }
 }

@@ -23,6 +23,11 @@ pub fn Vector.angle_to<T: Elementary>(self, other: Vector<T>) -> T {
   @cross(other).atan2(@dot(other))
 }
 
+// Returns the angle through which a ray from this point turns, as it follows a straight line.
+pub fn Vector.angle_along<T: Elementary>(self, start: Vector<T>, end: Vector<T>) -> T {
+  (start - self).unit().angle_to((end - self).unit())
+}
+
 // Returns this vector after a quarter turn counterclockwise.
 pub fn Vector.turned_left(self) -> Vector<T> { Vector { x: -@y, y: @x } }
 

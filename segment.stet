@@ -5,7 +5,12 @@ import ./plane { Point, Vector }
 
 // A fraction runs from 0 at `start` to 1 at `start + chord`. The velocities at those two ends are
 // derivatives with respect to it.
-pub type Segment { start: Point, pub readonly chord: Point, leaving: Point, arriving: Point }
+pub type Segment {
+  pub readonly start: Point,
+  pub readonly chord: Point,
+  leaving: Point,
+  arriving: Point,
+}
 
 // Returns the piece from `start` to `end` of the centripetal Catmull-Rom spline through these four
 // points. Unlike the uniform spline, it has no loop or cusp, however unevenly they are spaced.
@@ -54,12 +59,55 @@ pub fn Segment.swept_area(self, pivot: Point, scale: F64) -> F64 {
   area
 }
 
-// Returns a distance that no point of the segment is nearer to `target` than.
-pub fn Segment.least_distance(self, target: Point) -> F64 {
-  // Each velocity's weight in `point` is at most 4/27.
-  reach = @chord.length() + (@leaving.length() + @arriving.length()) * (4.0 / 27.0)
-  (target - @start).length() - reach
+// Returns the angle through which a ray from `pivot` turns as it follows the segment, with
+// counterclockwise positive. A piece that is no larger than `detail` is taken to be straight.
+pub fn Segment.swept_angle(self, pivot: Point, detail: F64) -> F64 {
+  var angle = 0.0, done = 0, span = ticks
+  while done < ticks {
+    invariant 0 <= done and 0 <= span <= ticks - done and (span > 0 or done == ticks)
+    decreases (ticks - done, span)
+
+    // A piece that can't reach the pivot can't go round it, so it sweeps what its chord does.
+    piece = @between(F64(done) / F64(ticks), F64(done + span) / F64(ticks))
+    if span > 1 and piece.reach() > detail and piece.least_distance(pivot) <= 0.0 {
+      span /= 2
+    } else {
+      angle += pivot.angle_along(piece.start, piece.start + piece.chord)
+      done += span
+      span = min(2 * span, ticks - done)
+    }
+  }
+
+  angle
 }
+
+// A fraction near 1 can't be split any finer than into this many parts.
+const ticks = 1 << 53
+
+fn Segment.between(self, low: F64, high: F64) -> Segment {
+  Segment {
+    start: @point(low),
+    chord: @point(high) - @point(low),
+    leaving: @velocity(low) * (high - low),
+    arriving: @velocity(high) * (high - low),
+  }
+}
+
+// Says whether this chord's ends are on opposite sides of the other's line, by more than `slack`.
+pub fn Segment.straddles(self, other: Segment, slack: F64) -> Bool {
+  along = other.chord.unit()
+  (a, b) = (along.cross(@start - other.start), along.cross(@start + @chord - other.start))
+  min(a, b) < -slack and max(a, b) > slack
+}
+
+// Returns a distance from its start that the segment stays within. That's under twice its chord.
+fn Segment.reach(self) -> F64 {
+  // Each velocity's weight in `point` is at most 4/27.
+  @chord.length() + (@leaving.length() + @arriving.length()) * (4.0 / 27.0)
+}
+
+// Returns a distance that no point of the segment is nearer to `target` than.
+pub fn Segment.least_distance(self, target: Point) -> F64 { (target - @start).length() - @reach() }
 
 pub fn Segment.distance(self, fraction: F64, target: Point) -> F64 {
   (@point(fraction) - target).length()

@@ -117,3 +117,25 @@ pub fn is_inside(corners: [Point], probe: Point) -> Bool {
 
   inside
 }
+
+// Counts the edges that a ray to the right of `probe` crosses upward, less those that go down.
+pub fn turns_round(corners: [Point], probe: Point) -> Int {
+  var turns = 0
+  for i, a in corners {
+    b = corners[(i + 1) % corners.size]
+    if (a.y > probe.y) == (b.y > probe.y) { continue }
+    if probe.x < a.x + (b.x - a.x) * (probe.y - a.y) / (b.y - a.y) {
+      turns += if b.y > a.y { 1 } else { -1 }
+    }
+  }
+
+  turns
+}
+
+// An oval with two of its points listed in each other's place.
+pub fn tangled(seed: u32) -> List<Point> {
+  var rng = random.new(seed), points = ellipse(30.0, 20.0, rng.between(8, 24))
+  first = rng.below(points.size - 3)
+  points.swap(first, first + rng.between(1, 3))
+  points
+}
