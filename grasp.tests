@@ -294,3 +294,18 @@ test "a contact on a very sharp bend doesn't hold the other one back" {
   outline = Outline(scattered(channel(0.5), u32(seed)))
   expect refine(outline, first, second, Gripper { ..pads, min_opening }) fails Stall { .. }
 }
+
+test "contacts that start exactly opposite still slide to a stroke that is near" {
+  bar = polygon([point(0.0, 0.0), point(60.0, 0.0), point(60.0, 9.8), point(0.0, 9.8)], 12)
+
+  // The opening has no slope at these starts, though the least slide of one contact gives it one.
+  (points, first, second, gripper) = each(
+    (ellipse(30.0, 20.0, 48), 0, 24, Gripper { ..pads, friction: 0.5 }),
+    (ellipse(20.0, 20.0, 48), 0, 24, Gripper { ..pads, max_opening: 39.0 }),
+    (bar, 6, 30, pads),
+  )
+
+  outline = Outline(points)
+  expect refine(outline, Position { segment: first, fraction: 0.01 }, at(second), gripper) succeeds
+  expect refine(outline, at(first), at(second), gripper) succeeds
+}
