@@ -309,3 +309,35 @@ test "contacts that start exactly opposite still slide to a stroke that is near"
   expect refine(outline, Position { segment: first, fraction: 0.01 }, at(second), gripper) succeeds
   expect refine(outline, at(first), at(second), gripper) succeeds
 }
+
+test "a grasp that is known to exist is found from a line of symmetry beside it" {
+  var rng = random.new(3)
+  for _ in 0..100 {
+    (quarter, width) = (2 * rng.between(3, 8), 10.0 + 20.0 * rng.float())
+    bar = polygon(
+      [point(0.0, 0.0), point(60.0, 0.0), point(60.0, width), point(0.0, width)],
+      quarter,
+    )
+    for (points, first) in [
+      (ellipse(30.0, width, 4 * quarter), quarter * rng.below(4)),
+      (ellipse(width, width, 4 * quarter), rng.below(1000)),
+      (bar, quarter * rng.below(4) + quarter / 2),
+    ] {
+      outline = Outline(points)
+      second = at(first + 2 * quarter)
+      a = outline.slide(outline.contact(at(first)), 0.01 + 0.005 * rng.float())
+      b = outline.contact(second)
+
+      // This gripper holds those contacts, but its stroke stops short of the starting ones.
+      opening = (a.point - b.point).length()
+      slack = ((outline.contact(at(first)).point - b.point).length() - opening).abs() / 2.0
+      gripper = Gripper {
+        friction: (max(measured_tilt(outline, a, b), measured_tilt(outline, b, a)) + 0.02).tan(),
+        min_opening: opening - slack,
+        max_opening: opening + slack,
+      }
+
+      expect refine(outline, at(first), second, gripper) succeeds
+    }
+  }
+}
