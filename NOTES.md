@@ -25,4 +25,4 @@
 - Both stroke limits and the edge of the cone count as inside, with no tolerance. So a friction of 0, or a stroke whose limits are equal, often stalls within rounding of a grasp.
 - The jaws only squeeze. Contacts that would have to push outward, as on the walls of a slot, are outside the cone.
 - Nothing checks that the jaws have room to reach the contacts.
-- There's no limit on the number of steps. They stall when they stop making progress.
+- There's no limit on the number of steps. When they stop making progress, they try once more with the first contact slid a thousandth of the way round, and a stall reports the nearer of the two misses.

@@ -79,6 +79,6 @@ The proofs stop here:
 - That the normals point into the part, listed either way round. The tests have round and lumpy parts, deep notches, thin walls, slivers, and points whose spacing varies a billionfold. Where the curve crosses itself, they take the part to be what straight lines through the points enclose.
 - That both jaws of a grasp are outside the part, on tangled outlines and in slots that the curve closes, and that sound parts and thin walls get no `OnLoop`.
 - That a grasp obeys Coulomb's law of friction, and that its margin matches normals which are measured from the curve.
-- That the gradient is right, and that the steps find a grasp when one is near.
+- That the gradient is right, and that the steps find a grasp when one is near, even from exactly opposite contacts.
 - That the end of a segment and the start of the next count as the same point.
 - That repeated points are left out, that degenerate outlines are rejected, and that sound ones are accepted.

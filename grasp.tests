@@ -281,18 +281,24 @@ test "a contact on a very sharp bend doesn't hold the other one back" {
   // When the contacts only stepped together, each of these calls took a million steps or more.
   set_time_limit(5s)
 
-  (seed, first, second, min_opening) = each(
-    (26, Position { segment: 7, fraction: 1e-9 }, at(1), 6.0),
+  (seed, first, second, min_opening, stalls) = each(
+    (26, Position { segment: 7, fraction: 1e-9 }, at(1), 6.0, true),
     (
       299,
       Position { segment: 7, fraction: 0.6037409403555377 },
       Position { segment: 0, fraction: 0.2690558181213585 },
       29.0,
+      false,
     ),
   )
 
   outline = Outline(scattered(channel(0.5), u32(seed)))
-  expect refine(outline, first, second, Gripper { ..pads, min_opening }) fails Stall { .. }
+  gripper = Gripper { ..pads, min_opening }
+  if stalls {
+    expect refine(outline, first, second, gripper) fails Stall { .. }
+  } else {
+    expect refine(outline, first, second, gripper) succeeds
+  }
 }
 
 test "contacts that start exactly opposite still slide to a stroke that is near" {

@@ -8,11 +8,29 @@ import ./outline { Outline }
 // out of reach, the later ones can still find a grasp that barely holds.
 const insets = [0.5, 0.1, 1e-2, 1e-4, 0.0]
 
+// A slide of this many laps is small, but enough to leave a line of symmetry.
+const shake = 1e-3
+
 // Returns a placement that the gripper holds, or else the nearest miss.
-//
+pub fn search(outline: Outline, gripper: Gripper, start: Placement) -> Placement {
+  claim if start.is_on(outline, gripper) { result.is_on(outline, gripper) }
+  claim if gripper.holds(start) { identical(result, start) }
+  claim if start.is_in_cone() { result.is_in_cone() }
+  claim if start.margin < 0.0 { result.margin >= start.margin }
+
+  found = approach(outline, gripper, start)
+  if gripper.holds(found) { return found }
+
+  // The cost has no slope at a peak or a saddle either, as when the contacts are exactly opposite
+  // on a symmetric part. Sliding just one of them breaks the symmetry.
+  shaken = gripper.place(outline.slide(found.first, shake), found.second)
+  again = approach(outline, gripper, shaken)
+  if is_nearer(gripper, again, than: found) { again } else { found }
+}
+
 // The cone comes first, and the stroke second. Steps that weighed both at once would stall at a
 // compromise that misses both, and so couldn't say which was the limit.
-pub fn search(outline: Outline, gripper: Gripper, start: Placement) -> Placement {
+fn approach(outline: Outline, gripper: Gripper, start: Placement) -> Placement {
   claim if start.is_on(outline, gripper) { result.is_on(outline, gripper) }
   claim if gripper.holds(start) { identical(result, start) }
   claim if start.is_in_cone() { result.is_in_cone() }
@@ -27,9 +45,7 @@ pub fn search(outline: Outline, gripper: Gripper, start: Placement) -> Placement
     // Reaching for the stroke may pull the contacts out of the cone, so they slide back in.
     reached = descend(outline, gripper, best, inset)
     settled = enter_cone(outline, gripper, reached, insets[i..])
-    if settled.is_in_cone() and stroke_gap(gripper, settled) < stroke_gap(gripper, best) {
-      best = settled
-    }
+    if is_nearer(gripper, settled, than: best) { best = settled }
   }
 
   best
@@ -51,6 +67,12 @@ fn enter_cone(outline: Outline, gripper: Gripper, start: Placement, aims: [F64])
   }
 
   best
+}
+
+// Misses are ranked by their margins until one is inside the cone, and then by their openings.
+fn is_nearer(gripper: Gripper, placement: Placement, than: Placement) -> Bool {
+  if not than.is_in_cone() { return placement.margin > than.margin }
+  placement.is_in_cone() and stroke_gap(gripper, placement) < stroke_gap(gripper, than)
 }
 
 // Returns how far the opening is outside the stroke, which is 0 or less if it fits.
