@@ -62,7 +62,7 @@ These are proved for every input:
 - A grasp's opening and margin are those of its two contacts, and each contact is the one that `outline.contact` gives for its position. So are a stall's.
 - `refine` refuses its input exactly when the friction or the stroke is bad, or the starting contacts are at the same point, and it gives the right reason. Any other input gets a grasp, a stall or an `OnLoop`, whose contact was found to be on a loop.
 - Starting contacts that already hold, and aren't at the same point or on a loop, are returned where they are.
-- A stall names the friction cone only if neither its contacts nor the starting ones are inside it, and its margin is then no worse than the start's. It names the stroke only if its contacts are inside the cone and their opening doesn't fit.
+- A stall names the friction cone only if neither its contacts nor the starting ones are inside it, and its margin is then no worse than the start's. It names the stroke only if its contacts are inside the cone and their opening doesn't fit. If the start was inside the cone too, that opening is no further from the stroke than the start's.
 - Every segment index that the package returns is from zero up to, but not including, the number of segments.
 - An outline with fewer than three control points is rejected, and so is one with a coordinate that isn't finite. If an outline is accepted and no point repeats its neighbor, every point is kept, in order.
 - Every call ends. Each step checks that the cost, or else the damping, has fallen, and the steps stop if it hasn't.

@@ -10,6 +10,7 @@ import ./outline as outlines
 import ./plane
 import ./rules {
   distance, grips, is_friction, is_one_point, is_stroke, margin, margin_is_exact, off_normal,
+  off_stroke,
 }
 import ./search { search }
 
@@ -123,6 +124,12 @@ pub fn refine(outline: Outline, first: Position, second: Position, gripper: Grip
   // The cone is blamed only if the start was outside it too, and the steps never made that worse.
   claim if fails Stall { limit: :friction_cone, nearest } {
     start_margin.is_nan() or start_margin <= nearest.margin < 0.0
+  }
+
+  // If the start was inside the cone, the steps never took its opening further from the stroke.
+  claim if fails Stall { nearest, .. } and start_margin >= 0.0 {
+    not (off_stroke(nearest.opening, gripper.min_opening, gripper.max_opening)
+      > off_stroke(distance(first_start, second_start), gripper.min_opening, gripper.max_opening))
   }
 
   // Neither jaw pulls, and by Coulomb's law, neither slips. The 1e-12 allows for rounding.

@@ -48,6 +48,11 @@ pub spec fn margin(a: Contact, b: Contact, friction: F64) -> F64 {
   friction.atan() - max(off_normal(a, b), off_normal(b, a))
 }
 
+// How far an opening is outside a stroke, which is 0 or less if it fits.
+pub spec fn off_stroke(opening: F64, smallest: F64, largest: F64) -> F64 {
+  max(smallest - opening, opening - largest)
+}
+
 pub spec fn grips(contact: Contact, other: Contact, friction: F64) -> Bool {
   force = (other.point - contact.point).unit()
   pressing = force.dot(contact.normal) + 1e-12

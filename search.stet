@@ -3,6 +3,7 @@
 import ./descent { descend }
 import ./gripper { Gripper, Placement }
 import ./outline { Outline }
+import ./rules { off_stroke }
 
 // The first aim is well inside the limits, so that a grasp tends to have some margin. Where that's
 // out of reach, the later ones can still find a grasp that barely holds.
@@ -15,7 +16,10 @@ const shake = 1e-3
 pub fn search(outline: Outline, gripper: Gripper, start: Placement) -> Placement {
   claim if start.is_on(outline, gripper) { result.is_on(outline, gripper) }
   claim if gripper.holds(start) { identical(result, start) }
-  claim if start.is_in_cone() { result.is_in_cone() }
+  claim if start.is_in_cone() {
+    result.is_in_cone() and not is_further(gripper, result, start)
+  }
+
   claim if start.margin < 0.0 { result.margin >= start.margin }
 
   found = approach(outline, gripper, start)
@@ -33,7 +37,10 @@ pub fn search(outline: Outline, gripper: Gripper, start: Placement) -> Placement
 fn approach(outline: Outline, gripper: Gripper, start: Placement) -> Placement {
   claim if start.is_on(outline, gripper) { result.is_on(outline, gripper) }
   claim if gripper.holds(start) { identical(result, start) }
-  claim if start.is_in_cone() { result.is_in_cone() }
+  claim if start.is_in_cone() {
+    result.is_in_cone() and not is_further(gripper, result, start)
+  }
+
   claim if start.margin < 0.0 { result.margin >= start.margin }
 
   var best = enter_cone(outline, gripper, start, insets)
@@ -78,4 +85,9 @@ fn is_nearer(gripper: Gripper, placement: Placement, than: Placement) -> Bool {
 // Returns how far the opening is outside the stroke, which is 0 or less if it fits.
 fn stroke_gap(gripper: Gripper, placement: Placement) -> F64 {
   max(gripper.min_opening - placement.opening, placement.opening - gripper.max_opening)
+}
+
+spec fn is_further(gripper: Gripper, placement: Placement, than: Placement) -> Bool {
+  off_stroke(placement.opening, gripper.min_opening, gripper.max_opening)
+    > off_stroke(than.opening, gripper.min_opening, gripper.max_opening)
 }
