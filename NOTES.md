@@ -1,7 +1,10 @@
 # Notes
 
 ## Open questions
-- **Should the steps go on once a grasp holds, to widen its margin?** SPEC.md says "until", so they stop at the first grasp that holds, and its margin may be small.
+- **Should the caller give a smallest feature size?** Only points within rounding are merged, and any larger ripple counts as part of the shape. On a wedge that is 5.5 degrees too steep to hold, one extra point 1e-9 from its neighbor gives a grasp on the kink between them. A last point that overshoots the first by 1e-9 is rejected as a spike. A tolerance on `Outline` would mend both, but SPEC.md gives none.
+- **Should the jaws need room?** SPEC.md gives them no size, so a contact may slide into a slot of any width.
+- **Should a friction of 0 get a tolerance?** It has none, so that rule 1 is exact, and it nearly always stalls within rounding of a grasp.
+- **Should the steps go on once a grasp holds, to widen its margin?** SPEC.md says "until", so they stop at the first grasp that holds, and its margin may be small. On lumpy parts with a friction of 0.3, about one grasp in six has under 1 degree.
 - **Which limit is named when either could be blamed?** The stroke, if the steps found contacts inside the friction cone, and otherwise the cone.
 - **Should an outline that crosses itself be rejected?** It's accepted, so that one small loop in a scan doesn't cost the whole part, and only a grasp on a loop is refused. The curve also crosses itself where it bulges through a thin wall or across a narrow notch, which is usual if the points there are much further apart than the gap. Near the crossing, an opening can be far from the part's, and a stall's contacts may be on the loop.
 
@@ -22,7 +25,6 @@
 - If an outline crosses itself, and straight lines through its points don't, inward is the side on which they have the part. If both cross, it's the side on which most of the area lies, or where their areas disagree, the side that they turn toward. Along a loop that winds the other way, `contact` then gives a normal that points out.
 - If the steps end with a contact that the curve buries in the part, or on a loop that winds the other way, `refine` fails with `OnLoop` and doesn't search further. The faces of a thin wall that bulge through each other don't count as a loop, so long as the straight line between the two control points is on the part's outside and no other crosses it.
 - The friction coefficient must be finite and at least 0. The smallest opening must be finite and from 0 up to the largest, which may be infinite.
-- Both stroke limits and the edge of the cone count as inside, with no tolerance. So a friction of 0, or a stroke whose limits are equal, often stalls within rounding of a grasp.
+- Both stroke limits and the edge of the cone count as inside, with no tolerance. So a stroke whose limits are equal sometimes stalls within rounding of a grasp.
 - The jaws only squeeze. Contacts that would have to push outward, as on the walls of a slot, are outside the cone.
-- Nothing checks that the jaws have room to reach the contacts.
 - There's no limit on the number of steps. When they stop making progress, they try once more with the first contact slid a thousandth of the way round, and a stall reports the nearer of the two misses.

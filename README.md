@@ -45,10 +45,11 @@ This prints `open to 39.2, with 6.6 degrees to spare`. demo/main.stet tries thre
 | `OnLoop` | The steps ended on a loop where the outline crosses itself, so a jaw at its `contact` would be inside the part. Mend the outline there, or try other starting contacts. |
 
 - **The curve is smooth.** It's a centripetal Catmull-Rom spline, so four corners make a rounded shape and not a rectangle. Put points along an edge to keep it straight. Along a thin wall or a narrow notch, put them close together, or the curve may bulge across the gap and cross itself. That isn't rejected, but near the crossing you may get an `OnLoop`, or an opening that isn't the part's.
-- **The search is local.** A stall doesn't mean that the part has no grasp, so try other starting contacts. Ripples in a noisy scan can trap the contacts, so smooth it first.
+- **The search is local.** A stall doesn't mean that the part has no grasp, so try other starting contacts. Nothing checks that the jaws have room to reach the contacts, which may slide into a slot.
+- **Every ripple counts, however small.** Noise in a scan, or a point that almost repeats its neighbor, bends the curve. That can trap the contacts, or give a grasp that holds only on the ripple and slips on the real part. So smooth a scan, and merge points that are closer than you can measure.
 - **It stops at the first grasp that holds,** so the margin may be small. For a safety factor, pass less friction than you have.
 
-`refine` typically takes under 0.2 ms, even with a million control points. Making that outline takes about 0.25 s, and `nearest` on it 0.1 s.
+`refine` typically takes about 0.2 ms, even with a million control points. Making that outline takes about 0.25 s, and `nearest` on it 0.1 s, or 5 s if the whole outline is equally near, as it is from a disc's center.
 
 ## What's proved
 The angles and distances are those that 64-bit floats give. Two points are "the same" if they're within rounding, which NOTES.md defines.
