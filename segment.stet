@@ -64,6 +64,7 @@ pub fn Segment.swept_area(self, pivot: Point, scale: F64) -> F64 {
 pub fn Segment.swept_angle(self, pivot: Point, detail: F64) -> F64 {
   var angle = 0.0, done = 0, span = ticks
   while done < ticks {
+    // Without this, `stet add` tells users that the loop may not end.
     invariant 0 <= done and 0 <= span <= ticks - done and (span > 0 or done == ticks)
     decreases (ticks - done, span)
 
