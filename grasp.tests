@@ -347,3 +347,29 @@ test "a grasp that is known to exist is found from a line of symmetry beside it"
     }
   }
 }
+
+test "contacts don't crawl along a spike that is millions of times longer than it is wide" {
+  spike = Outline([
+    point(0.0, 47.02350258553323),
+    point(1e9, 1.0),
+    point(0.9295595262845766, 0.0001),
+    point(0.008123642821854182, 0.0),
+  ])
+
+  slick = Gripper { friction: 2e-12, min_opening: 0.075, max_opening: 1.5 }
+  expect refine(spike, at(3), at(0), slick) fails Stall { .. }
+
+  two_spikes = Outline([
+    point(-1e9, 64.0),
+    point(0.0, 33.0),
+    point(30.0, -0.08344287464828914),
+    point(512.0, 32.0),
+    point(0.0, -1e9),
+    point(0.5147391774432861, 0.0),
+    point(-1e-12, 0.0),
+  ])
+
+  second = Position { segment: 2, fraction: 0.585835219839563 }
+  gripper = Gripper { friction: 1e-6, min_opening: 0.13553923873862506, max_opening: 35.0 }
+  expect refine(two_spikes, at(6), second, gripper) fails Stall { .. }
+}
