@@ -70,3 +70,22 @@ test "contacts on one straight edge have no slope to follow" {
   start = place(outline, gripper, 3, 6)
   expect descend(outline, gripper, start, inset: 0.5) == start
 }
+
+test "the steps along a spike end soon, however thin it is" {
+  length = F64(10.0).powi(each(3..=12))
+  gripper = Gripper { friction: each(0.0, 1e-9, 1e-5), min_opening: 0.0, max_opening: length }
+
+  (width, foot) = (each(1.0, 47.0), each(0.01, 1.0))
+  outline = Outline([point(0.0, width), point(length, 1.0), point(foot, 0.0), point(0.0, 0.0)])
+  start = place(outline, gripper, 0, each(2, 3))
+  aim = Aim(gripper, 0.5)
+  var descent = Descent { aim, placement: start, objective: Objective(outline, start, aim) }
+  var steps = 0
+  while descent.stepped(outline, gripper) is some(next) {
+    if gripper.holds(next.placement) or next.has_stalled_since(descent) { break }
+
+    steps += 1
+    expect steps < 200
+    descent = next
+  }
+}
