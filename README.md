@@ -49,7 +49,7 @@ This prints `open to 39.2, with 6.6 degrees to spare`. demo/main.stet tries thre
 - **Every ripple counts, however small.** Noise in a scan, or a point that almost repeats its neighbor, bends the curve. That can trap the contacts, or give a grasp that holds only on the ripple and slips on the real part. So smooth a scan, and merge points that are closer than you can measure.
 - **It stops at the first grasp that holds,** so the margin may be small. For a safety factor, pass less friction than you have.
 
-`refine` typically takes about 0.2 ms, even with a million control points. Making that outline takes about 0.25 s, and `nearest` on it 0.1 s, or 5 s if the whole outline is equally near, as it is from a disc's center.
+`refine` typically takes 0.1 ms to find a grasp and 0.3 ms to stall, even with a million control points. Making that outline takes about 0.25 s, and `nearest` on it 0.1 s, or 5 s if the whole outline is equally near, as it is from a disc's center.
 
 ## What's proved
 The angles and distances are those that 64-bit floats give. Two points are "the same" if they're within rounding, which NOTES.md defines.
@@ -73,13 +73,13 @@ The proofs stop here:
 - They take the points and normals that `outline.contact` gives, and say nothing of whether those are right.
 - They would allow a stall from any start that doesn't already hold.
 - They would allow any outline to be rejected as too large, as having no area or as doubling back.
-- They put no useful limit on time. On a part that is a billion times longer than it's wide, a call can take seconds.
+- They put no useful limit on time. On an outline with a spike that is many thousands of times longer than it's wide, a rare call takes seconds.
 
 ## What's only tested
 - That the curve matches the textbook spline, that its points and normals are finite, and that `nearest` finds the nearest position.
 - That the normals point into the part, listed either way round. The tests have round and lumpy parts, deep notches, thin walls, slivers, and points whose spacing varies a billionfold. Where the curve crosses itself, they take the part to be what straight lines through the points enclose.
 - That both jaws of a grasp are outside the part, on tangled outlines and in slots that the curve closes, and that sound parts and thin walls get no `OnLoop`.
 - That a grasp obeys Coulomb's law of friction, and that its margin matches normals which are measured from the curve.
-- That the gradient is right, and that the steps find a grasp when one is near, even from exactly opposite contacts.
+- That the gradient is right, and that the steps find a grasp when one is near, even from exactly opposite contacts, and don't crawl along a simple spike.
 - That the end of a segment and the start of the next count as the same point.
 - That repeated points are left out, that degenerate outlines are rejected, and that sound ones are accepted.

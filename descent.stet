@@ -18,10 +18,13 @@ const least_progress = 1e-6
 const least_yield = 0.1
 
 const first_damping = 1e-2
-const least_damping = 1e-12
+
+// On a thin part, sliding both contacts can be less stiff than sliding one by the square of the
+// floats' precision. Any more damping than that would make them crawl.
+const least_damping = 1e-32
 
 // Each try at a step quadruples the damping, so after this many, even the least has overflowed.
-const most_tries = 532
+const most_tries = 566
 
 // Steps that haven't arrived after this many may be crawling.
 const patience = 64

@@ -371,5 +371,5 @@ test "contacts don't crawl along a spike that is millions of times longer than i
 
   second = Position { segment: 2, fraction: 0.585835219839563 }
   gripper = Gripper { friction: 1e-6, min_opening: 0.13553923873862506, max_opening: 35.0 }
-  expect refine(two_spikes, at(6), second, gripper) fails Stall { .. }
+  expect refine(two_spikes, at(6), second, gripper) succeeds
 }

@@ -58,23 +58,37 @@ fn Aim.stroke_miss(self, opening: Sloped) -> Sloped {
   Sloped(0.0)
 }
 
-// A symmetric 2 by 2 matrix, which says how strongly each way of sliding the pair is resisted.
-data Stiffness { first: F64 = 0.0, second: F64 = 0.0, coupling: F64 = 0.0 }
-Stiffness is vector
+// Says how strongly each way of sliding the pair is resisted. That is a symmetric 2 by 2 matrix,
+// and this is its triangular square root (its Cholesky factor), with rows (first, coupling) and
+// (0, second). In the matrix itself, rounding would hide the easy way to slide along a thin part.
+data Stiffness { first: F64 = 0.0, coupling: F64 = 0.0, second: F64 = 0.0 }
 
-// Returns the stiffness that resists changing this number, which is its gradient times itself.
-fn Stiffness.against(number: Sloped) -> Stiffness {
-  [first, second] = number.d
-  Stiffness { first: first * first, second: second * second, coupling: first * second }
+// Returns this stiffness, plus one that resists changing a number with these slopes. A Givens
+// rotation folds them into the triangle.
+fn Stiffness.resisting(self, slopes: Pair) -> Stiffness {
+  first = norm(@first, slopes.first)
+  (cos, sin) = if first == 0.0 { (1.0, 0.0) } else { (@first / first, slopes.first / first) }
+  Stiffness {
+    first,
+    coupling: cos * @coupling + sin * slopes.second,
+    second: norm(@second, cos * slopes.second - sin * @coupling),
+  }
 }
+
+// Returns the square root of how strongly each contact is resisted when it slides alone.
+fn Stiffness.alone(self) -> Pair { Pair { first: @first, second: norm(@coupling, @second) } }
 
 // Returns the slide at which this stiffness balances a force.
 fn Stiffness.solve(self, force: Pair) -> Pair {
-  Pair {
-    first: @second * force.first - @coupling * force.second,
-    second: @first * force.second - @coupling * force.first,
-  } / (@first * @second - @coupling * @coupling)
+  share = force.first / @first
+  second = (force.second - @coupling * share) / @second / @second
+  Pair { first: (share - @coupling * second) / @first, second }
 }
+
+// Slopes have no unit and stay far from overflow, so they don't need the slower `hypot`.
+fn norm(a: F64, b: F64) -> F64 { (a * a + b * b).sqrt() }
+
+fn slopes_of(number: Sloped) -> Pair { Pair { first: number.d[0], second: number.d[1] } }
 
 // The cost is half the sum of the squares of how far the two tilts and the opening miss their aim.
 // The curvature is an estimate of its second derivatives.
@@ -91,15 +105,16 @@ pub fn Objective.new(outline: Outline, placement: Placement, aim: Aim) -> Object
   var cost = Sloped(0.0), curvature = Stiffness {}
   for miss in [aim.cone_miss(first_tilt), aim.cone_miss(second_tilt), stroke_miss] {
     cost += miss * miss / 2.0
-    curvature += Stiffness.against(miss)
+    curvature = curvature.resisting(slopes_of(miss))
   }
 
   // That is the Gauss-Newton estimate, which overlooks that the opening grows with the square of
   // the tilt. Without this term, steps on a thin part would bounce from side to side of the cone.
-  tilting = (Stiffness.against(first_tilt) + Stiffness.against(second_tilt)) / 2.0
-  curvature += tilting * stroke_miss.v.abs()
+  for angle in [first_tilt, second_tilt] {
+    curvature = curvature.resisting(slopes_of(angle) * (stroke_miss.v.abs() / 2.0).sqrt())
+  }
 
-  Objective { cost: cost.v, gradient: Pair { first: cost.d[0], second: cost.d[1] }, curvature }
+  Objective { cost: cost.v, gradient: slopes_of(cost), curvature }
 }
 
 // Returns a step against the gradient, scaled by the curvature (the Levenberg-Marquardt method). On
@@ -109,8 +124,12 @@ pub fn Objective.new(outline: Outline, placement: Placement, aim: Aim) -> Object
 pub fn Objective.step(self, damping: F64) -> Pair? {
   claim if result is some(step) { step.first.is_finite() and step.second.is_finite() }
 
-  drag = damping * (@curvature.first + @curvature.second)
-  step = (@curvature + Stiffness { first: drag, second: drag }).solve(-@gradient)
+  alone = @curvature.alone()
+  drag = damping.sqrt() * norm(alone.first, alone.second)
+  step = @curvature
+    .resisting(Pair { first: drag, second: 0.0 })
+    .resisting(Pair { first: 0.0, second: drag })
+    .solve(-@gradient)
   if step.first.is_finite() and step.second.is_finite() { step } else { none }
 }
 
@@ -123,8 +142,8 @@ pub fn Objective.sliding_only(self, side: Side) -> Objective {
       :second => Pair { ..@gradient, first: 0.0 }
     },
     curvature: match side {
-      :first => Stiffness { first: @curvature.first }
-      :second => Stiffness { second: @curvature.second }
+      :first => Stiffness { first: @curvature.alone().first }
+      :second => Stiffness { second: @curvature.alone().second }
     },
   }
 }
