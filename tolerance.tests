@@ -1,7 +1,9 @@
 // Tests that a point which almost repeats its neighbor is left out, and changes no answer.
 
+import math { tau }
+import random
 import ./grasp { Gripper, Outline, Point, Stall, refine }
-import ./shapes { point }
+import ./shapes { blob, point }
 
 // It's 80 wide and 80 high, and 5.1 degrees too steep for `pads` to hold.
 const wedge: List<Point> = [
@@ -60,4 +62,29 @@ test "a last point that just overshoots the first isn't a spike" {
   outline = Outline(wedge[3..] + wedge[..3] + [point(23.999998, 40.000005)])
   expect outline.segment_count() == 14 and outline.points[0] == point(24.0, 40.0)
   expect_wedge_stalls(outline)
+}
+
+// Gives any point up to two near repeats, and may end with some of the first. Each is off in any
+// direction, by anything from `slip` down to rounding.
+fn redrawn(points: [Point], slip: F64, seed: u32) -> List<Point> {
+  var rng = random.new(seed), drawn = List<Point>()
+  for i in 0..=points.size {
+    if i < points.size { drawn.push(points[i]) }
+    for _ in 0..rng.below(3) {
+      angle = tau * rng.float()
+      miss = point(angle.cos(), angle.sin()) * (slip * F64(0.1).powi(rng.below(10)))
+      drawn.push(points[i % points.size] + miss)
+    }
+  }
+
+  drawn
+}
+
+test "slips in the sixth decimal never change an outline, whatever its unit and place" (seed: u32) {
+  scale = each(1e-290, 0.001, 1.0, 1e290)
+  shift = point(each(0.0, 1e5), 0.0)
+  for part in [copy wedge, blob(seed), blob(seed).reversed()] {
+    points = part.map(p => (p + shift) * scale)
+    expect Outline(redrawn(points, slip: 9e-6 * scale, seed)) == Outline(points)
+  }
 }
