@@ -1,7 +1,6 @@
 # Notes
 
 ## Open questions
-- **Should the caller give a smallest feature size?** Only points within rounding are merged, and any larger ripple counts as part of the shape. On a wedge that is 5.5 degrees too steep to hold, one extra point 1e-9 from its neighbor gives a grasp on the kink between them. A last point that overshoots the first by 1e-9 is rejected as a spike. A tolerance on `Outline` would mend both, but SPEC.md gives none.
 - **Should the jaws need room?** SPEC.md gives them no size, so a contact may slide into a slot of any width.
 - **Should a friction of 0 get a tolerance?** It has none, so that rule 1 is exact, and it nearly always stalls within rounding of a grasp.
 - **Should the steps go on once a grasp holds, to widen its margin?** SPEC.md says "until", so they stop at the first grasp that holds, and its margin may be small. On lumpy parts with a friction of 0.3, about one grasp in six has under 1 degree.
@@ -16,12 +15,16 @@
 5. An outline with fewer than three control points is rejected.
 6. When the steps stall, the limit that I'm told of is one that the contacts really miss.
 7. Neither jaw of a grasp that I'm given is inside my part, even if its outline crosses itself.
+8. No two neighboring points of an outline, counting the last and the first, are within its tolerance of each other.
+9. A point that is left out changes no answer: I get what the kept points alone would give.
+10. An outline with no neighbors within its tolerance, or within rounding, keeps every point, and gives the same answers as with a tolerance of 0.
 
 ## Other rules
 - Starting contacts that already hold are returned where they are, unless one is on a loop.
 - Starting contacts at the same point, to within rounding, are refused, since there's no line between them. Rounding is 8 float epsilons (about 1.8e-15) of the outline's largest coordinate, and never less than the smallest normal float (about 2.2e-308).
-- A control point that repeats the one before it, to within rounding, is left out, and so is a last point that repeats the first. Segment indexes count the points that are kept, and three must remain.
-- An outline is also rejected if a coordinate isn't finite, if its size or its points could overflow, if it encloses no area, or if it has a spike of no width.
+- The first control point is always kept. Each later one is left out if it's no further than the tolerance from the last that was kept. Then, while the last kept point is no further than the tolerance from the first, it's left out too. Points within rounding are left out at any tolerance. Kept points never move, and segment indexes count them.
+- The tolerance only chooses which points are kept. It doesn't loosen the cone or the stroke, or change which starting contacts are at the same point.
+- An outline is rejected for the first of these that applies: fewer than three points are given, a coordinate isn't finite, the tolerance is negative or isn't finite, fewer than three points are kept, their size or their curve could overflow, they enclose no area, or they have a spike of no width.
 - If an outline crosses itself, and straight lines through its points don't, inward is the side on which they have the part. If both cross, it's the side on which most of the area lies, or where their areas disagree, the side that they turn toward. Along a loop that winds the other way, `contact` then gives a normal that points out.
 - If the steps end with a contact that the curve buries in the part, or on a loop that winds the other way, `refine` fails with `OnLoop` and doesn't search further. The faces of a thin wall that bulge through each other don't count as a loop, so long as the straight line between the two control points is on the part's outside and no other crosses it.
 - The friction coefficient must be finite and at least 0. The smallest opening must be finite and from 0 up to the largest, which may be infinite.

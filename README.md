@@ -35,7 +35,8 @@ This prints `open to 39.2, with 6.6 degrees to spare`. demo/main.stet tries thre
 
 | Name | What it is |
 |-|-|
-| `Outline(points)` | The closed curve through the points, in either direction and any unit. It fails with an `OutlineError`. |
+| `Outline(points)` | The closed curve through the points, in either direction and any unit. A point that almost repeats its neighbor is left out, and `outline.points` has the rest. It fails with an `OutlineError`. |
+| `Outline(points, tolerance: 0.01)` | The same, with your own limit on how near a repeat is. See below. |
 | `Position { segment, fraction }` | A place on the outline. Segment i starts at `outline.points[i]`, any index wraps, and the fraction is from 0 to 1. |
 | `outline.nearest(point)` | The position nearest to a finite point. |
 | `outline.contact(position)` | The `Contact` there: its wrapped `position`, its `point` and its inward unit `normal`. |
@@ -46,10 +47,19 @@ This prints `open to 39.2, with 6.6 degrees to spare`. demo/main.stet tries thre
 
 - **The curve is smooth.** It's a centripetal Catmull-Rom spline, so four corners make a rounded shape and not a rectangle. Put points along an edge to keep it straight. Along a thin wall or a narrow notch, put them close together, or the curve may bulge across the gap and cross itself. That isn't rejected, but near the crossing you may get an `OnLoop`, or an opening that isn't the part's.
 - **The search is local.** A stall doesn't mean that the part has no grasp, so try other starting contacts. Nothing checks that the jaws have room to reach the contacts, which may slide into a slot.
-- **Every ripple counts, however small.** Noise in a scan, or a point that almost repeats its neighbor, bends the curve. That can trap the contacts, or give a grasp that holds only on the ripple and slips on the real part. So smooth a scan, and merge points that are closer than you can measure.
 - **It stops at the first grasp that holds,** so the margin may be small. For a safety factor, pass less friction than you have.
 
 `refine` typically takes 0.1 ms to find a grasp and 0.3 ms to stall, even with a million control points. Making that outline takes about 0.25 s, and `nearest` on it 0.1 s, or 5 s if the whole outline is equally near, as it is from a disc's center.
+
+## Choosing a tolerance
+In a drawing or a scan, the end of one edge and the start of the next often differ slightly. A curve through both would have a kink that seems to hold a jaw. So a point is left out if it's no further than the tolerance from the last point that was kept, and so are last points that are as near to the first.
+
+The tolerance is a length in the points' unit, and must be finite and at least 0. If you give none, it's a millionth of the larger of the points' width and height, which is 0.00008 on a part that is 80 across.
+- **Make it larger than the worst slip** between two points that are meant to be one. If your coordinates are rounded to 0.001, or your scanner is only that accurate, the default is too small for such a part, so give about 0.005.
+- **Keep it well below the smallest real feature,** such as a thin wall's thickness or the spacing of points round a tight corner. Otherwise that feature loses points, and the outline may change shape or be rejected.
+- **Give 0 if the points are exact** and their details are that fine, as on a sliver or an outline of several million points. Then only points within rounding are merged.
+
+**It doesn't smooth.** A ripple between points that are further apart than the tolerance still counts as part of the shape. It can trap the contacts, or give a grasp that holds only on the ripple and slips on the real part. So smooth a noisy scan first.
 
 ## What's proved
 The angles and distances are those that 64-bit floats give. Two points are "the same" if they're within rounding, which NOTES.md defines.
@@ -65,7 +75,8 @@ These are proved for every input:
 - Starting contacts that already hold, and aren't at the same point or on a loop, are returned where they are.
 - A stall names the friction cone only if neither its contacts nor the starting ones are inside it, and its margin is then no worse than the start's. It names the stroke only if its contacts are inside the cone and their opening doesn't fit. If the start was inside the cone too, that opening is no further from the stroke than the start's.
 - Every segment index that the package returns is from zero up to, but not including, the number of segments.
-- An outline with fewer than three control points is rejected, and so is one with a coordinate that isn't finite. If an outline is accepted and no point repeats its neighbor, every point is kept, in order.
+- An outline with fewer than three control points is rejected, and so is one with a coordinate that isn't finite. Any other is rejected for its tolerance exactly when the one that you gave is negative, infinite or NaN.
+- No two neighboring points of an outline, counting the last and the first, are within its tolerance of each other. If an outline is accepted, and no neighbors that you gave were within its tolerance or within rounding, every point is kept, in order. The default tolerance is finite and at least 0, but its size is only tested.
 - Every call ends. Each step checks that the cost, or else the damping, has fallen, and the steps stop if it hasn't.
 - Nothing in the package panics. Two mistakes of a caller's are checked at run time, and do panic: a fraction outside 0 to 1, and a point for `nearest` that isn't finite.
 
@@ -82,4 +93,5 @@ The proofs stop here:
 - That a grasp obeys Coulomb's law of friction, and that its margin matches normals which are measured from the curve.
 - That the gradient is right, and that the steps find a grasp when one is near, even from exactly opposite contacts, and don't crawl along a simple spike.
 - That the end of a segment and the start of the next count as the same point.
-- That repeated points are left out, that degenerate outlines are rejected, and that sound ones are accepted.
+- Which points are left out when some are near repeats, and that the default tolerance is a millionth of the larger span.
+- That degenerate outlines are rejected, and that sound ones are accepted.

@@ -49,7 +49,7 @@ test "both jaws of a grasp are outside the part, however its outline crosses its
   var rng = random.new(1), found = 0
   for seed in u32(0)..60 {
     for points in [tangled(seed), scattered(notched(1.0), seed)] {
-      outline = Outline(if seed % 2 == 0 { points } else { points.reversed() })
+      outline = Outline(if seed % 2 == 0 { points } else { points.reversed() }, tolerance: 0.0)
       fine = samples(outline, 100)
       for _ in 0..20 {
         first = Position { segment: rng.below(1000), fraction: rng.float() }
@@ -91,5 +91,5 @@ test "so is all of a sliver, a narrow slot, and a wall that the curve bulges thr
     channel(1.0),
   )
 
-  expect is_all_surface(Outline(points))
+  expect is_all_surface(Outline(points, tolerance: 0.0))
 }

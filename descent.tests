@@ -76,7 +76,10 @@ test "the steps along a spike end soon, however thin it is" {
   gripper = Gripper { friction: each(0.0, 1e-9, 1e-5), min_opening: 0.0, max_opening: length }
 
   (width, foot) = (each(1.0, 47.0), each(0.01, 1.0))
-  outline = Outline([point(0.0, width), point(length, 1.0), point(foot, 0.0), point(0.0, 0.0)])
+  outline = Outline(
+    [point(0.0, width), point(length, 1.0), point(foot, 0.0), point(0.0, 0.0)],
+    tolerance: 0.0,
+  )
   start = place(outline, gripper, 0, each(2, 3))
   aim = Aim(gripper, 0.5)
   var descent = Descent { aim, placement: start, objective: Objective(outline, start, aim) }

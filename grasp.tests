@@ -219,7 +219,7 @@ test "the grasp doesn't depend on the part's unit, place or direction" {
 }
 
 fn expect_sound_answer(points: [Point], first: Position, second: Position, gripper: Gripper) {
-  outline = Outline(points) catch _ { return }
+  outline = Outline(points, tolerance: 0.0) catch _ { return }
   grasp = refine(outline, first, second, gripper) catch e {
     if e is Stall(stall) {
       expect stall.nearest.margin.is_finite() and stall.nearest.opening > 0.0
@@ -254,7 +254,7 @@ test "so do notched and thin parts with very unevenly spaced points" (
 ) {
   gripper = Gripper { ..pads, min_opening: F64(least) / 2.0 }
   for corners in [notched(0.5), channel(0.5)] {
-    expect Outline(scattered(corners, seed)) succeeds
+    expect Outline(scattered(corners, seed), tolerance: 0.0) succeeds
     expect_sound_answer(scattered(corners, seed), first, second, gripper)
   }
 }
@@ -292,7 +292,7 @@ test "a contact on a very sharp bend doesn't hold the other one back" {
     ),
   )
 
-  outline = Outline(scattered(channel(0.5), u32(seed)))
+  outline = Outline(scattered(channel(0.5), u32(seed)), tolerance: 0.0)
   gripper = Gripper { ..pads, min_opening }
   if stalls {
     expect refine(outline, first, second, gripper) fails Stall { .. }
@@ -349,25 +349,31 @@ test "a grasp that is known to exist is found from a line of symmetry beside it"
 }
 
 test "contacts don't crawl along a spike that is millions of times longer than it is wide" {
-  spike = Outline([
-    point(0.0, 47.02350258553323),
-    point(1e9, 1.0),
-    point(0.9295595262845766, 0.0001),
-    point(0.008123642821854182, 0.0),
-  ])
+  spike = Outline(
+    [
+      point(0.0, 47.02350258553323),
+      point(1e9, 1.0),
+      point(0.9295595262845766, 0.0001),
+      point(0.008123642821854182, 0.0),
+    ],
+    tolerance: 0.0,
+  )
 
   slick = Gripper { friction: 2e-12, min_opening: 0.075, max_opening: 1.5 }
   expect refine(spike, at(3), at(0), slick) fails Stall { .. }
 
-  two_spikes = Outline([
-    point(-1e9, 64.0),
-    point(0.0, 33.0),
-    point(30.0, -0.08344287464828914),
-    point(512.0, 32.0),
-    point(0.0, -1e9),
-    point(0.5147391774432861, 0.0),
-    point(-1e-12, 0.0),
-  ])
+  two_spikes = Outline(
+    [
+      point(-1e9, 64.0),
+      point(0.0, 33.0),
+      point(30.0, -0.08344287464828914),
+      point(512.0, 32.0),
+      point(0.0, -1e9),
+      point(0.5147391774432861, 0.0),
+      point(-1e-12, 0.0),
+    ],
+    tolerance: 0.0,
+  )
 
   second = Position { segment: 2, fraction: 0.585835219839563 }
   gripper = Gripper { friction: 1e-6, min_opening: 0.13553923873862506, max_opening: 35.0 }

@@ -26,7 +26,7 @@ fn turned(points: [Point], degrees: F64) -> List<Point> {
 // Judges by the area that the curve encloses, so the curve mustn't cross itself.
 fn expect_normals_enter_curve(points: [Point], probe: F64) {
   for listed in [copy points, points.reversed()] {
-    contacts = samples(Outline(listed), 4)
+    contacts = samples(Outline(listed, tolerance: 0.0), 4)
     curve = contacts.map(contact => contact.point)
     for contact in contacts {
       expect contact.normal.length().is_near(1.0, 1e-15)
@@ -70,7 +70,7 @@ test "and of a curved wall whose outer chords cut across its inner ones" {
 // bulges through a thin wall or across a narrow notch wherever the points are far apart.
 fn expect_normals_enter_polygon(points: [Point], gap: F64) {
   for listed in [copy points, points.reversed()] {
-    outline = Outline(listed)
+    outline = Outline(listed, tolerance: 0.0)
     corners = outline.points
     for segment, corner in corners {
       chord = corners[(segment + 1) % corners.size] - corner

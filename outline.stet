@@ -5,7 +5,7 @@ part proofs/outline
 import math { pi, tau }
 import extra/dual { Elementary }
 import ./plane { Point, Vector }
-import ./rules { has_no_repeats, is_resolution_of }
+import ./rules { are_apart, has_no_repeats, is_resolution_of, is_tolerance }
 import ./segment { Segment }
 
 // A place on an outline. The segment may be any number, and wraps, so -1 is the last one.
@@ -20,6 +20,7 @@ pub type OutlineError =
   | too_large            // Points or distances along the outline would overflow.
   | no_area              // There is no inside for the normals to point to.
   | doubles_back(Point)  // The tip of a spike with no width, which has no normal.
+  | bad_tolerance        // The tolerance is negative, infinite or NaN.
 
 OutlineError is Shown {
   fn text(self) -> Text {
@@ -29,6 +30,7 @@ OutlineError is Shown {
       :too_large => "the outline is too large to measure"
       :no_area => "the outline encloses no area"
       :doubles_back(tip) => "the outline doubles back on itself at ({tip.x}, {tip.y})"
+      :bad_tolerance => "the tolerance must be finite and at least 0"
     }
   }
 }
@@ -50,9 +52,12 @@ pub type Outline {
   claim @marks[0] == 0.0 and @marks[@points.size] == 1.0
   claim every mark in @marks { 0.0 <= mark <= 1.0 }
 
-// Makes the curve through `control_points`, which may run either way round. A point that repeats
-// the one before it is left out, and so is a last point that repeats the first.
-pub fn Outline.new(control_points: [Point]) -> Outline fails OutlineError {
+// Makes the curve through `control_points`, which may run either way round. A point is left out if
+// it's within `tolerance` of the last one that was kept, and so are last points that are within it
+// of the first. The default is a millionth of the points' width or height, whichever is larger.
+pub fn Outline.new(control_points: [Point], tolerance: F64? = none) -> Outline fails OutlineError {
+  spec allowed = tolerance else default_tolerance(control_points)
+
   claim if control_points.size < 3 { fails :too_few_points }
   claim if control_points.size >= 3 {
     (fails :not_finite(_)) == control_points.any(point => not point.is_finite())
@@ -60,15 +65,25 @@ pub fn Outline.new(control_points: [Point]) -> Outline fails OutlineError {
 
   claim if fails :not_finite(i) { not control_points[i].is_finite() }
 
+  claim if control_points.size >= 3 and control_points.all(point => point.is_finite()) {
+    (fails :bad_tolerance) == not is_tolerance(tolerance)
+  }
+
+  // No near repeat is left to put a kink in the curve.
+  claim if succeeds { are_apart(result.points, allowed) }
+
   // Only a repeat is left out, so a caller's segment indexes mean what it expects.
-  claim if control_points.size >= 3 and has_no_repeats(control_points) {
+  claim if control_points.size >= 3
+      and has_no_repeats(control_points)
+      and are_apart(control_points, allowed) {
     not (fails :too_few_points) and if succeeds { identical(result.points, control_points) }
   }
 
   if control_points.size < 3 { fail :too_few_points }
   if control_points.find_where(point => not point.is_finite()) is some(i) { fail :not_finite(i) }
+  if tolerance is some(given) and not (given.is_finite() and given >= 0.0) { fail :bad_tolerance }
 
-  points = without_repeats(control_points)
+  points = without_repeats(control_points, tolerance else default_tolerance(control_points))
   count = points.size
   if count < 3 { fail :too_few_points }
 
@@ -133,25 +148,58 @@ fn resolution_of(points: [Point]) -> F64 {
   resolution
 }
 
-fn without_repeats(points: [Point]) -> List<Point> {
-  claim if points.all(point => point.is_finite()) { result.all(point => point.is_finite()) }
-  claim if points.all(point => point.is_finite()) { is_spread(result) }
-  claim if points.all(point => point.is_finite()) and has_no_repeats(points) {
-    identical(result, points)
+// Returns a millionth of the larger of the points' width and height.
+fn default_tolerance(points: [Point]) -> F64 {
+  claim if points.all(point => point.is_finite()) { 0.0 <= result < F64.infinity() }
+
+  var low = points.first() else return 0.0
+  var high = low
+  for point in points {
+    invariant if points.all(each => each.is_finite()) {
+      low.is_finite() and high.is_finite() and low.x <= high.x and low.y <= high.y
+    }
+
+    low = Point { x: min(low.x, point.x), y: min(low.y, point.y) }
+    high = Point { x: max(high.x, point.x), y: max(high.y, point.y) }
   }
 
-  resolution = resolution_of(points)
+  // A whole span can overflow, and an infinite tolerance would leave only the first point.
+  half_span = high / 2.0 - low / 2.0
+  proof half_span_is_finite(low.x, high.x)
+  proof half_span_is_finite(low.y, high.y)
+  max(half_span.x, half_span.y) / 500_000.0
+}
+
+fn without_repeats(points: [Point], tolerance: F64) -> List<Point> {
+  proved require tolerance >= 0.0
+
+  spec is_clean = points.all(point => point.is_finite())
+    and has_no_repeats(points)
+    and are_apart(points, tolerance)
+
+  claim if points.all(point => point.is_finite()) { result.all(point => point.is_finite()) }
+  claim if points.all(point => point.is_finite()) { is_spread(result) }
+  claim if points.all(point => point.is_finite()) and result.size > 1 {
+    are_apart(result, tolerance)
+  }
+
+  claim if is_clean { identical(result, points) }
+
+  near = max(tolerance, resolution_of(points))
   var kept = List<Point>()
-  spec is_clean = points.all(point => point.is_finite()) and has_no_repeats(points)
   for i, point in points {
-    invariant if resolution >= 0.0 { is_spread(kept) }
+    invariant if near >= 0.0 { is_spread(kept) }
+    invariant if near >= 0.0 {
+      every j in 1..kept.size { not ((kept[j] - kept[j - 1]).length() <= tolerance) }
+    }
+
     invariant if is_clean { identical(kept, points[..i]) }
 
-    if kept.last() is some(last) and (point - last).length() <= resolution { continue }
+    if kept.last() is some(last) and (point - last).length() <= near { continue }
     kept.push(point)
   }
 
-  while kept.size > 1 and (kept[kept.size - 1] - kept[0]).length() <= resolution {
+  while kept.size > 1 and (kept[kept.size - 1] - kept[0]).length() <= near {
     invariant if is_clean { identical(kept, points) }
 
     _ = kept.pop()

@@ -23,16 +23,19 @@ test "points that make no outline are rejected" {
 
 test "a spike is rejected if only rounding gives it any width" {
   [a, b, c] = triangle
-  expect Outline([a, b, point(9.0, 0.0), point(4.0, 4e-15), c]) fails :doubles_back(_)
-  expect Outline([a, b, point(9.0, 0.0), point(4.0, 1e-12), c]) succeeds
+  expect Outline([a, b, point(9.0, 0.0), point(4.0, 4e-15), c], tolerance: 0.0) fails :doubles_back(
+    _
+  )
+  expect Outline([a, b, point(9.0, 0.0), point(4.0, 1e-12), c], tolerance: 0.0) succeeds
 }
 
 test "repeated points are left out" {
   [a, b, c] = triangle
-  expect Outline([a, b, b, c, a]).points == [a, b, c]
+  tolerance: F64? = each(none, 0.0)
+  expect Outline([a, b, b, c, a], tolerance).points == [a, b, c]
 
   circle = ellipse(5.0, 5.0, 12)
-  expect Outline(circle + [point(tau.cos(), tau.sin()) * 5.0]).points == circle
+  expect Outline(circle + [point(tau.cos(), tau.sin()) * 5.0], tolerance).points == circle
 }
 
 test "a segment index wraps" {
@@ -135,7 +138,7 @@ test "an outline whose curve would bulge past the largest float is rejected" {
 test "points that are too close for floats to give a direction are repeats" {
   // At a scale of 2e-323, a normal used to have a length of 1.08.
   scale = each(2e-323, 1e-320)
-  expect Outline(triangle.map(corner => corner * scale)) fails :too_few_points
+  expect Outline(triangle.map(corner => corner * scale), tolerance: 0.0) fails :too_few_points
 }
 
 test "at any scale, an outline is rejected or has finite points and unit normals" (seed: u32) {

@@ -10,6 +10,10 @@ pub spec fn is_stroke(smallest: F64, largest: F64) -> Bool {
   0.0 <= smallest < F64.infinity() and smallest <= largest
 }
 
+pub spec fn is_tolerance(given: F64?) -> Bool {
+  if given is some(length) { 0.0 <= length < F64.infinity() } else { true }
+}
+
 // Two contacts are one point if they're within rounding of some coordinate of a control point.
 pub spec fn is_one_point(outline: Outline, a: Contact, b: Contact) -> Bool {
   any point in outline.points { distance(a, b) <= rounding_at(point) }
@@ -26,6 +30,13 @@ pub spec fn has_no_repeats(points: [Point]) -> Bool {
     gap(points[0], points[points.size - 1]) > rounding_at(point)
       and every i in 1..points.size { gap(points[i - 1], points[i]) > rounding_at(point) }
   }
+}
+
+// No point is within `length` of the one before it, and nor is the last of the first.
+pub spec fn are_apart(points: [Point], length: F64) -> Bool {
+  points.size > 0
+    and not (gap(points[0], points[points.size - 1]) <= length)
+    and every i in 1..points.size { not (gap(points[i - 1], points[i]) <= length) }
 }
 
 spec fn gap(a: Point, b: Point) -> F64 { (b.x - a.x).hypot(b.y - a.y) }

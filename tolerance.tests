@@ -2,7 +2,7 @@
 
 import math { tau }
 import random
-import ./grasp { Gripper, Outline, Point, Stall, refine }
+import ./grasp { Gripper, Outline, Point, Position, Stall, refine }
 import ./shapes { blob, point }
 
 // It's 80 wide and 80 high, and 5.1 degrees too steep for `pads` to hold.
@@ -62,6 +62,85 @@ test "a last point that just overshoots the first isn't a spike" {
   outline = Outline(wedge[3..] + wedge[..3] + [point(23.999998, 40.000005)])
   expect outline.segment_count() == 14 and outline.points[0] == point(24.0, 40.0)
   expect_wedge_stalls(outline)
+}
+
+test "a tolerance of 0 keeps a near repeat" {
+  points = wedge_with(each(point(24.000001, 40.0), point(24.0, 40.000001)))
+  expect Outline(points, tolerance: each(0.0, -0.0)).points == points
+}
+
+test "a larger slip needs a tolerance from the caller" {
+  points = wedge_with(point(24.004, 40.0))
+  expect Outline(points).segment_count() == 15
+
+  outline = Outline(points, tolerance: 0.01)
+  expect outline.segment_count() == 14
+  expect_wedge_stalls(outline)
+}
+
+test "the default is a millionth of the larger span, wherever the part is" {
+  // This part is 80 by 20, so its default is 0.00008.
+  (slip, count) = each((0.00008, 4), (F64(0.00008).nextafter(1.0), 5))
+  (left, way) = (each(-40.0, 1000.0), each(1.0, -1.0))
+  points = [(left, 0.0), (left, slip), (left + 30.0, 20.0), (left + 80.0, 5.0), (left + 50.0, 1.0)]
+  is_upright = each(false, true)
+  outline =
+    Outline(points.map(((x, y)) => way * if is_upright { point(y, x) } else { point(x, y) }))
+  expect outline.segment_count() == count
+}
+
+test "a point is measured from the last one kept, and then the last ones from the first" {
+  bottom = [0.0, 0.25, 0.5, 0.75, 1.0, 1.25, 1.5, 10.0].map(x => point(x, 0.0))
+  rest = [point(10.0, 10.0), point(0.0, 10.0), point(0.0, 0.5), point(0.0, 0.25)]
+  expect Outline(bottom + rest, tolerance: 0.5).points == [
+    point(0.0, 0.0),
+    point(0.75, 0.0),
+    point(1.5, 0.0),
+    point(10.0, 0.0),
+    point(10.0, 10.0),
+    point(0.0, 10.0),
+  ]
+}
+
+const triangle = [point(0.0, 0.0), point(4.0, 0.0), point(0.0, 3.0)]
+
+test "three points must remain" {
+  expect Outline(triangle, tolerance: 2.9).segment_count() == 3
+  expect Outline(triangle, tolerance: each(3.0, F64.max_value())) fails :too_few_points
+}
+
+test "a bad tolerance is rejected, after too few points or one that isn't finite" {
+  [a, b, c] = triangle
+  tolerance = each(-1.0, -5e-324, F64.infinity(), -F64.infinity(), F64.nan())
+  expect Outline(triangle, tolerance) fails :bad_tolerance
+  expect Outline([a, b], tolerance) fails :too_few_points
+  expect Outline([a, point(F64.nan(), 0.0), c], tolerance) fails :not_finite(1)
+
+  // Which points are repeats, and how large the rest are, depends on the tolerance.
+  expect Outline([a, b, b], tolerance) fails :bad_tolerance
+  expect Outline(triangle.map(corner => corner * 4e307), tolerance) fails :bad_tolerance
+  _ = Outline(triangle, tolerance) catch e {
+    expect "{e}" == "the tolerance must be finite and at least 0"
+  }
+}
+
+test "an outline whose width or height overflows is still too large" {
+  edge = each(1e308, F64.max_value())
+  points = each(
+    [point(-edge, 0.0), point(edge, 0.0), point(0.0, 1.0)],
+    [point(0.0, -edge), point(0.0, edge), point(edge, 0.0)],
+  )
+
+  expect Outline(points, tolerance: each(none, 0.0, 1.0)) fails :too_large
+}
+
+test "starting contacts that are within the tolerance aren't the same point" {
+  outline = Outline(wedge, tolerance: 5.0)
+  expect outline.points == wedge
+
+  (first, second) = (Position { segment: 3, fraction: 0.5 }, Position { segment: 3, fraction: 0.6 })
+  expect (outline.contact(first).point - outline.contact(second).point).length().is_near(1.08, 0.01)
+  expect refine(outline, first, second, pads) fails Stall { .. }
 }
 
 // Gives any point up to two near repeats, and may end with some of the first. Each is off in any
