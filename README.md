@@ -77,6 +77,7 @@ These are proved for every input:
 - Every segment index that the package returns is from zero up to, but not including, the number of segments.
 - An outline with fewer than three control points is rejected, and so is one with a coordinate that isn't finite. Any other is rejected for its tolerance exactly when the one that you gave is negative, infinite or NaN.
 - No two neighboring points of an outline, counting the last and the first, are within its tolerance of each other. If an outline is accepted, and no neighbors that you gave were within its tolerance or within rounding, every point is kept, in order. The default tolerance is finite and at least 0, but its size is only tested.
+- A point that is left out of an accepted outline changes no answer. The kept points alone give the very same outline, with a tolerance of 0 or with the one that you gave.
 - Every call ends. Each step checks that the cost, or else the damping, has fallen, and the steps stop if it hasn't.
 - Nothing in the package panics. Two mistakes of a caller's are checked at run time, and do panic: a fraction outside 0 to 1, and a point for `nearest` that isn't finite.
 

@@ -5,7 +5,7 @@ part proofs/outline
 import math { pi, tau }
 import extra/dual { Elementary }
 import ./plane { Point, Vector }
-import ./rules { are_apart, has_no_repeats, is_resolution_of, is_tolerance }
+import ./rules { are_apart, has_no_repeats, is_resolution_of, is_tolerance, rounding_at }
 import ./segment { Segment }
 
 // A place on an outline. The segment may be any number, and wraps, so -1 is the last one.
@@ -72,6 +72,11 @@ pub fn Outline.new(control_points: [Point], tolerance: F64? = none) -> Outline f
   // No near repeat is left to put a kink in the curve.
   claim if succeeds { are_apart(result.points, allowed) }
 
+  // The points that were left out have no say in the curve, and the kept ones alone would all stay.
+  claim if succeeds {
+    identical(result, curve_through(result.points)) and has_no_repeats(result.points)
+  }
+
   // Only a repeat is left out, so a caller's segment indexes mean what it expects.
   claim if control_points.size >= 3
       and has_no_repeats(control_points)
@@ -84,9 +89,26 @@ pub fn Outline.new(control_points: [Point], tolerance: F64? = none) -> Outline f
   if tolerance is some(given) and not (given.is_finite() and given >= 0.0) { fail :bad_tolerance }
 
   points = without_repeats(control_points, tolerance else default_tolerance(control_points))
-  count = points.size
-  if count < 3 { fail :too_few_points }
+  if points.size < 3 { fail :too_few_points }
 
+  curve_through(points)
+}
+
+// A point that is left out changes no answer, since the kept points alone give the same outline.
+pub proof fn kept_points_suffice(points: [Point], tolerance: F64?) {
+  claim if Outline(points, tolerance) returns outline {
+    identical(Outline(outline.points, tolerance: 0.0), outline)
+      and if tolerance is not none { identical(Outline(outline.points, tolerance), outline) }
+  }
+}
+
+fn curve_through(take points: List<Point>) -> Outline fails OutlineError {
+  proved require points.size >= 3 and points.all(point => point.is_finite()) and is_spread(points)
+
+  claim if succeeds { identical(result.points, points) }
+  claim never fails :too_few_points | :not_finite(_) | :bad_tolerance
+
+  count = points.size
   resolution = resolution_of(points)
   segments = List.filled_by(count, i => {
     Segment(
@@ -173,16 +195,12 @@ fn default_tolerance(points: [Point]) -> F64 {
 fn without_repeats(points: [Point], tolerance: F64) -> List<Point> {
   proved require tolerance >= 0.0
 
-  spec is_clean = points.all(point => point.is_finite())
-    and has_no_repeats(points)
-    and are_apart(points, tolerance)
+  spec is_finite = points.all(point => point.is_finite())
+  spec is_clean = is_finite and has_no_repeats(points) and are_apart(points, tolerance)
 
-  claim if points.all(point => point.is_finite()) { result.all(point => point.is_finite()) }
-  claim if points.all(point => point.is_finite()) { is_spread(result) }
-  claim if points.all(point => point.is_finite()) and result.size > 1 {
-    are_apart(result, tolerance)
-  }
-
+  claim if is_finite { result.all(point => point.is_finite()) }
+  claim if is_finite { is_spread(result) }
+  claim if is_finite and result.size > 1 { are_apart(result, tolerance) and has_no_repeats(result) }
   claim if is_clean { identical(result, points) }
 
   near = max(tolerance, resolution_of(points))
@@ -190,7 +208,11 @@ fn without_repeats(points: [Point], tolerance: F64) -> List<Point> {
   for i, point in points {
     invariant if near >= 0.0 { is_spread(kept) }
     invariant if near >= 0.0 {
-      every j in 1..kept.size { not ((kept[j] - kept[j - 1]).length() <= tolerance) }
+      every j in 1..kept.size { not ((kept[j] - kept[j - 1]).length() <= near) }
+    }
+
+    invariant if is_finite {
+      every each in kept { rounding_at(each) <= near }
     }
 
     invariant if is_clean { identical(kept, points[..i]) }
@@ -205,6 +227,12 @@ fn without_repeats(points: [Point], tolerance: F64) -> List<Point> {
     _ = kept.pop()
   }
 
+  prove if is_finite and kept.size > 1 { are_apart(kept, near) }
+  prove if is_finite {
+    every each in kept { rounding_at(each) <= near }
+  }
+
+  proof apart_has_no_repeats(kept, near)
   kept
 }
 

@@ -26,10 +26,7 @@ pub spec fn is_resolution_of(resolution: F64, points: [Point]) -> Bool {
 
 // Each point is clear of the one before it, and the last is clear of the first.
 pub spec fn has_no_repeats(points: [Point]) -> Bool {
-  points.size > 0 and every point in points {
-    gap(points[0], points[points.size - 1]) > rounding_at(point)
-      and every i in 1..points.size { gap(points[i - 1], points[i]) > rounding_at(point) }
-  }
+  points.size > 0 and every point in points { are_apart(points, rounding_at(point)) }
 }
 
 // No point is within `length` of the one before it, and nor is the last of the first.
@@ -41,7 +38,7 @@ pub spec fn are_apart(points: [Point], length: F64) -> Bool {
 
 spec fn gap(a: Point, b: Point) -> F64 { (b.x - a.x).hypot(b.y - a.y) }
 
-spec fn rounding_at(point: Point) -> F64 {
+pub spec fn rounding_at(point: Point) -> F64 {
   max(max(point.x.abs(), point.y.abs()) * (8.0 * F64.epsilon()), F64.smallest_normal())
 }
 

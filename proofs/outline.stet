@@ -42,6 +42,12 @@ spec fn is_spread(points: [Point]) -> Bool {
   every i in 1..points.size { (points[i] - points[i - 1]).length() != 0.0 }
 }
 
+proof fn apart_has_no_repeats(points: [Point], length: F64) {
+  claim if are_apart(points, length) and points.all(point => rounding_at(point) <= length) {
+    has_no_repeats(points)
+  }
+}
+
 proof fn headroom_keeps_finite(perimeter: F64) {
   claim if (perimeter * headroom).is_finite() { perimeter.is_finite() }
 }
