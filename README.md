@@ -94,5 +94,5 @@ The proofs stop here:
 - That a grasp obeys Coulomb's law of friction, and that its margin matches normals which are measured from the curve.
 - That the gradient is right, and that the steps find a grasp when one is near, even from exactly opposite contacts, and don't crawl along a simple spike.
 - That the end of a segment and the start of the next count as the same point.
-- Which points are left out when some are near repeats, and that the default tolerance is a millionth of the larger span.
+- Which points are left out when some are near repeats, and that the default tolerance is a millionth of the larger span. Also that the kept points alone give the same outline with their own default, and the same reason if they're rejected.
 - That degenerate outlines are rejected, and that sound ones are accepted.

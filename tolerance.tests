@@ -2,7 +2,7 @@
 
 import math { tau }
 import random
-import ./grasp { Gripper, Outline, Point, Position, Stall, refine }
+import ./grasp { Gripper, Outline, OutlineError, Point, Position, Stall, refine }
 import ./shapes { blob, point }
 
 // It's 80 wide and 80 high, and 5.1 degrees too steep for `pads` to hold.
@@ -134,6 +134,12 @@ test "an outline whose width or height overflows is still too large" {
   expect Outline(points, tolerance: each(none, 0.0, 1.0)) fails :too_large
 }
 
+test "only the kept points are measured" {
+  sliver = [point(0.0, 0.0), point(1e308, 0.0), point(0.0, 1e300)]
+  expect Outline(sliver, tolerance: 0.0) fails :too_large
+  expect Outline(sliver) fails :too_few_points
+}
+
 test "starting contacts that are within the tolerance aren't the same point" {
   outline = Outline(wedge, tolerance: 5.0)
   expect outline.points == wedge
@@ -165,5 +171,46 @@ test "slips in the sixth decimal never change an outline, whatever its unit and 
   for part in [copy wedge, blob(seed), blob(seed).reversed()] {
     points = part.map(p => (p + shift) * scale)
     expect Outline(redrawn(points, slip: 9e-6 * scale, seed)) == Outline(points)
+  }
+}
+
+type Cell = Int where 0 <= it <= 6
+
+// Follows the rule in whole numbers, which are exact, so that ties are tested too.
+fn kept_cells(cells: [(Cell, Cell)], tolerance: Int) -> List<(Cell, Cell)> {
+  var kept = List<(Cell, Cell)>()
+  for cell in cells {
+    if kept.is_empty() or not is_within(cell, kept[kept.size - 1], tolerance) { kept.push(cell) }
+  }
+
+  last = kept.find_last_where(cell => not is_within(cell, cells[0], tolerance)) else 0
+  kept.first_items(last + 1)
+}
+
+fn is_within(a: (Cell, Cell), b: (Cell, Cell), length: Int) -> Bool {
+  (a.0 - b.0).pow(2) + (a.1 - b.1).pow(2) <= length * length
+}
+
+type Answer = made(Outline) | rejected(OutlineError)
+
+fn answer_for(cells: [(Cell, Cell)], tolerance: F64?) -> Answer {
+  points = cells.map(((x, y)) => point(F64(x), F64(y)))
+  :made(Outline(points, tolerance) catch e { return :rejected(e) })
+}
+
+test "any points get the outline, or the rejection, that the kept ones alone would" (
+  cells: [(Cell, Cell)],
+) {
+  for tolerance in 0..=5 {
+    kept = kept_cells(cells, tolerance)
+    answer = answer_for(cells, F64(tolerance))
+    expect answer == answer_for(kept, 0.0) and answer == answer_for(kept, none)
+
+    // However many points are left out in a row, the outline never drifts away from them.
+    if answer is :made(outline) {
+      for (x, y) in cells {
+        expect outline.points.any(p => (p - point(F64(x), F64(y))).length() <= 2.0 * F64(tolerance))
+      }
+    }
   }
 }
