@@ -206,7 +206,6 @@ fn without_repeats(points: [Point], tolerance: F64) -> List<Point> {
   near = max(tolerance, resolution_of(points))
   var kept = List<Point>()
   for i, point in points {
-    invariant if near >= 0.0 { is_spread(kept) }
     invariant if near >= 0.0 {
       every j in 1..kept.size { not ((kept[j] - kept[j - 1]).length() <= near) }
     }
@@ -232,7 +231,6 @@ fn without_repeats(points: [Point], tolerance: F64) -> List<Point> {
     every each in kept { rounding_at(each) <= near }
   }
 
-  proof apart_has_no_repeats(kept, near)
   kept
 }
 

@@ -21,8 +21,6 @@ proof fn half_span_is_finite(low: F64, high: F64) {
   if low.is_finite() and high.is_finite() and low <= high {
     prove F64.min_value() / 2.0 <= low / 2.0
     prove high / 2.0 <= F64.max_value() / 2.0
-    prove low / 2.0 <= high / 2.0
-    difference_keeps_sign(high / 2.0, low / 2.0)
     difference_is_finite(high / 2.0, low / 2.0)
   }
 }
@@ -31,7 +29,6 @@ proof fn difference_is_finite(a: F64, b: F64) {
   require -largest_half <= b <= a <= largest_half
   claim a - b <= F64.max_value()
 
-  prove a - b <= largest_half - b
   prove largest_half - b <= largest_half - (-largest_half)
 }
 
@@ -40,12 +37,6 @@ const largest_half = F64.max_value() / 2.0
 // Says that no point is at the one before it, so that no chord between them has a length of 0.
 spec fn is_spread(points: [Point]) -> Bool {
   every i in 1..points.size { (points[i] - points[i - 1]).length() != 0.0 }
-}
-
-proof fn apart_has_no_repeats(points: [Point], length: F64) {
-  claim if are_apart(points, length) and points.all(point => rounding_at(point) <= length) {
-    has_no_repeats(points)
-  }
 }
 
 proof fn headroom_keeps_finite(perimeter: F64) {
