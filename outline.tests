@@ -23,10 +23,9 @@ test "points that make no outline are rejected" {
 
 test "a spike is rejected if only rounding gives it any width" {
   [a, b, c] = triangle
-  expect Outline([a, b, point(9.0, 0.0), point(4.0, 4e-15), c], tolerance: 0.0) fails :doubles_back(
-    _
-  )
-  expect Outline([a, b, point(9.0, 0.0), point(4.0, 1e-12), c], tolerance: 0.0) succeeds
+  tip = point(9.0, 0.0)
+  expect Outline([a, b, tip, point(4.0, 4e-15), c], tolerance: 0.0) fails :doubles_back(_)
+  expect Outline([a, b, tip, point(4.0, 1e-12), c], tolerance: 0.0) succeeds
 }
 
 test "repeated points are left out" {
