@@ -1,4 +1,4 @@
-// A part's outline: a smooth closed curve through control points.
+// A part's outline: a closed curve through control points, which is smooth except at its corners.
 
 part proofs/outline
 
@@ -21,6 +21,7 @@ pub type OutlineError =
   | no_area              // There is no inside for the normals to point to.
   | doubles_back(Point)  // The tip of a spike with no width, which has no normal.
   | bad_tolerance        // The tolerance is negative, infinite or NaN.
+  | bad_corner(Int)      // The first of the corners that isn't the index of a control point.
 
 OutlineError is Shown {
   fn text(self) -> Text {
@@ -31,6 +32,7 @@ OutlineError is Shown {
       :no_area => "the outline encloses no area"
       :doubles_back(tip) => "the outline doubles back on itself at ({tip.x}, {tip.y})"
       :bad_tolerance => "the tolerance must be finite and at least 0"
+      :bad_corner(index) => "corner {index} isn't the index of a control point"
     }
   }
 }
@@ -38,6 +40,9 @@ OutlineError is Shown {
 // Segment i runs from points[i] to the next point, and the last one returns to points[0].
 pub type Outline {
   pub readonly points: List<Point>,
+  // The indexes of the points that are corners, rising.
+  pub readonly corners: List<Int>,
+  is_corner: List<Bool>,
   segments: List<Segment>,
   is_clockwise: Bool,
   // Points that are no further apart than this differ only by rounding.
@@ -55,7 +60,9 @@ pub type Outline {
 // Makes the curve through `control_points`, which may run either way round. A point is left out if
 // it's within `tolerance` of the last one that was kept, and so are last points that are within it
 // of the first. The default is a millionth of the points' width or height, whichever is larger.
-pub fn Outline.new(control_points: [Point], tolerance: F64? = none) -> Outline fails OutlineError {
+// `corners` has the indexes of the control points at which the outline turns sharply, in any order.
+pub fn Outline.new(control_points: [Point], tolerance: F64? = none, corners: [Int] = []) -> Outline
+    fails OutlineError {
   spec allowed = tolerance else default_tolerance(control_points)
 
   claim if control_points.size < 3 { fails :too_few_points }
@@ -74,7 +81,8 @@ pub fn Outline.new(control_points: [Point], tolerance: F64? = none) -> Outline f
 
   // The points that were left out have no say in the curve, and the kept ones alone would all stay.
   claim if succeeds {
-    identical(result, curve_through(result.points)) and has_no_repeats(result.points)
+    identical(result, curve_through(result.points, result.is_corner))
+      and has_no_repeats(result.points)
   }
 
   // Only a repeat is left out, so a caller's segment indexes mean what it expects.
@@ -88,34 +96,47 @@ pub fn Outline.new(control_points: [Point], tolerance: F64? = none) -> Outline f
   if control_points.find_where(point => not point.is_finite()) is some(i) { fail :not_finite(i) }
   if tolerance is some(given) and not (given.is_finite() and given >= 0.0) { fail :bad_tolerance }
 
-  points = without_repeats(control_points, tolerance else default_tolerance(control_points))
+  var is_marked = List.filled(control_points.size, false)
+  for corner in corners {
+    if not (0 <= corner < control_points.size) { fail :bad_corner(corner) }
+    is_marked[corner] = true
+  }
+
+  (points, is_corner) =
+    without_repeats(control_points, is_marked, tolerance else default_tolerance(control_points))
   if points.size < 3 { fail :too_few_points }
 
-  curve_through(points)
+  curve_through(points, is_corner)
 }
 
-// A point that is left out changes no answer, since the kept points alone give the same outline.
-pub proof fn kept_points_suffice(points: [Point], tolerance: F64?) {
-  claim if Outline(points, tolerance) returns outline {
-    identical(Outline(outline.points, tolerance: 0.0), outline)
-      and if tolerance is not none { identical(Outline(outline.points, tolerance), outline) }
+// A point that is left out changes no answer, since the kept points and their corners alone give
+// the same outline.
+pub proof fn kept_points_suffice(points: [Point], tolerance: F64?, corners: [Int]) {
+  claim if Outline(points, tolerance, corners) returns outline {
+    identical(Outline(outline.points, 0.0, outline.corners), outline)
+      and if tolerance is not none {
+        identical(Outline(outline.points, tolerance, outline.corners), outline)
+      }
   }
 }
 
-fn curve_through(take points: List<Point>) -> Outline fails OutlineError {
+fn curve_through(take points: List<Point>, take is_corner: List<Bool>) -> Outline
+    fails OutlineError {
+  proved require is_corner.size == points.size
   proved require points.size >= 3 and points.all(point => point.is_finite()) and is_spread(points)
 
   claim if succeeds { identical(result.points, points) }
-  claim never fails :too_few_points | :not_finite(_) | :bad_tolerance
+  claim never fails :too_few_points | :not_finite(_) | :bad_tolerance | :bad_corner(_)
 
   count = points.size
   resolution = resolution_of(points)
   segments = List.filled_by(count, i => {
+    next = (i + 1) % count
     Segment(
-      points[(i + count - 1) % count],
+      if is_corner[i] { none } else { points[(i + count - 1) % count] },
       points[i],
-      points[(i + 1) % count],
-      points[(i + 2) % count],
+      points[next],
+      if is_corner[next] { none } else { points[(i + 2) % count] },
     )
   })
 
@@ -140,7 +161,17 @@ fn curve_through(take points: List<Point>) -> Outline fails OutlineError {
 
   proof headroom_keeps_finite(perimeter)
   marks = as_laps(distances, perimeter)
-  Outline { points, segments, is_clockwise, resolution, perimeter, marks }
+  corners = indexes_of(is_corner)
+  Outline { points, corners, is_corner, segments, is_clockwise, resolution, perimeter, marks }
+}
+
+fn indexes_of(is_corner: [Bool]) -> List<Int> {
+  var corners = List<Int>()
+  for i, is_marked in is_corner {
+    if is_marked { corners.push(i) }
+  }
+
+  corners
 }
 
 // The curve's velocities and their derivatives can be several times its perimeter.
@@ -192,19 +223,28 @@ fn default_tolerance(points: [Point]) -> F64 {
   max(half_span.x, half_span.y) / 500_000.0
 }
 
-fn without_repeats(points: [Point], tolerance: F64) -> List<Point> {
-  proved require tolerance >= 0.0
+// Returns the points that are kept, and which of them are corners. A point that is left out passes
+// its mark to the one that it was too near.
+fn without_repeats(
+  points: [Point],
+  is_marked: [Bool],
+  tolerance: F64,
+) -> (List<Point>, List<Bool>) {
+  proved require tolerance >= 0.0 and is_marked.size == points.size
 
   spec is_finite = points.all(point => point.is_finite())
   spec is_clean = is_finite and has_no_repeats(points) and are_apart(points, tolerance)
 
-  claim if is_finite { result.all(point => point.is_finite()) }
-  claim if is_finite { is_spread(result) }
-  claim if is_finite and result.size > 1 { are_apart(result, tolerance) and has_no_repeats(result) }
-  claim if is_clean { identical(result, points) }
+  claim if is_finite { result.0.all(point => point.is_finite()) }
+  claim if is_finite { is_spread(result.0) }
+  claim if is_finite and result.0.size > 1 {
+    are_apart(result.0, tolerance) and has_no_repeats(result.0)
+  }
+
+  claim if is_clean { identical(result.0, points) }
 
   near = max(tolerance, resolution_of(points))
-  var kept = List<Point>()
+  var kept = List<Point>(), is_corner = List<Bool>()
   for i, point in points {
     invariant if near >= 0.0 {
       every j in 1..kept.size { not ((kept[j] - kept[j - 1]).length() <= near) }
@@ -216,14 +256,20 @@ fn without_repeats(points: [Point], tolerance: F64) -> List<Point> {
 
     invariant if is_clean { identical(kept, points[..i]) }
 
-    if kept.last() is some(last) and (point - last).length() <= near { continue }
+    if kept.last() is some(last) and (point - last).length() <= near {
+      if is_marked[i] { is_corner[kept.size - 1] = true }
+      continue
+    }
+
     kept.push(point)
+    is_corner.push(is_marked[i])
   }
 
   while kept.size > 1 and (kept[kept.size - 1] - kept[0]).length() <= near {
     invariant if is_clean { identical(kept, points) }
 
     _ = kept.pop()
+    if is_corner.pop() == true { is_corner[0] = true }
   }
 
   prove if is_finite and kept.size > 1 { are_apart(kept, near) }
@@ -231,7 +277,7 @@ fn without_repeats(points: [Point], tolerance: F64) -> List<Point> {
     every each in kept { rounding_at(each) <= near }
   }
 
-  kept
+  (kept, is_corner)
 }
 
 // Returns how far along the chords each segment starts, and then where the last one ends.

@@ -1,4 +1,4 @@
-// One piece of an outline: the cubic curve from one control point to the next.
+// One piece of an outline: the cubic curve or the straight line from one control point to the next.
 
 import extra/dual
 import ./plane { Point, Vector }
@@ -8,17 +8,19 @@ import ./plane { Point, Vector }
 pub type Segment {
   pub readonly start: Point,
   pub readonly chord: Point,
+  pub readonly is_straight: Bool,
   leaving: Point,
   arriving: Point,
 }
 
 // Returns the piece from `start` to `end` of the centripetal Catmull-Rom spline through these four
 // points. Unlike the uniform spline, it has no loop or cusp, however unevenly they are spaced.
-pub fn Segment.new(before: Point, start: Point, end: Point, after: Point) -> Segment {
+// An end that is a corner has no point beyond it, and acts as if the chord went straight on.
+pub fn Segment.new(before: Point?, start: Point, end: Point, after: Point?) -> Segment {
   chord = end - start
-  leaving = end_velocity(chord, start - before)
-  arriving = end_velocity(chord, after - end)
-  Segment { start, chord, leaving, arriving }
+  leaving = if before is some(point) { end_velocity(chord, start - point) } else { chord }
+  arriving = if after is some(point) { end_velocity(chord, point - end) } else { chord }
+  Segment { start, chord, is_straight: before is none and after is none, leaving, arriving }
 }
 
 // Returns a segment's velocity at the end where its chord meets a neighbor's. It bisects their
@@ -30,6 +32,9 @@ fn end_velocity(chord: Point, neighbor: Point) -> Point {
 }
 
 pub fn Segment.point<T: Float>(self, fraction: T) -> Vector<T> {
+  // The cubic is this same line, but its rounding would tilt the normal a little.
+  if @is_straight { return lift<T>(@start) + lift<T>(@chord) * fraction }
+
   rest = 1.0 - fraction
   offset = lift<T>(@chord) * (fraction * fraction * (1.0 + 2.0 * rest))
     + lift<T>(@leaving) * (fraction * rest * rest)
@@ -89,6 +94,7 @@ fn Segment.between(self, low: F64, high: F64) -> Segment {
   Segment {
     start: @point(low),
     chord: @point(high) - @point(low),
+    is_straight: @is_straight,
     leaving: @velocity(low) * (high - low),
     arriving: @velocity(high) * (high - low),
   }

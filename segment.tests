@@ -35,6 +35,22 @@ test "points and velocities match the textbook spline" (corners: [(Coordinate, C
   }
 }
 
+test "at a corner, a segment curves as if its chord went straight on" (
+  corners: [(Coordinate, Coordinate); 4],
+) {
+  [before, start, end, after] = points_at(corners)
+  (behind, beyond) = (start - (end - start), end + (end - start))
+  for (segment, points) in [
+    (Segment(none, start, end, after), [behind, start, end, after]),
+    (Segment(before, start, end, none), [before, start, end, beyond]),
+    (Segment(none, start, end, none), [behind, start, end, beyond]),
+  ] {
+    for fraction in [0.0, 0.2, 0.5, 0.9, 1.0] {
+      expect (segment.point(fraction) - textbook_point(points, fraction)).length() < 1e-10
+    }
+  }
+}
+
 test "no point of a segment is nearer than its least distance" (
   corners: [(Coordinate, Coordinate); 4],
 ) {

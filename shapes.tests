@@ -139,3 +139,24 @@ pub fn tangled(seed: u32) -> List<Point> {
   points.swap(first, first + rng.between(1, 3))
   points
 }
+
+pub const plate = [point(0.0, 0.0), point(80.0, 0.0), point(80.0, 30.0), point(0.0, 30.0)]
+
+// Its top is one curved side, from (40, 20) over (20, 30) to (0, 20). The other three are straight.
+pub fn tab() -> Outline {
+  points = [
+    point(0.0, 0.0),
+    point(40.0, 0.0),
+    point(40.0, 20.0),
+    point(20.0, 30.0),
+    point(0.0, 20.0),
+  ]
+  Outline(points, corners: [0, 1, 2, 4])
+}
+
+// Returns the outline that has a corner at every point.
+pub fn sharp(points: [Point]) -> Outline {
+  Outline(points, corners: List.filled_by(points.size, i => i))
+}
+
+pub fn on(segment: Int, fraction: F64) -> Position { Position { segment, fraction } }
