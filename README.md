@@ -22,6 +22,7 @@ fn main() {
     match stall.limit {
       :friction_cone => Console.print("it would slip here")
       :stroke => Console.print("the part is {stall.nearest.opening.to_fixed(1)} across here")
+      :clearance => Console.print("a jaw would be too near a corner")
     }
 
     return

@@ -9,8 +9,8 @@ import ./gripper as grippers
 import ./outline as outlines
 import ./plane
 import ./rules {
-  distance, grips, is_friction, is_one_point, is_stroke, margin, margin_is_exact, off_normal,
-  off_stroke,
+  distance, grips, is_friction, is_length, is_one_point, is_stroke, keeps_clear, margin,
+  margin_is_exact, off_normal, off_stroke,
 }
 import ./search { search }
 
@@ -23,7 +23,7 @@ pub type Gripper = grippers.Gripper
 pub type GripperError = grippers.GripperError
 pub type Placement = grippers.Placement
 
-// Two contacts that hold. Only `refine` makes one.
+// Two contacts that hold, and are clear of the corners. Only `refine` makes one.
 pub type Grasp {
   pub readonly first: Contact,
   pub readonly second: Contact,
@@ -33,10 +33,11 @@ pub type Grasp {
   pub readonly margin: F64,
 }
 
-pub type Limit = friction_cone | stroke
+pub type Limit = friction_cone | stroke | clearance
 
 // The steps ended without a grasp, and `nearest` is the best that they reached. If the limit is
-// :stroke, it's inside the friction cone and only its opening is wrong.
+// :stroke, it's inside the friction cone and its opening is wrong. If it's :clearance, the opening
+// fits too, but a contact is too near a corner.
 pub data Stall { limit: Limit, nearest: Placement }
 
 Stall is Shown {
@@ -45,6 +46,7 @@ Stall is Shown {
       :friction_cone =>
         "stalled {(-@nearest.margin).to_degrees().to_fixed(2)} degrees outside the friction cone"
       :stroke => "stalled at an opening of {@nearest.opening}, outside the stroke"
+      :clearance => "stalled with a contact too near a corner"
     }
   }
 }
@@ -74,22 +76,27 @@ pub fn refine(outline: Outline, first: Position, second: Position, gripper: Grip
   spec first_start = outline.contact(first)
   spec second_start = outline.contact(second)
   spec start_margin = margin(first_start, second_start, gripper.friction)
-  spec is_usable =
+  spec start_holds = start_margin >= 0.0
+    and gripper.min_opening <= distance(first_start, second_start) <= gripper.max_opening
+  spec can_grip =
     is_friction(gripper.friction) and is_stroke(gripper.min_opening, gripper.max_opening)
+  spec is_usable = can_grip and is_length(gripper.clearance)
   spec is_apart = not is_one_point(outline, first_start, second_start)
 
   // Bad input is refused for its own reason, and good input is always searched.
   claim (fails :bad_friction) == not is_friction(gripper.friction)
-  claim (fails :bad_stroke) == (is_friction(gripper.friction) and not is_usable)
+  claim (fails :bad_stroke) == (is_friction(gripper.friction) and not can_grip)
+  claim (fails :bad_clearance) == (can_grip and not is_usable)
   claim (fails SameStart {}) == (is_usable and not is_apart)
 
-  // Starting contacts that already hold are returned where they are.
+  // Starting contacts that already hold and are clear are returned where they are.
   claim if is_usable
       and is_apart
       and outline.is_on_surface(first_start)
       and outline.is_on_surface(second_start)
-      and start_margin >= 0.0
-      and gripper.min_opening <= distance(first_start, second_start) <= gripper.max_opening {
+      and start_holds
+      and keeps_clear(outline, first_start, gripper.clearance)
+      and keeps_clear(outline, second_start, gripper.clearance) {
     succeeds and identical(result.first, first_start) and identical(result.second, second_start)
   }
 
@@ -104,6 +111,11 @@ pub fn refine(outline: Outline, first: Position, second: Position, gripper: Grip
     outline.is_on_surface(result.first) and outline.is_on_surface(result.second)
   }
 
+  claim if succeeds {
+    keeps_clear(outline, result.first, gripper.clearance)
+      and keeps_clear(outline, result.second, gripper.clearance)
+  }
+
   claim if succeeds { result.opening == distance(result.first, result.second) }
   claim if succeeds {
     result.margin == margin(result.first, result.second, gripper.friction)
@@ -114,12 +126,21 @@ pub fn refine(outline: Outline, first: Position, second: Position, gripper: Grip
 
   // The limit that a stall names is one that its contacts really miss.
   claim if fails Stall { limit, nearest } {
-    (limit == :stroke) == (margin(nearest.first, nearest.second, gripper.friction) >= 0.0)
+    (limit != :friction_cone) == (margin(nearest.first, nearest.second, gripper.friction) >= 0.0)
   }
 
   claim if fails Stall { limit: :stroke, nearest } {
     not (gripper.min_opening <= nearest.opening <= gripper.max_opening)
   }
+
+  claim if fails Stall { limit: :clearance, nearest } {
+    gripper.min_opening <= nearest.opening <= gripper.max_opening
+      and not (keeps_clear(outline, nearest.first, gripper.clearance)
+        and keeps_clear(outline, nearest.second, gripper.clearance))
+  }
+
+  claim if fails Stall { limit, .. } and start_holds { limit == :clearance }
+  claim if fails Stall { limit: :clearance, .. } { not outline.corners.is_empty() }
 
   // The cone is blamed only if the start was outside it too, and the steps never made that worse.
   claim if fails Stall { limit: :friction_cone, nearest } {
@@ -127,7 +148,7 @@ pub fn refine(outline: Outline, first: Position, second: Position, gripper: Grip
   }
 
   // If the start was inside the cone, the steps never took its opening further from the stroke.
-  claim if fails Stall { nearest, .. } and start_margin >= 0.0 {
+  claim if fails Stall { limit: :stroke, nearest } and start_margin >= 0.0 {
     not (off_stroke(nearest.opening, gripper.min_opening, gripper.max_opening)
       > off_stroke(distance(first_start, second_start), gripper.min_opening, gripper.max_opening))
   }
@@ -146,6 +167,7 @@ pub fn refine(outline: Outline, first: Position, second: Position, gripper: Grip
   found = search(outline, gripper, start)
   if not found.is_in_cone() { fail Stall { limit: :friction_cone, nearest: found } }
   if not gripper.fits(found.opening) { fail Stall { limit: :stroke, nearest: found } }
+  if not gripper.accepts(outline, found) { fail Stall { limit: :clearance, nearest: found } }
   if not outline.is_on_surface(found.first) { fail OnLoop { contact: found.first } }
   if not outline.is_on_surface(found.second) { fail OnLoop { contact: found.second } }
 

@@ -132,6 +132,7 @@ test "any answer for a lumpy part is true of its curve" (
     match stall.limit {
       :friction_cone => expect worst > gripper.friction.atan() - 1e-5
       :stroke => expect worst < gripper.friction.atan() + 1e-5 and not gripper.fits(opening)
+      :clearance => panic("there are no corners")
     }
 
     return

@@ -6,16 +6,18 @@ import ./plane { Vector }
 import ./rules
 
 // `friction` is the coefficient between the jaws and the part. The openings are in the outline's
-// units, and are the two ends of the stroke.
-pub data Gripper { friction: F64, min_opening: F64, max_opening: F64 }
+// units, and are the two ends of the stroke. `clearance` is how far a jaw must stay from the
+// corners of the side that it touches, in the same units.
+pub data Gripper { friction: F64, min_opening: F64, max_opening: F64, clearance: F64 = 0.0 }
 
-pub type GripperError = bad_friction | bad_stroke
+pub type GripperError = bad_friction | bad_stroke | bad_clearance
 
 GripperError is Shown {
   fn text(self) -> Text {
     match self {
       :bad_friction => "the friction coefficient must be finite and at least 0"
       :bad_stroke => "the stroke needs a finite min_opening, from 0 up to max_opening"
+      :bad_clearance => "the clearance must be finite and at least 0"
     }
   }
 }
@@ -27,6 +29,7 @@ pub data Placement { first: Contact, second: Contact, opening: F64, margin: F64 
 internal fn Gripper.check(self) fails GripperError {
   if not (@friction.is_finite() and @friction >= 0.0) { fail :bad_friction }
   if not (@min_opening.is_finite() and 0.0 <= @min_opening <= @max_opening) { fail :bad_stroke }
+  if not (@clearance.is_finite() and @clearance >= 0.0) { fail :bad_clearance }
 }
 
 // Returns the half-angle of the friction cone, in radians.
@@ -64,4 +67,11 @@ internal fn Gripper.fits(self, opening: F64) -> Bool { @min_opening <= opening <
 
 internal fn Gripper.holds(self, placement: Placement) -> Bool {
   placement.is_in_cone() and @fits(placement.opening)
+}
+
+// Says that the contacts hold, and that both are clear of the corners.
+internal fn Gripper.accepts(self, outline: Outline, placement: Placement) -> Bool {
+  @holds(placement)
+    and outline.is_clear(placement.first, @clearance)
+    and outline.is_clear(placement.second, @clearance)
 }

@@ -46,6 +46,8 @@ test "a gripper's numbers are checked" {
   expect Gripper { ..rubber, friction: bad }.check() fails :bad_friction
   expect Gripper { ..rubber, min_opening: bad }.check() fails :bad_stroke
   expect Gripper { ..rubber, max_opening: each(9.0, F64.nan()) }.check() fails :bad_stroke
+  expect Gripper { ..rubber, clearance: bad }.check() fails :bad_clearance
+  expect Gripper { ..rubber, min_opening: bad, clearance: bad }.check() fails :bad_stroke
 
   Gripper { friction: 0.0, min_opening: 0.0, max_opening: F64.infinity() }.check()
   Gripper { ..rubber, max_opening: 10.0 }.check()

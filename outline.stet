@@ -5,7 +5,9 @@ part proofs/outline
 import math { pi, tau }
 import extra/dual { Elementary }
 import ./plane { Point, Vector }
-import ./rules { are_apart, has_no_repeats, is_resolution_of, is_tolerance, rounding_at }
+import ./rules {
+  are_apart, has_no_repeats, is_length, is_resolution_of, is_tolerance, keeps_clear, rounding_at,
+}
 import ./segment { Segment }
 
 // A place on an outline. The segment may be any number, and wraps, so -1 is the last one.
@@ -371,13 +373,39 @@ internal fn Outline.is_same_point(self, a: Point, b: Point) -> Bool {
   (b - a).length() <= @resolution
 }
 
+// Returns the corners at the start and the end of the side that a position is on, as indexes of
+// points. They're the same if the outline has one corner.
+internal fn Outline.side_at(self, position: Position) -> (Int, Int)? {
+  if @corners.is_empty() { return none }
+
+  segment = @segment_at(position)
+  next = @corners.partition_point(corner => corner <= segment)
+  if 0 < next < @corners.size { return (@corners[next - 1], @corners[next]) }
+  (@corners[@corners.size - 1], @corners[0])
+}
+
+// Returns how far a contact is from the nearer corner of its side, or infinity if it has none.
+internal fn Outline.room_at(self, contact: Contact) -> F64 {
+  (start, end) = @side_at(contact.position) else return F64.infinity()
+  min((@points[start] - contact.point).length(), (@points[end] - contact.point).length())
+}
+
+internal fn Outline.is_clear(self, contact: Contact, clearance: F64) -> Bool {
+  claim if @has(contact) and is_length(clearance) {
+    result == keeps_clear(self, contact, clearance)
+  }
+
+  room = @room_at(contact)
+  room >= clearance and room > @resolution
+}
+
 // A point that is this many times the resolution from the curve is clear of its rounding.
-const clearance = 16.0
+const probe_depth = 16.0
 
 // Says whether a jaw at this contact is outside the part. It always is, unless the curve crosses
 // itself, which can bury a contact in the part or put it on a loop that is inside out.
 internal fn Outline.is_on_surface(self, contact: Contact) -> Bool {
-  backward = contact.normal * (-clearance * @resolution)
+  backward = contact.normal * (-probe_depth * @resolution)
   layers = @layers_at(contact.point + backward, detail: @resolution)
   if layers == 0.0 { return true }
 

@@ -10,13 +10,40 @@ pub spec fn is_stroke(smallest: F64, largest: F64) -> Bool {
   0.0 <= smallest < F64.infinity() and smallest <= largest
 }
 
+pub spec fn is_length(length: F64) -> Bool { 0.0 <= length < F64.infinity() }
+
 pub spec fn is_tolerance(given: F64?) -> Bool {
-  if given is some(length) { 0.0 <= length < F64.infinity() } else { true }
+  if given is some(length) { is_length(length) } else { true }
 }
 
 // Two contacts are one point if they're within rounding of some coordinate of a control point.
 pub spec fn is_one_point(outline: Outline, a: Contact, b: Contact) -> Bool {
   any point in outline.points { distance(a, b) <= rounding_at(point) }
+}
+
+// A contact is at least the clearance from both corners of its side, and isn't on either of them.
+pub spec fn keeps_clear(outline: Outline, contact: Contact, clearance: F64) -> Bool {
+  every corner in outline.corners {
+    if ends_side(outline, corner, contact.position.segment) {
+      gap(contact.point, outline.points[corner]) >= clearance and every point in outline.points {
+        gap(contact.point, outline.points[corner]) > rounding_at(point)
+      }
+    }
+  }
+}
+
+// A corner is the first that you meet going back from a segment's start, or on from its end.
+pub spec fn ends_side(outline: Outline, corner: Int, segment: Int) -> Bool {
+  count = outline.points.size
+  (every other in outline.corners { hops(corner, segment, count) <= hops(other, segment, count) })
+    or every other in outline.corners {
+      hops(segment + 1, corner, count) <= hops(segment + 1, other, count)
+    }
+}
+
+// How many segments lead forward from one point to another.
+spec fn hops(from: Int, to: Int, count: Int) -> Int {
+  if from <= to { to - from } else { to - from + count }
 }
 
 pub spec fn is_resolution_of(resolution: F64, points: [Point]) -> Bool {

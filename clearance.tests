@@ -1,0 +1,88 @@
+// Tests that a grasp keeps its jaws clear of the corners.
+
+import random
+import ./grasp { Gripper, Outline, SameStart, Stall, refine }
+import ./shapes { blob, on, plate, point, sharp, tab }
+
+const pads = Gripper { friction: 0.3, min_opening: 10.0, max_opening: 50.0 }
+
+test "starts that hold and are clear are returned where they are" {
+  (outline, first, second, clearance) = each(
+    (sharp(plate), on(0, 0.5), on(2, 0.5), 0.0),
+    (sharp(plate), on(0, 0.0625), on(2, 0.9375), 5.0),
+    (sharp(plate), on(0, 1e-14), on(2, 0.9375), 0.0),
+    (tab(), on(0, 0.5), on(3, 0.0), 10.0),
+  )
+
+  grasp = refine(outline, first, second, Gripper { ..pads, clearance })
+  expect grasp.first.position == first and grasp.second.position == second
+}
+
+test "the middles of a plate's long sides leave the whole cone to spare" {
+  grasp = refine(sharp(plate), on(0, 0.5), on(2, 0.5), pads)
+  expect grasp.opening == 30.0 and grasp.margin.to_degrees().to_fixed(2) == "16.70"
+}
+
+test "the two positions at a corner are the same start" {
+  expect refine(sharp(plate), on(0, 1.0), on(1, 0.0), pads) fails SameStart {}
+}
+
+test "a bad clearance is refused, before the starts are looked at" {
+  gripper = Gripper { ..pads, clearance: each(-1.0, F64.infinity(), F64.nan()) }
+  second = each(on(2, 0.9375), on(0, 0.0625))
+  expect refine(sharp(plate), on(0, 0.0625), second, gripper) fails :bad_clearance
+  _ = refine(Outline(plate), on(0, 0.0625), second, gripper) catch e {
+    expect "{e}" == "the clearance must be finite and at least 0"
+  }
+}
+
+test "a clearance that no side has room for is the limit" {
+  gripper = Gripper { ..pads, clearance: each(41.0, F64.max_value()) }
+  (first, second) = (on(0, 0.0625), on(2, 0.9375))
+  expect refine(sharp(plate), first, second, gripper) fails Stall { limit: :clearance, .. }
+  _ = refine(sharp(plate), first, second, gripper) catch Stall(stall) {
+    expect stall.nearest.margin >= 0.0 and 10.0 <= stall.nearest.opening <= 50.0
+    expect "{stall}" == "stalled with a contact too near a corner"
+  }
+}
+
+test "a contact that is on a corner, to within rounding, is never clear" {
+  outline = sharp(plate)
+  position = each(on(0, 0.0), on(0, 1e-15), on(0, 1.0), on(3, 1.0 - 1e-15))
+  expect not outline.is_clear(outline.contact(position), 0.0)
+}
+
+test "only the corners of a contact's own side count" {
+  // The far side's corner is 1 from this contact.
+  outline = sharp([point(0.0, 0.0), point(80.0, 0.0), point(40.0, 1.0)])
+  expect outline.is_clear(outline.contact(on(0, 0.5)), 40.0)
+  expect not outline.is_clear(outline.contact(on(0, 0.5)), 40.001)
+}
+
+test "a side runs from one corner to the next, across the seam too" {
+  (corners, segment, side) = each(
+    ([1, 3, 3], 0, (3, 1)),
+    ([1, 3, 3], 1, (1, 3)),
+    ([1, 3, 3], 2, (1, 3)),
+    ([1, 3, 3], -1, (3, 1)),
+    ([2, 2, 2], 0, (2, 2)),
+    ([2, 2, 2], 2, (2, 2)),
+  )
+
+  expect Outline(plate, corners: corners).side_at(on(segment, 0.5)) == side
+}
+
+test "an outline with no corners gives the same answer with any clearance" (seed: u32) {
+  var rng = random.new(seed)
+  outline = Outline(blob(seed))
+  (first, second) = (on(rng.below(20), rng.float()), on(rng.below(20), rng.float()))
+  plain = Gripper { ..pads, max_opening: 20.0 + 30.0 * rng.float() }
+  wary = Gripper { ..plain, clearance: each(1.0, F64.max_value()) }
+  grasp = refine(outline, first, second, plain) catch Stall(stall) {
+    expect refine(outline, first, second, wary) fails Stall { .. }
+    _ = refine(outline, first, second, wary) catch Stall(same) { expect same == stall }
+    return
+  }
+
+  expect refine(outline, first, second, wary) == grasp
+}
