@@ -48,7 +48,7 @@ pub type Outline {
   segments: List<Segment>,
   is_clockwise: Bool,
   // Points that are no further apart than this differ only by rounding.
-  resolution: F64,
+  internal readonly resolution: F64,
   // The sum of the chords' lengths. Slides are measured in laps of this, so that they don't depend
   // on the part's size or on how closely its points are spaced.
   perimeter: F64,
@@ -353,6 +353,10 @@ fn Outline.segment_at(self, position: Position) -> Int {
   position.segment.floor_mod(@segments.size)
 }
 
+internal fn Outline.piece_at(self, position: Position) -> Segment {
+  @segments[@segment_at(position)]
+}
+
 // Returns the contact at a position, whose segment index it wraps into range.
 pub fn Outline.contact(self, position: Position) -> Contact {
   claim 0 <= result.position.segment < @segment_count()
@@ -411,7 +415,7 @@ internal fn Outline.is_on_surface(self, contact: Contact) -> Bool {
 
   // A thin wall is also inside out where one face bulges through the other. But its chords don't
   // cross, and its normals still point into what they enclose.
-  layers < 0.0 and @is_chord_on_surface(@segments[@segment_at(contact.position)], backward)
+  layers < 0.0 and @is_chord_on_surface(@piece_at(contact.position), backward)
 }
 
 // Says whether a whole chord is on the outside of what the chords enclose.
@@ -510,7 +514,7 @@ internal fn Outline.nudge<T: Elementary>(
   contact: Contact,
   laps: T,
 ) -> (Vector<T>, Vector<T>) {
-  piece = @segments[@segment_at(contact.position)]
+  piece = @piece_at(contact.position)
   fraction = laps * (@perimeter / piece.chord.length()) + contact.position.fraction
   (piece.point(fraction), @inward_normal(piece, fraction))
 }

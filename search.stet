@@ -1,6 +1,7 @@
-// Chooses what each run of gradient steps aims for.
+// Chooses where to look for a grasp, and what each run of gradient steps aims for.
 
 import ./descent { descend }
+import ./flats { Flats }
 import ./gripper { Gripper, Placement }
 import ./outline { Outline }
 import ./rules { off_stroke }
@@ -12,36 +13,59 @@ const insets = [0.5, 0.1, 1e-2, 1e-4, 0.0]
 // A slide of this many laps is small, but enough to leave a line of symmetry.
 const shake = 1e-3
 
-// Returns a placement that the gripper holds, or else the nearest miss.
+// Returns a placement that the gripper accepts, or else the nearest miss.
 pub fn search(outline: Outline, gripper: Gripper, start: Placement) -> Placement {
   claim if start.is_on(outline, gripper) { result.is_on(outline, gripper) }
-  claim if gripper.holds(start) { identical(result, start) }
-  claim if start.is_in_cone() {
-    result.is_in_cone() and not is_further(gripper, result, start)
+  claim if gripper.accepts(outline, start) { identical(result, start) }
+  claim is_no_worse(gripper, result, than: start)
+
+  follow(outline, gripper, solve(outline, gripper, start))
+}
+
+// Works out the best placement on the sides that the contacts are on, if both are straight.
+fn solve(outline: Outline, gripper: Gripper, start: Placement) -> Placement {
+  claim if start.is_on(outline, gripper) { result.is_on(outline, gripper) }
+  claim if gripper.accepts(outline, start) { identical(result, start) }
+  claim is_no_worse(gripper, result, than: start)
+
+  flats = Flats.under(outline, start) else return start
+  var best = start
+
+  // Trying without the clearance shows whether it's the limit.
+  for clearance in [gripper.clearance, 0.0] {
+    for inset in insets {
+      if gripper.accepts(outline, best) { return best }
+
+      found = flats.place(outline, Gripper { ..gripper, clearance }, inset) else continue
+      if is_nearer(outline, gripper, found, than: best) { best = found }
+    }
   }
 
-  claim if start.margin < 0.0 { result.margin >= start.margin }
+  best
+}
+
+// Follows the gradient, along any kind of side.
+fn follow(outline: Outline, gripper: Gripper, start: Placement) -> Placement {
+  claim if start.is_on(outline, gripper) { result.is_on(outline, gripper) }
+  claim if gripper.accepts(outline, start) { identical(result, start) }
+  claim is_no_worse(gripper, result, than: start)
 
   found = approach(outline, gripper, start)
-  if gripper.holds(found) { return found }
+  if gripper.accepts(outline, found) { return found }
 
   // The cost has no slope at a peak or a saddle either, as when the contacts are exactly opposite
   // on a symmetric part. Sliding just one of them breaks the symmetry.
   shaken = gripper.place(outline.slide(found.first, shake), found.second)
   again = approach(outline, gripper, shaken)
-  if is_nearer(gripper, again, than: found) { again } else { found }
+  if is_nearer(outline, gripper, again, than: found) { again } else { found }
 }
 
 // The cone comes first, and the stroke second. Steps that weighed both at once would stall at a
 // compromise that misses both, and so couldn't say which was the limit.
 fn approach(outline: Outline, gripper: Gripper, start: Placement) -> Placement {
   claim if start.is_on(outline, gripper) { result.is_on(outline, gripper) }
-  claim if gripper.holds(start) { identical(result, start) }
-  claim if start.is_in_cone() {
-    result.is_in_cone() and not is_further(gripper, result, start)
-  }
-
-  claim if start.margin < 0.0 { result.margin >= start.margin }
+  claim if gripper.accepts(outline, start) { identical(result, start) }
+  claim is_no_worse(gripper, result, than: start)
 
   var best = enter_cone(outline, gripper, start, insets)
   if not best.is_in_cone() { return best }
@@ -52,7 +76,7 @@ fn approach(outline: Outline, gripper: Gripper, start: Placement) -> Placement {
     // Reaching for the stroke may pull the contacts out of the cone, so they slide back in.
     reached = descend(outline, gripper, best, inset)
     settled = enter_cone(outline, gripper, reached, insets[i..])
-    if is_nearer(gripper, settled, than: best) { best = settled }
+    if is_nearer(outline, gripper, settled, than: best) { best = settled }
   }
 
   best
@@ -76,15 +100,35 @@ fn enter_cone(outline: Outline, gripper: Gripper, start: Placement, aims: [F64])
   best
 }
 
-// Misses are ranked by their margins until one is inside the cone, and then by their openings.
-fn is_nearer(gripper: Gripper, placement: Placement, than: Placement) -> Bool {
+// Misses are ranked by their margins until one is inside the cone, then by their openings until
+// one fits, and then by how far they are from the corners.
+fn is_nearer(outline: Outline, gripper: Gripper, placement: Placement, than: Placement) -> Bool {
   if not than.is_in_cone() { return placement.margin > than.margin }
-  placement.is_in_cone() and stroke_gap(gripper, placement) < stroke_gap(gripper, than)
+  if not gripper.holds(than) {
+    return placement.is_in_cone() and stroke_gap(gripper, placement) < stroke_gap(gripper, than)
+  }
+
+  gripper.holds(placement) and least_room(outline, placement) > least_room(outline, than)
+}
+
+fn least_room(outline: Outline, placement: Placement) -> F64 {
+  min(outline.room_at(placement.first), outline.room_at(placement.second))
 }
 
 // Returns how far the opening is outside the stroke, which is 0 or less if it fits.
 fn stroke_gap(gripper: Gripper, placement: Placement) -> F64 {
   max(gripper.min_opening - placement.opening, placement.opening - gripper.max_opening)
+}
+
+// A placement keeps each limit that another has met, and is no further from the first that it
+// hasn't.
+spec fn is_no_worse(gripper: Gripper, placement: Placement, than: Placement) -> Bool {
+  (if than.margin < 0.0 { placement.margin >= than.margin })
+    and (if gripper.holds(than) { gripper.holds(placement) })
+    and if than.is_in_cone() {
+      placement.is_in_cone()
+        and (gripper.holds(placement) or not is_further(gripper, placement, than))
+    }
 }
 
 spec fn is_further(gripper: Gripper, placement: Placement, than: Placement) -> Bool {

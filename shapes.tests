@@ -160,3 +160,21 @@ pub fn sharp(points: [Point]) -> Outline {
 }
 
 pub fn on(segment: Int, fraction: F64) -> Position { Position { segment, fraction } }
+
+pub const hex_nut = [
+  point(20.0, 0.0),
+  point(10.0, 17.32),
+  point(-10.0, 17.32),
+  point(-20.0, 0.0),
+  point(-10.0, -17.32),
+  point(10.0, -17.32),
+]
+
+pub const angle_bracket = [
+  point(0.0, 0.0),
+  point(70.0, 0.0),
+  point(70.0, 20.0),
+  point(20.0, 20.0),
+  point(20.0, 60.0),
+  point(0.0, 60.0),
+]

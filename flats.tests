@@ -1,0 +1,183 @@
+// Tests that grasps between straight sides are found, and that they hold on the polygon itself.
+
+import math { pi }
+import random
+import ./grasp { Grasp, Stall, refine }
+import ./shapes {
+  angle_bracket, blob, bracket, hex_nut, is_inside, notched, on, plate, point, sharp,
+}
+
+const pads = Gripper { friction: 0.3, min_opening: 10.0, max_opening: 50.0 }
+
+fn segments_of(grasp: Grasp) -> (Int, Int) {
+  (grasp.first.position.segment, grasp.second.position.segment)
+}
+
+test "starts that aren't clear are moved along their sides, and not far" {
+  grasp = refine(sharp(plate), on(0, 0.0625), on(2, 0.9375), Gripper { ..pads, clearance: 12.0 })
+  expect segments_of(grasp) == (0, 2)
+  expect 12.0 <= grasp.first.point.x <= 15.0 and 12.0 <= grasp.second.point.x <= 15.0
+}
+
+test "starts on the corners are moved off them" {
+  grasp = refine(sharp(plate), on(0, 0.0), on(2, 1.0), pads)
+  expect segments_of(grasp) == (0, 2)
+  expect 0.1 < grasp.first.point.x < 5.0 and 0.1 < grasp.second.point.x < 5.0
+}
+
+test "a long strip is gripped near the starts, however little of the stroke it fits" {
+  (min_opening, max_opening) = each((30.1, 50.0), (31.0, 50.0), (10.0, 31.0), (10.0, 30.001))
+  strip = sharp(plate.map(p => point(p.x * 100.0, p.y)))
+  grasp = refine(strip, on(0, 0.5), on(2, each(0.5, 0.4985)), Gripper {
+    ..pads,
+    min_opening,
+    max_opening,
+  })
+
+  expect grasp.first.point.x.is_near(4000.0, 15.0) and grasp.second.point.x.is_near(4000.0, 15.0)
+}
+
+test "a bracket is gripped on its starts' sides, though they're at opposite ends" {
+  gripper = Gripper { ..pads, clearance: 4.0 }
+  grasp = refine(sharp(angle_bracket), on(0, 0.05), on(2, 0.02), gripper)
+  expect segments_of(grasp) == (0, 2) and 24.0 <= grasp.second.point.x <= 66.0
+}
+
+test "a nut stalls at the stroke, though it would fit across its corners" {
+  gripper = Gripper { ..pads, min_opening: 38.0 }
+  expect refine(sharp(hex_nut), on(0, 0.5), on(3, 0.5), gripper) fails Stall { limit: :stroke, .. }
+}
+
+const triangle = [point(0.0, 0.0), point(50.0, 0.0), point(25.0, 43.3)]
+
+test "a triangle stalls at the cone from any two starts" {
+  outline = sharp(triangle)
+  for i in 0..12 {
+    for j in 0..12 {
+      (first, second) = (on(i / 4, F64(i % 4) / 3.0), on(j / 4, F64(j % 4) / 3.0))
+      if (outline.contact(first).point - outline.contact(second).point).length() < 1e-9 { continue }
+      expect refine(outline, first, second, pads) fails Stall { limit: :friction_cone, .. }
+    }
+  }
+}
+
+test "with more friction, the middles of its sides hold" {
+  grasp = refine(sharp(triangle), on(0, 0.5), on(1, 0.5), Gripper { ..pads, friction: 0.7 })
+  expect grasp.first.position == on(0, 0.5) and grasp.second.position == on(1, 0.5)
+  expect grasp.opening.to_fixed(2) == "25.00" and grasp.margin.to_degrees().to_fixed(2) == "4.99"
+}
+
+test "starts at the tip of a wedge that holds don't give a pinch of no size" {
+  gripper = Gripper { friction: 0.7, min_opening: 0.0, max_opening: 50.0 }
+  grasp = refine(sharp(triangle), on(0, 1.0), on(1, 1e-14), gripper)
+  expect segments_of(grasp) == (0, 1) and grasp.opening > 0.01
+}
+
+test "the clearance is blamed if only it is in the way, though the starts are outside the cone" {
+  gripper = Gripper { ..pads, clearance: 41.0 }
+  expect refine(sharp(plate), on(0, 0.1), on(2, 0.1), gripper) fails Stall { limit: :clearance, .. }
+}
+
+// A place on a polygon, worked out from its points alone.
+data Touch { point: Point, normal: Point, room: F64 }
+
+fn touch(points: [Point], position: Position) -> Touch {
+  start = points[position.segment]
+  edge = points[(position.segment + 1) % points.size] - start
+  left = edge.unit().turned_left()
+  Touch {
+    point: start + edge * position.fraction,
+    normal: if is_inside(points, start + edge / 2.0 + left * 1e-6) { left } else { -left },
+    room: edge.length() * min(position.fraction, 1.0 - position.fraction),
+  }
+}
+
+fn worst_tilt(a: Touch, b: Touch) -> F64 {
+  way = (b.point - a.point).unit()
+  max(a.normal.angle_to(way).abs(), b.normal.angle_to(-way).abs())
+}
+
+fn expect_holds_on(points: [Point], grasp: Grasp, gripper: Gripper) {
+  (a, b) = (touch(points, grasp.first.position), touch(points, grasp.second.position))
+  expect worst_tilt(a, b) <= gripper.friction.atan() + 1e-9
+  expect gripper.min_opening <= (b.point - a.point).length() <= gripper.max_opening
+  expect min(a.room, b.room) > 0.0 and min(a.room, b.room) >= gripper.clearance - 1e-12
+}
+
+// Returns a gripper that has just room to spare at two places, if any does. Sometimes a limit is
+// left wide open.
+fn snug_gripper(a: Touch, b: Touch, edit rng: random.Rng) -> Gripper? {
+  opening = (b.point - a.point).length()
+  cone = worst_tilt(a, b) + F64(0.1).to_radians()
+  clearance = min(a.room, b.room) - opening / 1000.0
+  if not (cone < pi / 2.0 and clearance >= 0.0) { return none }
+
+  Gripper {
+    friction: if rng.below(4) == 0 { cone.tan() * 1e3 } else { cone.tan() },
+    min_opening: if rng.below(4) == 0 { 0.0 } else { opening * 0.999 },
+    max_opening: if rng.below(4) == 0 { F64.infinity() } else { opening * 1.001 },
+    clearance: if rng.below(4) == 0 { 0.0 } else { clearance },
+  }
+}
+
+// Lumpy, parallel, thin and notched polygons, each listed either way round.
+fn some_polygon(edit rng: random.Rng) -> List<Point> {
+  points: List<Point> = match rng.below(6) {
+    0 => copy hex_nut[..]
+    1 => bracket(0.01)
+    2 => notched(0.5)
+    3 => [point(0.0, 0.0), point(100.0, 0.01), point(0.0, 0.02 + rng.float())]
+    else => blob(u32(rng.below(100_000)))
+  }
+
+  if rng.below(2) == 0 { points.reversed() } else { points }
+}
+
+// A third of these are on a corner.
+fn some_fraction(edit rng: random.Rng) -> F64 { (rng.float() * 1.5 - 0.25).clamp(0.0, 1.0) }
+
+test "a grasp with room to spare is found on the starts' own sides" (seed: u32) {
+  var rng = random.new(seed), tried = 0
+  while tried < 20 {
+    points = some_polygon(edit rng)
+    outline = sharp(points)
+    a = on(rng.below(points.size), rng.float())
+    facing =
+      touch(points, a).point + touch(points, a).normal * (0.01 * F64(10.0).pow(4.0 * rng.float()))
+    b = if rng.below(2) == 0 {
+      outline.nearest(facing)
+    } else {
+      on(rng.below(points.size), rng.float())
+    }
+
+    gripper = snug_gripper(touch(points, a), touch(points, b), edit rng) else continue
+
+    (first, second) =
+      (on(a.segment, some_fraction(edit rng)), on(b.segment, some_fraction(edit rng)))
+    if (touch(points, first).point - touch(points, second).point).length() < 1e-9 { continue }
+
+    grasp = refine(outline, first, second, gripper)
+    expect segments_of(grasp) == (a.segment, b.segment)
+    expect_holds_on(points, grasp, gripper)
+    tried += 1
+  }
+}
+
+test "the grasp on a polygon doesn't depend on its unit, place or direction" {
+  gripper = Gripper { ..pads, min_opening: 20.1, clearance: 4.0 }
+  usual = refine(sharp(angle_bracket), on(0, 0.05), on(2, 0.9), gripper)
+
+  scale = each(1e-290, 0.001, 1e290)
+  shift = point(each(0.0, 1e5), -70.0)
+  mirror = each(1.0, -1.0)
+  outline = sharp(angle_bracket.map(p => (point(p.x * mirror, p.y) + shift) * scale))
+  grasp = refine(outline, on(0, 0.05), on(2, 0.9), Gripper {
+    ..gripper,
+    min_opening: gripper.min_opening * scale,
+    max_opening: gripper.max_opening * scale,
+    clearance: gripper.clearance * scale,
+  })
+
+  expect grasp.first.position.fraction.is_near(usual.first.position.fraction, 1e-6)
+  expect grasp.second.position.fraction.is_near(usual.second.position.fraction, 1e-6)
+}
