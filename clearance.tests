@@ -2,7 +2,7 @@
 
 import random
 import ./grasp { Gripper, Outline, SameStart, Stall, refine }
-import ./shapes { blob, on, plate, point, sharp, tab }
+import ./shapes { blob, on, plate, point, polygon, sharp, tab }
 
 const pads = Gripper { friction: 0.3, min_opening: 10.0, max_opening: 50.0 }
 
@@ -43,6 +43,21 @@ test "a clearance that no side has room for is the limit" {
   _ = refine(sharp(plate), first, second, gripper) catch Stall(stall) {
     expect stall.nearest.margin >= 0.0 and 10.0 <= stall.nearest.opening <= 50.0
     expect "{stall}" == "stalled with a contact too near a corner"
+  }
+}
+
+test "a contact slides along a curved side to a grasp that is clear" {
+  grasp = refine(tab(), on(0, 0.3), on(2, 0.4), Gripper { ..pads, clearance: 10.0 })
+  expect 10.0 <= grasp.first.point.x <= 30.0 and grasp.first.position.segment == 0
+  expect tab().points.filter(p => p.y == 20.0).all(p => (grasp.second.point - p).length() >= 10.0)
+}
+
+test "both contacts slide clear along sides of many segments, however little room there is" {
+  outline = Outline(polygon(plate, 16), corners: [0, 16, 32, 48])
+  clearance = each(6.0, 12.0, 39.9)
+  grasp = refine(outline, on(1, 0.0), on(47, 0.0), Gripper { ..pads, clearance })
+  for contact in [grasp.first, grasp.second] {
+    expect clearance <= contact.point.x <= 80.0 - clearance
   }
 }
 

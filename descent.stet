@@ -1,4 +1,4 @@
-// Slides two contacts by gradient steps until a gripper holds them, or the steps stall.
+// Slides two contacts by gradient steps until a gripper accepts them, or the steps stall.
 
 import ./gripper { Gripper, Placement }
 import ./objective { Aim, Objective, Pair, Side }
@@ -31,14 +31,14 @@ const patience = 64
 
 type Descent { aim: Aim, placement: Placement, objective: Objective, damping: F64 = first_damping }
 
-// Returns the first placement that the gripper holds, or else the one where the steps stalled.
+// Returns the first placement that the gripper accepts, or else the one where the steps stalled.
 pub fn descend(outline: Outline, gripper: Gripper, start: Placement, inset: F64) -> Placement {
   claim if start.is_on(outline, gripper) { result.is_on(outline, gripper) }
 
   aim = Aim(gripper, inset)
   var descent = Descent { aim, placement: start, objective: Objective(outline, start, aim) }
   var height = descent.height(), steps = 0
-  while not gripper.holds(descent.placement) {
+  while not gripper.accepts(outline, descent.placement) {
     decreases (height.0, height.1)
 
     before = descent
@@ -81,7 +81,8 @@ fn Descent.stepped(self, outline: Outline, gripper: Gripper) -> Descent? {
 
     objective = Objective(outline, placement, @aim)
     promised = -@objective.gradient.dot(step)
-    if gripper.holds(placement) or @objective.cost - objective.cost >= least_yield * promised {
+    if gripper.accepts(outline, placement)
+        or @objective.cost - objective.cost >= least_yield * promised {
       return Descent { aim: @aim, placement, objective, damping: max(damping / 4.0, least_damping) }
     }
 
@@ -98,7 +99,7 @@ fn Descent.stepped_singly(self, outline: Outline, gripper: Gripper) -> Descent {
 
   var best = self
   for side in Side.all {
-    if gripper.holds(best.placement) { break }
+    if gripper.accepts(outline, best.placement) { break }
 
     alone = Descent { ..best, objective: best.objective.sliding_only(side), damping: first_damping }
     if alone.stepped(outline, gripper) is some(next) {

@@ -3,6 +3,7 @@
 import extra/dual { Dual }
 import ./gripper { Gripper, Placement, tilt }
 import ./outline { Outline }
+import ./plane { Point, Vector }
 
 // A number for each contact, such as how many laps to slide it.
 pub data Pair { first: F64, second: F64 }
@@ -19,10 +20,13 @@ type Sloped = Dual<F64, 2>
 
 // The limits that the steps aim for. They lie inside the gripper's own, since steps that aimed at
 // the very edge would close in on it from outside and never arrive.
-pub data Aim { max_tilt: F64, min_opening: F64, max_opening: F64 }
+pub data Aim { max_tilt: F64, min_opening: F64, max_opening: F64, clearance: F64 }
 
 // A wide stroke's limits are moved by no more than about this share of themselves.
 const max_stroke_inset = 0.1
+
+// The clearance is raised by no more than this share of itself.
+const max_clearance_inset = 0.1
 
 // An `inset` of 0 aims at the gripper's limits, and one of 1 at the axis of its friction cone.
 pub fn Aim.new(gripper: Gripper, inset: F64) -> Aim {
@@ -38,6 +42,7 @@ pub fn Aim.new(gripper: Gripper, inset: F64) -> Aim {
     max_tilt: gripper.friction_angle() * (1.0 - inset),
     min_opening: min_opening * factor,
     max_opening: max_opening / factor,
+    clearance: gripper.clearance * (1.0 + inset * max_clearance_inset),
   }
 }
 
@@ -56,6 +61,11 @@ fn Aim.stroke_miss(self, opening: Sloped) -> Sloped {
   if opening.v > @max_opening { return (opening / @max_opening).ln() }
   if opening.v < @min_opening { return (opening / @min_opening).ln() }
   Sloped(0.0)
+}
+
+fn Aim.clearance_miss(self, point: Vector<Sloped>, corner: Point) -> Sloped {
+  room = Vector { x: point.x - corner.x, y: point.y - corner.y }.length()
+  if room.v < @clearance { room / @clearance - 1.0 } else { Sloped(0.0) }
 }
 
 // Says how strongly each way of sliding the pair is resisted. That is a symmetric 2 by 2 matrix,
@@ -90,8 +100,8 @@ fn norm(a: F64, b: F64) -> F64 { (a * a + b * b).sqrt() }
 
 fn slopes_of(number: Sloped) -> Pair { Pair { first: number.d[0], second: number.d[1] } }
 
-// The cost is half the sum of the squares of how far the two tilts and the opening miss their aim.
-// The curvature is an estimate of its second derivatives.
+// The cost is half the sum of the squares of how far the two tilts, the opening and the distances
+// to the corners miss their aim. The curvature is an estimate of its second derivatives.
 pub type Objective { pub readonly cost: F64, pub readonly gradient: Pair, curvature: Stiffness }
 
 pub fn Objective.new(outline: Outline, placement: Placement, aim: Aim) -> Objective {
@@ -106,6 +116,15 @@ pub fn Objective.new(outline: Outline, placement: Placement, aim: Aim) -> Object
   for miss in [aim.cone_miss(first_tilt), aim.cone_miss(second_tilt), stroke_miss] {
     cost += miss * miss / 2.0
     curvature = curvature.resisting(slopes_of(miss))
+  }
+
+  for (contact, point) in [(placement.first, first), (placement.second, second)] {
+    (start, end) = outline.side_at(contact.position) else break
+    for corner in [start, end] {
+      miss = aim.clearance_miss(point, outline.points[corner])
+      cost += miss * miss / 2.0
+      curvature = curvature.resisting(slopes_of(miss))
+    }
   }
 
   // That is the Gauss-Newton estimate, which overlooks that the opening grows with the square of

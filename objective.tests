@@ -1,7 +1,7 @@
 import ./outline { Position }
 import ./shapes { blob, ellipse }
 
-const pads = Gripper { friction: 0.3, min_opening: 30.0, max_opening: 34.0 }
+const pads = Gripper { friction: 0.3, min_opening: 30.0, max_opening: 34.0, clearance: 12.0 }
 
 fn place(outline: Outline, first: Int, second: Int) -> Placement {
   pads.place(
@@ -22,6 +22,7 @@ test "the aim lies inside the gripper's limits" {
   expect 0.0 < aim.max_tilt < pads.friction_angle()
   expect min_opening < aim.min_opening < aim.max_opening < max_opening
   expect aim.min_opening < min_opening * 1.1 and aim.max_opening > max_opening / 1.1
+  expect pads.clearance < aim.clearance < pads.clearance * 1.1
 }
 
 test "contacts that meet the aim cost nothing, and get no step" {
@@ -31,7 +32,12 @@ test "contacts that meet the aim cost nothing, and get no step" {
 }
 
 test "the gradient matches finite differences" (seed: u32, first: u8, second: u8) {
-  outline = Outline(blob(seed))
+  outline = if each(false, true) {
+    Outline(blob(seed), corners: [0, 1, 4])
+  } else {
+    Outline(blob(seed))
+  }
+
   start = place(outline, first, second)
   gradient = Objective(outline, start, Aim(pads, 0.5)).gradient
   for way in [Pair { first: 1.0, second: 0.0 }, Pair { first: 0.0, second: 1.0 }] {

@@ -380,6 +380,8 @@ internal fn Outline.is_same_point(self, a: Point, b: Point) -> Bool {
 // Returns the corners at the start and the end of the side that a position is on, as indexes of
 // points. They're the same if the outline has one corner.
 internal fn Outline.side_at(self, position: Position) -> (Int, Int)? {
+  claim if result is some((start, end)) { 0 <= start < @points.size and 0 <= end < @points.size }
+
   if @corners.is_empty() { return none }
 
   segment = @segment_at(position)

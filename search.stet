@@ -60,8 +60,8 @@ fn follow(outline: Outline, gripper: Gripper, start: Placement) -> Placement {
   if is_nearer(outline, gripper, again, than: found) { again } else { found }
 }
 
-// The cone comes first, and the stroke second. Steps that weighed both at once would stall at a
-// compromise that misses both, and so couldn't say which was the limit.
+// The cone comes first, the stroke second and the clearance last. Steps that weighed them all at
+// once would stall at a compromise that misses each, and so couldn't say which was the limit.
 fn approach(outline: Outline, gripper: Gripper, start: Placement) -> Placement {
   claim if start.is_on(outline, gripper) { result.is_on(outline, gripper) }
   claim if gripper.accepts(outline, start) { identical(result, start) }
@@ -74,9 +74,26 @@ fn approach(outline: Outline, gripper: Gripper, start: Placement) -> Placement {
     if gripper.holds(best) { break }
 
     // Reaching for the stroke may pull the contacts out of the cone, so they slide back in.
-    reached = descend(outline, gripper, best, inset)
+    reached = descend(outline, Gripper { ..gripper, clearance: 0.0 }, best, inset)
     settled = enter_cone(outline, gripper, reached, insets[i..])
     if is_nearer(outline, gripper, settled, than: best) { best = settled }
+  }
+
+  if gripper.holds(best) { clear_corners(outline, gripper, best) } else { best }
+}
+
+// Slides contacts that hold away from the corners, to where they still do.
+fn clear_corners(outline: Outline, gripper: Gripper, start: Placement) -> Placement {
+  claim if start.is_on(outline, gripper) { result.is_on(outline, gripper) }
+  claim if gripper.accepts(outline, start) { identical(result, start) }
+  claim if gripper.holds(start) { gripper.holds(result) }
+
+  var best = start, reached = start
+  for inset in insets {
+    if gripper.accepts(outline, best) { break }
+
+    reached = descend(outline, gripper, reached, inset)
+    if is_nearer(outline, gripper, reached, than: best) { best = reached }
   }
 
   best
@@ -88,7 +105,7 @@ fn enter_cone(outline: Outline, gripper: Gripper, start: Placement, aims: [F64])
   claim if start.is_in_cone() { identical(result, start) }
   claim if start.margin < 0.0 { result.margin >= start.margin }
 
-  any_stroke = Gripper { ..gripper, min_opening: 0.0, max_opening: F64.infinity() }
+  any_stroke = Gripper { ..gripper, min_opening: 0.0, max_opening: F64.infinity(), clearance: 0.0 }
   var best = start
   for inset in aims {
     if best.is_in_cone() { break }
