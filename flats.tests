@@ -4,7 +4,7 @@ import math { pi }
 import random
 import ./grasp { Grasp, Stall, refine }
 import ./shapes {
-  angle_bracket, blob, bracket, hex_nut, is_inside, notched, on, plate, point, sharp,
+  angle_bracket, blob, bracket, hex_nut, is_inside, notched, on, plate, point, sharp, tab,
 }
 
 const pads = Gripper { friction: 0.3, min_opening: 10.0, max_opening: 50.0 }
@@ -41,6 +41,33 @@ test "a bracket is gripped on its starts' sides, though they're at opposite ends
   gripper = Gripper { ..pads, clearance: 4.0 }
   grasp = refine(sharp(angle_bracket), on(0, 0.05), on(2, 0.02), gripper)
   expect segments_of(grasp) == (0, 2) and 24.0 <= grasp.second.point.x <= 66.0
+}
+
+test "starts round the corners of a plate reach its long sides" {
+  (first, second) = each((on(1, 0.5), on(3, 0.5)), (on(0, 0.9), on(1, 0.9)))
+  grasp = refine(sharp(plate), first, second, pads)
+  expect segments_of(grasp) is (0, 2) | (2, 0) and 30.0 <= grasp.opening <= 31.33
+}
+
+test "if those are too far apart as well, the stroke is the limit" {
+  (first, second) = each((on(1, 0.5), on(3, 0.5)), (on(0, 0.9), on(1, 0.9)))
+  gripper = Gripper { ..pads, max_opening: 20.0 }
+  expect refine(sharp(plate), first, second, gripper) fails Stall { limit: :stroke, .. }
+  _ = refine(sharp(plate), first, second, gripper) catch Stall(stall) {
+    expect stall.nearest.opening.is_near(30.0, 1e-9)
+  }
+}
+
+test "starts on neighboring flats of a nut reach opposite ones" {
+  grasp = refine(sharp(hex_nut), on(0, 0.5), on(1, 0.5), pads)
+  (first, second) = segments_of(grasp)
+  expect (first - second).abs() == 3 and 34.63 <= grasp.opening <= 36.17
+}
+
+test "starts on a curved side reach the straight sides next to it" {
+  grasp =
+    refine(tab(), on(2, 0.4), on(3, 0.6), Gripper { ..pads, min_opening: 39.0, clearance: 9.9 })
+  expect segments_of(grasp) == (1, 4)
 }
 
 test "a nut stalls at the stroke, though it would fit across its corners" {
@@ -136,30 +163,45 @@ fn some_polygon(edit rng: random.Rng) -> List<Point> {
 // A third of these are on a corner.
 fn some_fraction(edit rng: random.Rng) -> F64 { (rng.float() * 1.5 - 0.25).clamp(0.0, 1.0) }
 
-test "a grasp with room to spare is found on the starts' own sides" (seed: u32) {
-  var rng = random.new(seed), tried = 0
-  while tried < 20 {
+// A polygon, and a gripper that has room to spare on two of its sides.
+data Puzzle { points: List<Point>, sides: (Int, Int), gripper: Gripper }
+
+fn some_puzzle(edit rng: random.Rng) -> Puzzle {
+  loop {
     points = some_polygon(edit rng)
-    outline = sharp(points)
-    a = on(rng.below(points.size), rng.float())
-    facing =
-      touch(points, a).point + touch(points, a).normal * (0.01 * F64(10.0).pow(4.0 * rng.float()))
-    b = if rng.below(2) == 0 {
-      outline.nearest(facing)
-    } else {
-      on(rng.below(points.size), rng.float())
-    }
+    first = on(rng.below(points.size), rng.float())
+    a = touch(points, first)
+    facing = sharp(points).nearest(a.point + a.normal * (0.01 * F64(10.0).pow(4.0 * rng.float())))
+    second = if rng.below(2) == 0 { facing } else { on(rng.below(points.size), rng.float()) }
+    gripper = snug_gripper(a, touch(points, second), edit rng) else continue
+    return Puzzle { points, sides: (first.segment, second.segment), gripper }
+  }
+}
 
-    gripper = snug_gripper(touch(points, a), touch(points, b), edit rng) else continue
-
-    (first, second) =
-      (on(a.segment, some_fraction(edit rng)), on(b.segment, some_fraction(edit rng)))
+test "a grasp with room to spare is found on the starts' own sides" (seed: u32) {
+  var rng = random.new(seed)
+  for _ in 0..20 {
+    Puzzle { points, sides, gripper } = some_puzzle(edit rng)
+    (first, second) = (on(sides.0, some_fraction(edit rng)), on(sides.1, some_fraction(edit rng)))
     if (touch(points, first).point - touch(points, second).point).length() < 1e-9 { continue }
 
-    grasp = refine(outline, first, second, gripper)
-    expect segments_of(grasp) == (a.segment, b.segment)
+    grasp = refine(sharp(points), first, second, gripper)
+    expect segments_of(grasp) == sides
     expect_holds_on(points, grasp, gripper)
-    tried += 1
+  }
+}
+
+test "some grasp is found from starts that are round any corner from there" (seed: u32) {
+  var rng = random.new(seed)
+  Puzzle { points, sides, gripper } = some_puzzle(edit rng)
+  for i in -1..=1 {
+    for j in -1..=1 {
+      first = on((sides.0 + i).floor_mod(points.size), some_fraction(edit rng))
+      second = on((sides.1 + j).floor_mod(points.size), some_fraction(edit rng))
+      if (touch(points, first).point - touch(points, second).point).length() < 1e-9 { continue }
+
+      expect_holds_on(points, refine(sharp(points), first, second, gripper), gripper)
+    }
   }
 }
 

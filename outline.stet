@@ -405,6 +405,30 @@ internal fn Outline.is_clear(self, contact: Contact, clearance: F64) -> Bool {
   room >= clearance and room > @resolution
 }
 
+// A contact that is this share of a segment from a corner is well clear of its rounding.
+const toehold = 1e-3
+
+// Returns a contact as it is, or if it's on a corner, just inside its own side.
+internal fn Outline.off_corner(self, contact: Contact) -> Contact {
+  claim if @has(contact) { @has(result) }
+
+  if @is_clear(contact, 0.0) { return contact }
+
+  fraction = contact.position.fraction.clamp(toehold, 1.0 - toehold)
+  @contact(Position { ..contact.position, fraction })
+}
+
+// Returns the contacts that are just round the corners at both ends of a contact's side.
+internal fn Outline.round_corners(self, contact: Contact) -> List<Contact> {
+  claim every each in result { @has(each) }
+
+  (start, end) = @side_at(contact.position) else return []
+  [
+    @contact(Position { segment: start - 1, fraction: 1.0 - toehold }),
+    @contact(Position { segment: end, fraction: toehold }),
+  ]
+}
+
 // A point that is this many times the resolution from the curve is clear of its rounding.
 const probe_depth = 16.0
 

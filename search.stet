@@ -19,17 +19,71 @@ pub fn search(outline: Outline, gripper: Gripper, start: Placement) -> Placement
   claim if gripper.accepts(outline, start) { identical(result, start) }
   claim is_no_worse(gripper, result, than: start)
 
-  follow(outline, gripper, solve(outline, gripper, start))
+  if gripper.accepts(outline, start) { return start }
+  if outline.corners.is_empty() { return follow(outline, gripper, start) }
+
+  own = gripper.place(outline.off_corner(start.first), outline.off_corner(start.second))
+  found = best_from(outline, gripper, [own], start)
+  if gripper.accepts(outline, found) { return found }
+
+  best_from(outline, gripper, detours(outline, gripper, own), found)
 }
 
-// Works out the best placement on the sides that the contacts are on, if both are straight.
-fn solve(outline: Outline, gripper: Gripper, start: Placement) -> Placement {
-  claim if start.is_on(outline, gripper) { result.is_on(outline, gripper) }
-  claim if gripper.accepts(outline, start) { identical(result, start) }
-  claim is_no_worse(gripper, result, than: start)
+// The cost jumps at a corner, and its slope says nothing of what's beyond. So this returns the
+// placements that have one contact or both just round a corner of its side, nearest first.
+fn detours(outline: Outline, gripper: Gripper, start: Placement) -> List<Placement> {
+  claim if start.is_on(outline, gripper) {
+    every detour in result { detour.is_on(outline, gripper) }
+  }
 
-  flats = Flats.under(outline, start) else return start
-  var best = start
+  firsts = outline.round_corners(start.first)
+  var placements = firsts.map(first => gripper.place(first, start.second))
+  for second in outline.round_corners(start.second) {
+    placements.push(gripper.place(start.first, second))
+    for first in firsts { placements.push(gripper.place(first, second)) }
+  }
+
+  placements.sorted_by(each => {
+    (each.first.point - start.first.point).length()
+      + (each.second.point - start.second.point).length()
+  })
+}
+
+// Returns the first grasp that any of the starts leads to, or else the nearest miss, counting one
+// that was found before. Straight sides are tried first, since they take no steps.
+fn best_from(
+  outline: Outline,
+  gripper: Gripper,
+  starts: [Placement],
+  miss: Placement,
+) -> Placement {
+  claim if miss.is_on(outline, gripper)
+      and every start in starts { start.is_on(outline, gripper) } {
+    result.is_on(outline, gripper)
+  }
+
+  claim is_no_worse(gripper, result, than: miss)
+
+  var best = miss
+  for start in starts { best = solve(outline, gripper, start, best) }
+  for start in starts {
+    if gripper.accepts(outline, best) { break }
+
+    found = follow(outline, gripper, start)
+    if is_nearer(outline, gripper, found, than: best) { best = found }
+  }
+
+  best
+}
+
+// If both rough contacts are on straight sides, works out the best placement there. Returns that,
+// unless what was found before is a grasp or is as near to one.
+fn solve(outline: Outline, gripper: Gripper, rough: Placement, before: Placement) -> Placement {
+  claim if before.is_on(outline, gripper) { result.is_on(outline, gripper) }
+  claim is_no_worse(gripper, result, than: before)
+
+  flats = Flats.under(outline, rough) else return before
+  var best = before
 
   // Trying without the clearance shows whether it's the limit.
   for clearance in [gripper.clearance, 0.0] {
