@@ -42,9 +42,16 @@ pub fn descend(outline: Outline, gripper: Gripper, start: Placement, inset: F64)
     decreases (height.0, height.1)
 
     before = descent
-    descent = before.stepped(outline, gripper) else break
-    steps = (steps + 1) % patience
-    if steps == 0 { descent = descent.stepped_singly(outline, gripper) }
+    if before.stepped(outline, gripper) is some(next) {
+      descent = next
+      steps = (steps + 1) % patience
+      if steps == 0 { descent = descent.stepped_singly(outline, gripper) }
+    }
+
+    // A contact that has run up against a corner stops both, though the other could go on.
+    if not outline.corners.is_empty() and descent.has_stalled_since(before) {
+      descent = descent.stepped_singly(outline, gripper)
+    }
 
     next_height = descent.height()
     if next_height >= height or descent.has_stalled_since(before) { break }

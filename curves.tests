@@ -1,0 +1,79 @@
+// Tests that contacts slide along curved sides, and on round their corners.
+
+import random
+import ./grasp { Gripper, Outline, Point, refine }
+import ./shapes { angle_bracket, blob, ellipse, on, polygon }
+
+const pads = Gripper { friction: 0.3, min_opening: 10.0, max_opening: 50.0 }
+
+// It has eight segments to a side, so none of them counts as straight.
+fn dotted_bracket() -> Outline {
+  Outline(polygon(angle_bracket, 8), corners: [0, 8, 16, 24, 32, 40])
+}
+
+// Its curve runs from (30, 0) to (-30, 0), and segment 24 is the straight way back.
+fn half_oval() -> Outline { Outline(ellipse(30.0, 20.0, 48)[..25], corners: [0, 24]) }
+
+fn partly_sharp(points: [Point], edit rng: random.Rng) -> Outline {
+  Outline(points, corners: List.filled_by(rng.between(1, 5), _ => rng.below(points.size)))
+}
+
+test "a contact that has run up against a corner doesn't hold the other one back" {
+  // Only the bracket's short end is 70 from its back, and the first start is too high to face it.
+  gripper = Gripper { friction: 0.12, min_opening: 68.0, max_opening: 72.0 }
+  grasp = refine(dotted_bracket(), on(43, 0.5), on(each(15, 16), 0.5), gripper)
+  expect grasp.first.point.x == 0.0 and grasp.second.point.x == 70.0
+}
+
+test "contacts slide on past several slight corners" {
+  disc = Outline(ellipse(20.0, 20.0, 48), corners: List.filled_by(16, i => 3 * i))
+  grasp = refine(disc, on(1, 0.0), on(10, 0.0), Gripper { ..pads, friction: 0.05, clearance: 1.0 })
+
+  // The chords are 39.91 apart, and the cone allows a slant that is 0.05 shorter.
+  expect grasp.opening > 39.86
+}
+
+test "starts that hold on the corners of curved sides are moved off them" {
+  lens = Outline(ellipse(30.0, 20.0, 48), corners: [12, 36])
+  (first, second) = (each(on(11, 1.0), on(12, 0.0)), each(on(35, 1.0), on(36, 0.0)))
+  clearance = each(0.0, 1e-300, 2.0)
+  grasp = refine(lens, first, second, Gripper { ..pads, clearance })
+  for contact in [grasp.first, grasp.second] {
+    room = (contact.point - lens.points[if contact.point.y > 0.0 { 12 } else { 36 }]).length()
+    expect max(clearance, 1e-6) <= room < 5.0
+  }
+}
+
+test "a grasp that is known to exist is found from nearby, even from round a corner" {
+  var rng = random.new(1), tried = 0
+  for seed in u32(0)..50 {
+    for outline in [
+      partly_sharp(blob(seed), edit rng),
+      partly_sharp(ellipse(30.0, 20.0, 48), edit rng),
+      dotted_bracket(),
+      half_oval(),
+    ] {
+      for _ in 0..40 {
+        a = outline.contact(on(rng.below(1000), rng.float()))
+        b = outline.contact(on(rng.below(1000), rng.float()))
+        known = Gripper { ..pads, friction: 0.0 }.place(a, b)
+        if known.margin < -0.4 { continue }
+
+        // This gripper only just accepts those contacts.
+        gripper = Gripper {
+          friction: (0.02 - known.margin).tan(),
+          min_opening: known.opening * 0.97,
+          max_opening: known.opening * 1.03,
+          clearance: min(outline.room_at(a), outline.room_at(b)) * 0.9 * F64(rng.below(2)),
+        }
+
+        first = outline.slide(a, 0.02 * (rng.float() - 0.5)).position
+        second = outline.slide(b, 0.02 * (rng.float() - 0.5)).position
+        _ = refine(outline, first, second, gripper)
+        tried += 1
+      }
+    }
+  }
+
+  expect tried > 500
+}
