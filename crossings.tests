@@ -4,7 +4,8 @@ import random
 import ./grasp { Gripper, OnLoop, refine }
 import ./outline { Contact, Outline, Position }
 import ./shapes {
-  blob, channel, ellipse, notched, point, polygon, samples, scattered, tangled, turns_round,
+  blob, channel, ellipse, notched, on, point, polygon, samples, scattered, sharp, tangled,
+  turns_round,
 }
 
 const pads = Gripper { friction: 0.3, min_opening: 0.0, max_opening: 100.0 }
@@ -92,4 +93,52 @@ test "so is all of a sliver, a narrow slot, and a wall that the curve bulges thr
   )
 
   expect is_all_surface(Outline(points, tolerance: 0.0))
+}
+
+test "so is all of a polygon, right up to the tip of a narrow notch" {
+  width = each(10.0, 0.1, 1e-4)
+  points = [
+    point(0.0, 0.0),
+    point(40.0, 0.0),
+    point(40.0, 60.0),
+    point(20.0 + width, 60.0),
+    point(20.0, 10.0),
+    point(20.0 - width, 60.0),
+    point(0.0, 60.0),
+  ]
+
+  outline = sharp(if each(false, true) { points.reversed() } else { points })
+  for segment in 0..points.size {
+    for power in 1..=14 {
+      for fraction in [F64(0.1).powi(power), 1.0 - F64(0.1).powi(power)] {
+        expect outline.is_on_surface(outline.contact(on(segment, fraction)))
+      }
+    }
+  }
+}
+
+test "both jaws are outside a polygon that crosses itself, even right through its corners" {
+  var rng = random.new(1), found = 0
+  for _ in 0..600 {
+    points = List.filled_by(rng.between(4, 8), _ => point(F64(rng.below(4)), F64(rng.below(4))))
+    outline = sharp(points) catch _ { continue }
+    for _ in 0..10 {
+      (first, second) = (on(rng.below(99), rng.float()), on(rng.below(99), rng.float()))
+      grasp = refine(outline, first, second, Gripper {
+        ..pads,
+        friction: 1.5,
+        clearance: 0.01,
+      }) catch _ {
+        continue
+      }
+
+      for contact in [grasp.first, grasp.second] {
+        expect turns_round(points, contact.point - contact.normal * 1e-13) == 0
+      }
+
+      found += 1
+    }
+  }
+
+  expect found > 1000
 }

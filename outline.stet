@@ -435,13 +435,46 @@ const probe_depth = 16.0
 // Says whether a jaw at this contact is outside the part. It always is, unless the curve crosses
 // itself, which can bury a contact in the part or put it on a loop that is inside out.
 internal fn Outline.is_on_surface(self, contact: Contact) -> Bool {
-  backward = contact.normal * (-probe_depth * @resolution)
-  layers = @layers_at(contact.point + backward, detail: @resolution)
+  piece = @piece_at(contact.position)
+  fraction = @out_of_notches(contact.position)
+  backward = @inward_normal(piece, fraction) * (-probe_depth * @resolution)
+  probe = piece.point(fraction) + backward
+  layers = @layers_at(probe, detail: @resolution)
   if layers == 0.0 { return true }
 
   // A thin wall is also inside out where one face bulges through the other. But its chords don't
-  // cross, and its normals still point into what they enclose.
-  layers < 0.0 and @is_chord_on_surface(@piece_at(contact.position), backward)
+  // cross, and its normals still point into what they enclose. A contact on a straight face is on
+  // its chord, so that is checked there too, in case other chords cross it right at a corner.
+  layers < 0.0
+    and @is_chord_on_surface(piece, backward)
+    and (not piece.is_straight or @layers_at(probe, detail: F64.infinity()) == 0.0)
+}
+
+// At the very tip of a sharp notch, a probe behind one wall would land in the other. This returns a
+// position's fraction, moved just far enough out for the probe to fit.
+fn Outline.out_of_notches(self, position: Position) -> F64 {
+  segment = @segment_at(position)
+  length = @segments[segment].chord.length()
+  lowest = min(@notch_tip(segment) / length, 0.5)
+  highest = 1.0 - min(@notch_tip((segment + 1) % @points.size) / length, 0.5)
+  min(max(position.fraction, lowest), highest)
+}
+
+// Returns how far from a point a notch is too narrow to probe, which is 0 if it's no notch's
+// corner.
+fn Outline.notch_tip(self, index: Int) -> F64 {
+  proved require 0 <= index < @points.size
+
+  if not @is_corner[index] { return 0.0 }
+
+  incoming = @piece_at(Position { segment: index - 1 }).chord.unit()
+  outgoing = @segments[index].chord.unit()
+  is_notch = (incoming.cross(outgoing) < 0.0) != @is_clockwise
+  if is_notch {
+    2.0 * probe_depth * @resolution / (incoming + outgoing).length()
+  } else {
+    0.0
+  }
 }
 
 // Says whether a whole chord is on the outside of what the chords enclose.
