@@ -1,8 +1,8 @@
 // Tests that a grasp keeps its jaws clear of the corners.
 
 import random
-import ./grasp { Gripper, Outline, SameStart, Stall, refine }
-import ./shapes { blob, on, plate, point, polygon, sharp, tab }
+import ./grasp { Contact, Gripper, Outline, Point, Position, SameStart, Stall, refine }
+import ./shapes { blob, channel, notched, on, plate, point, polygon, scattered, sharp, tab }
 
 const pads = Gripper { friction: 0.3, min_opening: 10.0, max_opening: 50.0 }
 
@@ -100,4 +100,64 @@ test "an outline with no corners gives the same answer with any clearance" (seed
   }
 
   expect refine(outline, first, second, wary) == grasp
+}
+
+// Walks along the points in both directions, to the corners of a contact's side.
+fn walked_room(outline: Outline, contact: Contact) -> F64 {
+  count = outline.points.size
+  var back = contact.position.segment, ahead = (back + 1) % count
+  while not outline.corners.has(back) { back = (back + count - 1) % count }
+  while not outline.corners.has(ahead) { ahead = (ahead + 1) % count }
+  min(
+    (outline.points[back] - contact.point).length(),
+    (outline.points[ahead] - contact.point).length(),
+  )
+}
+
+fn expect_sound_answer(outline: Outline, first: Position, second: Position, gripper: Gripper) {
+  grasp = refine(outline, first, second, gripper) catch e {
+    if e is Stall(stall) {
+      expect stall.nearest.margin.is_finite() and stall.nearest.opening > 0.0
+    }
+
+    return
+  }
+
+  expect grasp.margin.is_finite() and grasp.opening.is_finite()
+  for contact in [grasp.first, grasp.second] {
+    expect walked_room(outline, contact) >= gripper.clearance
+      and walked_room(outline, contact) > 0.0
+  }
+}
+
+test "no jaw is near a corner of its side, on lumpy, notched or thin parts" (seed: u32) {
+  var rng = random.new(seed)
+  points = [blob(seed), scattered(notched(0.5), seed), scattered(channel(0.5), seed)][rng.below(3)]
+  corners = List.filled_by(rng.between(1, 20), _ => rng.below(points.size))
+  gripper = Gripper {
+    friction: rng.float(),
+    min_opening: 20.0 * F64(rng.below(2)),
+    max_opening: 20.0 + 30.0 * rng.float(),
+    clearance: 8.0 * rng.float() * F64(rng.below(2)),
+  }
+
+  (first, second) = (on(rng.below(99), F64(rng.below(3)) / 2.0), on(rng.below(99), rng.float()))
+  expect_sound_answer(Outline(points, 0.0, corners), first, second, gripper)
+}
+
+test "any floats with corners get a refusal, or an answer with finite numbers" (
+  marked: [(Point, Bool)],
+  first: Position,
+  second: Position,
+  limits: [F64; 4],
+) {
+  corners = List.filled_by(marked.size, i => i).filter(i => i == 0 or marked[i].1)
+  outline = Outline(marked.map(each => each.0), 0.0, corners) catch _ { return }
+  [friction, a, b, clearance] = limits
+  expect_sound_answer(outline, first, second, Gripper {
+    friction: friction.abs(),
+    min_opening: min(a.abs(), b.abs()),
+    max_opening: max(a.abs(), b.abs()),
+    clearance: clearance.abs(),
+  })
 }

@@ -1,8 +1,8 @@
 // Tests that contacts slide along curved sides, and on round their corners.
 
 import random
-import ./grasp { Gripper, Outline, Point, refine }
-import ./shapes { angle_bracket, blob, ellipse, on, polygon }
+import ./grasp { Gripper, Outline, Point, Stall, refine }
+import ./shapes { angle_bracket, blob, ellipse, on, point, polygon }
 
 const pads = Gripper { friction: 0.3, min_opening: 10.0, max_opening: 50.0 }
 
@@ -76,4 +76,18 @@ test "a grasp that is known to exist is found from nearby, even from round a cor
   }
 
   expect tried > 500
+}
+
+test "contacts don't crawl from the tip of a spike that is a corner" {
+  // This call took 6 s in an optimized build, when only each step had to make progress.
+  set_time_limit(10s)
+
+  spike = [
+    point(17.0, 950966.6902570623),
+    point(5.350075307336442, 1.0),
+    point(-5.283185307179586, 423143.9891042884),
+  ]
+
+  slick = Gripper { friction: 0.0, min_opening: 0.18, max_opening: 6.5, clearance: 0.01 }
+  expect refine(Outline(spike, 0.0, [0]), on(1, 1e-9), on(0, 0.0), slick) fails Stall { .. }
 }

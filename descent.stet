@@ -29,6 +29,10 @@ const most_tries = 566
 // Steps that haven't arrived after this many may be crawling.
 const patience = 64
 
+// On an outline with corners, that many steps must save this share of the cost. Its search has up
+// to nine starts, some at the very tip of any spike, and would otherwise often crawl for seconds.
+const least_headway = 1e-2
+
 type Descent { aim: Aim, placement: Placement, objective: Objective, damping: F64 = first_damping }
 
 // Returns the first placement that the gripper accepts, or else the one where the steps stalled.
@@ -37,20 +41,23 @@ pub fn descend(outline: Outline, gripper: Gripper, start: Placement, inset: F64)
 
   aim = Aim(gripper, inset)
   var descent = Descent { aim, placement: start, objective: Objective(outline, start, aim) }
-  var height = descent.height(), steps = 0
+  has_corners = not outline.corners.is_empty()
+  var height = descent.height(), steps = 0, earlier_cost = descent.objective.cost
   while not gripper.accepts(outline, descent.placement) {
     decreases (height.0, height.1)
 
     before = descent
-    if before.stepped(outline, gripper) is some(next) {
-      descent = next
-      steps = (steps + 1) % patience
-      if steps == 0 { descent = descent.stepped_singly(outline, gripper) }
-    }
+    descent = before.stepped(outline, gripper) else if has_corners { before } else { break }
+    steps = (steps + 1) % patience
 
     // A contact that has run up against a corner stops both, though the other could go on.
-    if not outline.corners.is_empty() and descent.has_stalled_since(before) {
+    if steps == 0 or (has_corners and descent.has_stalled_since(before)) {
       descent = descent.stepped_singly(outline, gripper)
+    }
+
+    if steps == 0 and has_corners {
+      if descent.objective.cost > earlier_cost * (1.0 - least_headway) { break }
+      earlier_cost = descent.objective.cost
     }
 
     next_height = descent.height()
