@@ -6,7 +6,8 @@ import math { pi, tau }
 import extra/dual { Elementary }
 import ./plane { Point, Vector }
 import ./rules {
-  are_apart, has_no_repeats, is_length, is_resolution_of, is_tolerance, keeps_clear, rounding_at,
+  are_apart, ends_side, has_no_repeats, is_length, is_resolution_of, is_tolerance, keeps_clear,
+  keeps_from, lists_marks, rounding_at,
 }
 import ./segment { Segment }
 
@@ -56,6 +57,7 @@ pub type Outline {
   marks: List<F64>,
 } where points.size >= 3 and segments.size == points.size and marks.size == points.size + 1
   claim is_resolution_of(@resolution, @points)
+  claim @is_corner.size == @points.size and lists_marks(@corners, @is_corner)
   claim @marks[0] == 0.0 and @marks[@points.size] == 1.0
   claim every mark in @marks { 0.0 <= mark <= 1.0 }
 
@@ -78,6 +80,16 @@ pub fn Outline.new(control_points: [Point], tolerance: F64? = none, corners: [In
     (fails :bad_tolerance) == not is_tolerance(tolerance)
   }
 
+  claim if control_points.size >= 3
+      and control_points.all(point => point.is_finite())
+      and is_tolerance(tolerance) {
+    (fails :bad_corner(_)) == corners.any(corner => not (0 <= corner < control_points.size))
+  }
+
+  claim if fails :bad_corner(index) {
+    corners.first_where(corner => not (0 <= corner < control_points.size)) == index
+  }
+
   // No near repeat is left to put a kink in the curve.
   claim if succeeds { are_apart(result.points, allowed) }
 
@@ -91,19 +103,22 @@ pub fn Outline.new(control_points: [Point], tolerance: F64? = none, corners: [In
   claim if control_points.size >= 3
       and has_no_repeats(control_points)
       and are_apart(control_points, allowed) {
-    not (fails :too_few_points) and if succeeds { identical(result.points, control_points) }
+    not (fails :too_few_points)
+      and if succeeds {
+        identical(result.points, control_points)
+          and every i in 0..control_points.size { result.is_corner[i] == corners.has(i) }
+      }
   }
 
   if control_points.size < 3 { fail :too_few_points }
   if control_points.find_where(point => not point.is_finite()) is some(i) { fail :not_finite(i) }
   if tolerance is some(given) and not (given.is_finite() and given >= 0.0) { fail :bad_tolerance }
 
-  var is_marked = List.filled(control_points.size, false)
-  for corner in corners {
-    if not (0 <= corner < control_points.size) { fail :bad_corner(corner) }
-    is_marked[corner] = true
+  if corners.first_where(corner => not (0 <= corner < control_points.size)) is some(index) {
+    fail :bad_corner(index)
   }
 
+  is_marked = corner_flags(corners, control_points)
   (points, is_corner) =
     without_repeats(control_points, is_marked, tolerance else default_tolerance(control_points))
   if points.size < 3 { fail :too_few_points }
@@ -120,14 +135,21 @@ pub proof fn kept_points_suffice(points: [Point], tolerance: F64?, corners: [Int
         identical(Outline(outline.points, tolerance, outline.corners), outline)
       }
   }
+
+  if Outline(points, tolerance, corners) returns outline {
+    prove identical(corner_flags(outline.corners, outline.points), outline.is_corner)
+  }
 }
 
 fn curve_through(take points: List<Point>, take is_corner: List<Bool>) -> Outline
     fails OutlineError {
-  proved require is_corner.size == points.size
+  require is_corner.size == points.size
   proved require points.size >= 3 and points.all(point => point.is_finite()) and is_spread(points)
 
-  claim if succeeds { identical(result.points, points) }
+  claim if succeeds {
+    identical(result.points, points) and identical(result.is_corner, is_corner)
+  }
+
   claim never fails :too_few_points | :not_finite(_) | :bad_tolerance | :bad_corner(_)
 
   count = points.size
@@ -167,9 +189,29 @@ fn curve_through(take points: List<Point>, take is_corner: List<Bool>) -> Outlin
   Outline { points, corners, is_corner, segments, is_clockwise, resolution, perimeter, marks }
 }
 
+fn corner_flags(corners: [Int], points: [Point]) -> List<Bool> {
+  require corners.all(corner => 0 <= corner < points.size)
+
+  claim result.size == points.size and every i in 0..points.size { result[i] == corners.has(i) }
+
+  var is_marked = List.filled(points.size, false)
+  for at, corner in corners {
+    invariant is_marked.size == points.size
+      and every i in 0..points.size { is_marked[i] == corners[..at].has(i) }
+
+    is_marked[corner] = true
+  }
+
+  is_marked
+}
+
 fn indexes_of(is_corner: [Bool]) -> List<Int> {
+  claim lists_marks(result, is_corner)
+
   var corners = List<Int>()
   for i, is_marked in is_corner {
+    invariant lists_marks(corners, is_corner[..i])
+
     if is_marked { corners.push(i) }
   }
 
@@ -243,7 +285,10 @@ fn without_repeats(
     are_apart(result.0, tolerance) and has_no_repeats(result.0)
   }
 
-  claim if is_clean { identical(result.0, points) }
+  claim result.1.size == result.0.size
+  claim if is_clean {
+    identical(result.0, points) and identical(result.1, is_marked)
+  }
 
   near = max(tolerance, resolution_of(points))
   var kept = List<Point>(), is_corner = List<Bool>()
@@ -256,7 +301,10 @@ fn without_repeats(
       every each in kept { rounding_at(each) <= near }
     }
 
-    invariant if is_clean { identical(kept, points[..i]) }
+    invariant is_corner.size == kept.size
+    invariant if is_clean {
+      identical(kept, points[..i]) and identical(is_corner, is_marked[..i])
+    }
 
     if kept.last() is some(last) and (point - last).length() <= near {
       if is_marked[i] { is_corner[kept.size - 1] = true }
@@ -268,7 +316,8 @@ fn without_repeats(
   }
 
   while kept.size > 1 and (kept[kept.size - 1] - kept[0]).length() <= near {
-    invariant if is_clean { identical(kept, points) }
+    invariant is_corner.size == kept.size
+    invariant if is_clean { identical(kept, points) and identical(is_corner, is_marked) }
 
     _ = kept.pop()
     if is_corner.pop() == true { is_corner[0] = true }
@@ -381,6 +430,12 @@ internal fn Outline.is_same_point(self, a: Point, b: Point) -> Bool {
 // points. They're the same if the outline has one corner.
 internal fn Outline.side_at(self, position: Position) -> (Int, Int)? {
   claim if result is some((start, end)) { 0 <= start < @points.size and 0 <= end < @points.size }
+  claim (result is none) == @corners.is_empty()
+  claim if result is some((start, end)) and 0 <= position.segment < @points.size {
+    @corners.has(start) and @corners.has(end) and every corner in @corners {
+      ends_side(self, corner, position.segment) == (corner == start or corner == end)
+    }
+  }
 
   if @corners.is_empty() { return none }
 
@@ -401,8 +456,26 @@ internal fn Outline.is_clear(self, contact: Contact, clearance: F64) -> Bool {
     result == keeps_clear(self, contact, clearance)
   }
 
+  prove if @side_at(contact.position) is some((start, end)) and @has(contact) {
+    keeps_clear(self, contact, clearance)
+      == (keeps_from(self, contact, start, clearance) and keeps_from(self, contact, end, clearance))
+  }
+
+  prove if @side_at(contact.position) is some((start, end)) {
+    keeps_from(self, contact, start, clearance)
+        == is_roomy((@points[start] - contact.point).length(), clearance, @resolution)
+      and keeps_from(self, contact, end, clearance)
+        == is_roomy((@points[end] - contact.point).length(), clearance, @resolution)
+  }
+
   room = @room_at(contact)
-  room >= clearance and room > @resolution
+  prove if @side_at(contact.position) is some((start, end)) {
+    is_roomy(room, clearance, @resolution)
+      == (is_roomy((@points[start] - contact.point).length(), clearance, @resolution)
+        and is_roomy((@points[end] - contact.point).length(), clearance, @resolution))
+  }
+
+  @corners.is_empty() or (room >= clearance and room > @resolution)
 }
 
 // A contact that is this share of a segment from a corner is well clear of its rounding.

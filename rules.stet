@@ -25,11 +25,14 @@ pub spec fn is_one_point(outline: Outline, a: Contact, b: Contact) -> Bool {
 pub spec fn keeps_clear(outline: Outline, contact: Contact, clearance: F64) -> Bool {
   every corner in outline.corners {
     if ends_side(outline, corner, contact.position.segment) {
-      gap(contact.point, outline.points[corner]) >= clearance and every point in outline.points {
-        gap(contact.point, outline.points[corner]) > rounding_at(point)
-      }
+      keeps_from(outline, contact, corner, clearance)
     }
   }
+}
+
+pub spec fn keeps_from(outline: Outline, contact: Contact, corner: Int, clearance: F64) -> Bool {
+  room = gap(contact.point, outline.points[corner])
+  room >= clearance and every point in outline.points { room > rounding_at(point) }
 }
 
 // A corner is the first that you meet going back from a segment's start, or on from its end.
@@ -44,6 +47,17 @@ pub spec fn ends_side(outline: Outline, corner: Int, segment: Int) -> Bool {
 // How many segments lead forward from one point to another.
 spec fn hops(from: Int, to: Int, count: Int) -> Int {
   if from <= to { to - from } else { to - from + count }
+}
+
+// The indexes are those of exactly the marked points, rising.
+pub spec fn lists_marks(indexes: [Int], is_marked: [Bool]) -> Bool {
+  (every index in indexes { 0 <= index < is_marked.size and is_marked[index] })
+    and (every i in 0..is_marked.size {
+      if is_marked[i] { indexes.has(i) }
+    })
+    and every j in 0..indexes.size {
+      every i in 0..j { indexes[i] < indexes[j] }
+    }
 }
 
 pub spec fn is_resolution_of(resolution: F64, points: [Point]) -> Bool {

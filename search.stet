@@ -198,11 +198,12 @@ spec fn is_no_worse(gripper: Gripper, placement: Placement, than: Placement) -> 
     and (if gripper.holds(than) { gripper.holds(placement) })
     and if than.is_in_cone() {
       placement.is_in_cone()
-        and (gripper.holds(placement) or not is_further(gripper, placement, than))
+        and (gripper.holds(placement) or is_no_further(gripper, placement, than))
     }
 }
 
-spec fn is_further(gripper: Gripper, placement: Placement, than: Placement) -> Bool {
-  off_stroke(placement.opening, gripper.min_opening, gripper.max_opening)
-    > off_stroke(than.opening, gripper.min_opening, gripper.max_opening)
+spec fn is_no_further(gripper: Gripper, placement: Placement, than: Placement) -> Bool {
+  identical(placement.opening, than.opening)
+    or off_stroke(placement.opening, gripper.min_opening, gripper.max_opening)
+      < off_stroke(than.opening, gripper.min_opening, gripper.max_opening)
 }

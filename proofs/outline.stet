@@ -46,3 +46,7 @@ proof fn headroom_keeps_finite(perimeter: F64) {
 proof fn share_is_fraction(low: F64, lap: F64, high: F64) {
   claim if 0.0 <= low <= lap < high <= 1.0 { 0.0 <= (lap - low) / (high - low) <= 1.0 }
 }
+
+spec fn is_roomy(room: F64, clearance: F64, resolution: F64) -> Bool {
+  room >= clearance and room > resolution
+}
