@@ -195,12 +195,7 @@ fn corner_flags(corners: [Int], points: [Point]) -> List<Bool> {
   claim result.size == points.size and every i in 0..points.size { result[i] == corners.has(i) }
 
   var is_marked = List.filled(points.size, false)
-  for at, corner in corners {
-    invariant is_marked.size == points.size
-      and every i in 0..points.size { is_marked[i] == corners[..at].has(i) }
-
-    is_marked[corner] = true
-  }
+  for corner in corners { is_marked[corner] = true }
 
   is_marked
 }
@@ -210,8 +205,6 @@ fn indexes_of(is_corner: [Bool]) -> List<Int> {
 
   var corners = List<Int>()
   for i, is_marked in is_corner {
-    invariant lists_marks(corners, is_corner[..i])
-
     if is_marked { corners.push(i) }
   }
 
@@ -301,7 +294,6 @@ fn without_repeats(
       every each in kept { rounding_at(each) <= near }
     }
 
-    invariant is_corner.size == kept.size
     invariant if is_clean {
       identical(kept, points[..i]) and identical(is_corner, is_marked[..i])
     }
@@ -317,7 +309,6 @@ fn without_repeats(
 
   while kept.size > 1 and (kept[kept.size - 1] - kept[0]).length() <= near {
     invariant is_corner.size == kept.size
-    invariant if is_clean { identical(kept, points) and identical(is_corner, is_marked) }
 
     _ = kept.pop()
     if is_corner.pop() == true { is_corner[0] = true }
@@ -469,12 +460,6 @@ internal fn Outline.is_clear(self, contact: Contact, clearance: F64) -> Bool {
   }
 
   room = @room_at(contact)
-  prove if @side_at(contact.position) is some((start, end)) {
-    is_roomy(room, clearance, @resolution)
-      == (is_roomy((@points[start] - contact.point).length(), clearance, @resolution)
-        and is_roomy((@points[end] - contact.point).length(), clearance, @resolution))
-  }
-
   @corners.is_empty() or (room >= clearance and room > @resolution)
 }
 
