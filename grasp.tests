@@ -380,3 +380,21 @@ test "contacts don't crawl along a spike that is millions of times longer than i
   gripper = Gripper { friction: 1e-6, min_opening: 0.13553923873862506, max_opening: 35.0 }
   expect refine(two_spikes, at(6), second, gripper) succeeds
 }
+
+test "an outline with no corners gets the answers that it got before there were any" {
+  var rng = random.new(1), found = 0, total = 0.0
+  for seed in u32(0)..200 {
+    (first, second) =
+      (Position { segment: rng.below(20) }, Position { segment: rng.below(20), fraction: 0.5 })
+    gripper = Gripper { friction: 0.2, min_opening: 25.0, max_opening: 25.0 + 20.0 * rng.float() }
+    grasp = refine(Outline(blob(seed)), first, second, gripper) catch Stall(stall) {
+      total += stall.nearest.opening
+      continue
+    }
+
+    found += 1
+    total += grasp.opening
+  }
+
+  expect (found, total.to_fixed(4)) == (59, "6184.7837")
+}
