@@ -155,13 +155,12 @@ fn curve_through(take points: List<Point>, take is_corner: List<Bool>) -> Outlin
   count = points.size
   resolution = resolution_of(points)
   segments = List.filled_by(count, i => {
-    next = (i + 1) % count
     Segment(
-      if is_corner[i] { none } else { points[(i + count - 1) % count] },
+      points[(i + count - 1) % count],
       points[i],
-      points[next],
-      if is_corner[next] { none } else { points[(i + 2) % count] },
-    )
+      points[(i + 1) % count],
+      points[(i + 2) % count],
+    ).with_corners(at_start: is_corner[i], at_end: is_corner[(i + 1) % count])
   })
 
   distances = distances_along(segments)

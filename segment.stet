@@ -15,12 +15,21 @@ pub type Segment {
 
 // Returns the piece from `start` to `end` of the centripetal Catmull-Rom spline through these four
 // points. Unlike the uniform spline, it has no loop or cusp, however unevenly they are spaced.
-// An end that is a corner has no point beyond it, and acts as if the chord went straight on.
-pub fn Segment.new(before: Point?, start: Point, end: Point, after: Point?) -> Segment {
+pub fn Segment.new(before: Point, start: Point, end: Point, after: Point) -> Segment {
   chord = end - start
-  leaving = if before is some(point) { end_velocity(chord, start - point) } else { chord }
-  arriving = if after is some(point) { end_velocity(chord, point - end) } else { chord }
-  Segment { start, chord, is_straight: before is none and after is none, leaving, arriving }
+  leaving = end_velocity(chord, start - before)
+  arriving = end_velocity(chord, after - end)
+  Segment { start, chord, is_straight: false, leaving, arriving }
+}
+
+// Returns this piece with corners at either end. It meets one as if its chord went straight on.
+pub fn Segment.with_corners(self, at_start: Bool, at_end: Bool) -> Segment {
+  Segment {
+    ..self,
+    is_straight: at_start and at_end,
+    leaving: if at_start { @chord } else { @leaving },
+    arriving: if at_end { @chord } else { @arriving },
+  }
 }
 
 // Returns a segment's velocity at the end where its chord meets a neighbor's. It bisects their
@@ -31,7 +40,8 @@ fn end_velocity(chord: Point, neighbor: Point) -> Point {
   (chord.unit() + neighbor.unit()) * (chord.length() * (neighbor_span / (own_span + neighbor_span)))
 }
 
-pub fn Segment.point<T: Float>(self, fraction: T) -> Vector<T> {
+// This and `velocity` are inline so that a caller's loop tests for a straight segment only once.
+pub inline fn Segment.point<T: Float>(self, fraction: T) -> Vector<T> {
   // The cubic is this same line, but its rounding would tilt the normal a little.
   if @is_straight { return lift<T>(@start) + lift<T>(@chord) * fraction }
 
@@ -43,7 +53,7 @@ pub fn Segment.point<T: Float>(self, fraction: T) -> Vector<T> {
   lift<T>(@start) + offset
 }
 
-pub fn Segment.velocity<T: Float>(self, fraction: T) -> Vector<T> {
+pub inline fn Segment.velocity<T: Float>(self, fraction: T) -> Vector<T> {
   Vector {
     x: dual.derivative(t => @point(t).x, fraction),
     y: dual.derivative(t => @point(t).y, fraction),
@@ -53,6 +63,10 @@ pub fn Segment.velocity<T: Float>(self, fraction: T) -> Vector<T> {
 // Returns the area that a ray from `pivot` sweeps as it follows the segment, with counterclockwise
 // positive. It's in squares of side `scale`, so that it neither overflows nor underflows.
 pub fn Segment.swept_area(self, pivot: Point, scale: F64) -> F64 {
+  if @is_straight {
+    return ((@start - pivot) / scale).cross(@chord / scale) / 2.0
+  }
+
   // Gauss's three-point rule is exact here, since the integrand's degree is at most five.
   spread = F64(0.15).sqrt()
   var area = 0.0

@@ -39,11 +39,12 @@ test "at a corner, a segment curves as if its chord went straight on" (
   corners: [(Coordinate, Coordinate); 4],
 ) {
   [before, start, end, after] = points_at(corners)
+  smooth = Segment(before, start, end, after)
   (behind, beyond) = (start - (end - start), end + (end - start))
   for (segment, points) in [
-    (Segment(none, start, end, after), [behind, start, end, after]),
-    (Segment(before, start, end, none), [before, start, end, beyond]),
-    (Segment(none, start, end, none), [behind, start, end, beyond]),
+    (smooth.with_corners(at_start: true, at_end: false), [behind, start, end, after]),
+    (smooth.with_corners(at_start: false, at_end: true), [before, start, end, beyond]),
+    (smooth.with_corners(at_start: true, at_end: true), [behind, start, end, beyond]),
   ] {
     for fraction in [0.0, 0.2, 0.5, 0.9, 1.0] {
       expect (segment.point(fraction) - textbook_point(points, fraction)).length() < 1e-10
@@ -68,7 +69,7 @@ test "the swept area is that of a fine fan of triangles" {
     Point { x: 9.0, y: 1.0 },
     Point { x: 7.0, y: 8.0 },
     Point { x: 6.0, y: 7.0 },
-  )
+  ).with_corners(at_start: each(false, true), at_end: each(false, true))
 
   rays = List.filled_by(1001, i => segment.point(F64(i) / 1000.0) - pivot)
   var fan = 0.0
