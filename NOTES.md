@@ -32,9 +32,10 @@
 - If the steps end with a contact that the curve buries in the part, or on a loop that winds the other way, `refine` fails with `OnLoop` and doesn't search further. The faces of a thin wall that bulge through each other don't count as a loop, so long as the straight line between the two control points is on the part's outside and no other crosses it.
 - The friction coefficient must be finite and at least 0. The smallest opening must be finite and from 0 up to the largest, which may be infinite. The clearance must be finite and at least 0. They're checked in that order, and before the starting contacts.
 - Both stroke limits and the edge of the cone count as inside, with no tolerance. So a stroke whose limits are equal sometimes stalls within rounding of a grasp, and a friction of 0 nearly always does.
-- The jaws have no size, so a contact may slide into a slot of any width.
+- The jaws have no size apart from the clearance, so a contact may slide into a slot of any width.
 - The jaws only squeeze. Contacts that would have to push outward, as on the walls of a slot, are outside the cone.
 - `refine` stops at the first grasp that holds, however small its margin.
 - On an outline that doesn't cross itself, starts on two straight sides that have a grasp with room to spare get a grasp with each contact on its start's side. Otherwise they get some grasp if two straight sides have one with room to spare, where each is a start's side or next to it. Room to spare is a tenth of a degree in the cone, and a thousandth of the opening in the stroke and in the clearance.
+- Starts that don't hold on their own sides are tried again with one contact or both just round a corner, nearest first, and on straight sides before curved ones. So a grasp may be on any side, however far a corner is from the start.
 - A stall names the clearance if the search found contacts that are inside the cone and fit the stroke, and its nearest miss is then such a pair. Otherwise it names the stroke if it found contacts inside the cone, and otherwise the cone.
-- There's no limit on the number of steps, so a rare call is slow, as README.md describes. When they stop making progress, they try once more with the first contact slid a thousandth of the way round, and a stall reports the nearer of the two misses.
+- There's no limit on the number of steps, so a rare call is slow, as README.md describes. When they stop making progress, they try once more with the first contact slid a thousandth of the way round, and a stall reports the nearest of the misses. On an outline with corners, 64 steps that save less than a hundredth of the cost have stopped making progress.

@@ -1,5 +1,5 @@
 # grasp
-A Stet package that finds where a two-jaw gripper can hold a flat part without slipping. Give it the part's outline, two rough contacts and the gripper. It slides both contacts along the outline by gradient steps, until both normals lie inside the friction cone and the opening fits the stroke.
+A Stet package that finds where a two-jaw gripper can hold a flat part without slipping. Give it the part's outline, two rough contacts and the gripper. It slides both contacts along the outline by gradient steps, until both normals lie inside the friction cone and the opening fits the stroke. The outline may have sharp corners, which the jaws keep clear of.
 
 Add it to your project with `stet add DIR local/grasp`, where DIR is this folder.
 
@@ -38,19 +38,40 @@ This prints `open to 39.2, with 6.6 degrees to spare`. demo/main.stet tries thre
 |-|-|
 | `Outline(points)` | The closed curve through the points, in either direction and any unit. A point that almost repeats its neighbor is left out, and `outline.points` has the rest. It fails with an `OutlineError`. |
 | `Outline(points, tolerance: 0.01)` | The same, with your own limit on how near a repeat is. See below. |
+| `Outline(points, corners: [0, 1, 4])` | The same, with sharp corners at those indexes of your list, in any order. `outline.corners` has them as indexes of `outline.points`, rising. |
+| `Gripper { friction, min_opening, max_opening, clearance }` | The `clearance` is how far a jaw must stay from the corners of its side. It's 0 if you leave it out. |
 | `Position { segment, fraction }` | A place on the outline. Segment i starts at `outline.points[i]`, any index wraps, and the fraction is from 0 to 1. |
 | `outline.nearest(point)` | The position nearest to a finite point. |
 | `outline.contact(position)` | The `Contact` there: its wrapped `position`, its `point` and its inward unit `normal`. |
 | `refine(outline, first, second, gripper)` | Returns a `Grasp`, or fails with a `Stall` or an `OnLoop`. Bad input fails with a `GripperError` or `SameStart`. |
 | `Grasp` | The contacts `first` and `second`, the `opening` between them, and the `margin`: the angle in radians that the worse contact has left inside its cone. |
-| `Stall` | The `limit`, which is `:friction_cone` or `:stroke`, and the `nearest` miss, with the same fields as a grasp. |
+| `Stall` | The `limit`, which is `:friction_cone`, `:stroke` or `:clearance`, and the `nearest` miss, with the same fields as a grasp. |
 | `OnLoop` | The steps ended on a loop where the outline crosses itself, so a jaw at its `contact` would be inside the part. Mend the outline there, or try other starting contacts. |
 
-- **The curve is smooth.** It's a centripetal Catmull-Rom spline, so four corners make a rounded shape and not a rectangle. Put points along an edge to keep it straight. Along a thin wall or a narrow notch, put them close together, or the curve may bulge across the gap and cross itself. That isn't rejected, but near the crossing you may get an `OnLoop`, or an opening that isn't the part's.
+- **The curve is smooth, except at the corners that you name.** It's a centripetal Catmull-Rom spline, so four points make a rounded shape, and not a rectangle, unless you say that they're corners. Along a thin wall or a narrow notch, put them close together, or the curve may bulge across the gap and cross itself. That isn't rejected, but near the crossing you may get an `OnLoop`, or an opening that isn't the part's.
 - **The search is local.** A stall doesn't mean that the part has no grasp, so try other starting contacts. Nothing checks that the jaws have room to reach the contacts, which may slide into a slot.
 - **It stops at the first grasp that holds,** so the margin may be small. For a safety factor, pass less friction than you have.
 
-`refine` typically takes 0.1 ms to find a grasp and 0.3 ms to stall, even with a million control points. Making that outline takes about 0.25 s, and `nearest` on it 0.1 s, or 5 s if the whole outline is equally near, as it is from a disc's center.
+`refine` typically takes 0.1 ms to find a grasp and 0.3 ms to stall, even with a million control points. Making that outline takes about 0.25 s, and `nearest` on it 0.1 s, or 5 s if the whole outline is equally near, as it is from a disc's center. With corners, a grasp typically takes under 1 ms and a stall 3 ms, or 30 ms with a million corners, since the search has up to nine starts.
+
+## Corners and clearance
+```stet
+plate = Outline(
+  [Point { x: 0.0, y: 0.0 }, Point { x: 80.0, y: 0.0 }, Point { x: 80.0, y: 30.0 }, Point { x: 0.0, y: 30.0 }],
+  corners: [0, 1, 2, 3],
+)
+gripper = Gripper { friction: 0.3, min_opening: 10.0, max_opening: 50.0, clearance: 5.0 }
+```
+A segment between two corners is a straight line. A *side* runs from one corner to the next, and is *straight* if it's a single segment. At a corner, a position has the normal of the segment that it names. A corner that's left out as a near repeat passes its mark to the point that it was too near.
+
+Both contacts of a grasp are at least the clearance, in a straight line, from both corners of their own sides, and are never on one. Starts that are too near are moved. With no clearance, a contact may be very near a corner, so give at least half the width of a jaw.
+
+A corner doesn't trap the contacts, so long as the outline doesn't cross itself:
+- If both starts are on straight sides that have a grasp with room to spare, you get a grasp on those sides. It's worked out directly, with no steps.
+- Otherwise, take each start's side and the two next to it. If two straight sides, one from each three, have a grasp with room to spare, you get a grasp.
+- Room to spare is a tenth of a degree in the cone, and a thousandth of the opening in the stroke and in the clearance.
+
+Along curved sides, and further than one corner away, the search is still local. So **give a straight edge as just its two corners.** With points between them it doesn't count as straight, and if those are corners too, each piece is a side with its own clearance.
 
 ## Choosing a tolerance
 In a drawing or a scan, the end of one edge and the start of the next often differ slightly. A curve through both would have a kink that seems to hold a jaw. So a point is left out if it's no further than the tolerance from the last point that was kept, and so are last points that are as near to the first.
@@ -71,20 +92,23 @@ These three rules are checked on every call, and it's proved that no grasp is re
 - Neither contact of a grasp is found to be on a loop. Finding loops is only tested.
 
 These are proved for every input:
+- Neither contact of a grasp is at the same point as a corner of its side, or nearer to one than the clearance. That's checked on every call too, and it's proved that the check uses the right two corners.
 - A grasp's opening and margin are those of its two contacts, and each contact is the one that `outline.contact` gives for its position. So are a stall's.
-- `refine` refuses its input exactly when the friction or the stroke is bad, or the starting contacts are at the same point, and it gives the right reason. Any other input gets a grasp, a stall or an `OnLoop`, whose contact was found to be on a loop.
-- Starting contacts that already hold, and aren't at the same point or on a loop, are returned where they are.
+- `refine` refuses its input exactly when the friction, the stroke or the clearance is bad, or the starting contacts are at the same point, and it gives the right reason. Any other input gets a grasp, a stall or an `OnLoop`, whose contact was found to be on a loop.
+- Starting contacts that already hold and are clear, and aren't at the same point or on a loop, are returned where they are.
 - A stall names the friction cone only if neither its contacts nor the starting ones are inside it, and its margin is then no worse than the start's. It names the stroke only if its contacts are inside the cone and their opening doesn't fit. If the start was inside the cone too, that opening is no further from the stroke than the start's.
+- A stall names the clearance only if its contacts are inside the cone, their opening fits and one of them isn't clear. It does name it if the start was inside the cone and fit, and never does on an outline with no corners.
 - Every segment index that the package returns is from zero up to, but not including, the number of segments.
-- An outline with fewer than three control points is rejected, and so is one with a coordinate that isn't finite. Any other is rejected for its tolerance exactly when the one that you gave is negative, infinite or NaN.
-- No two neighboring points of an outline, counting the last and the first, are within its tolerance of each other. If an outline is accepted, and no neighbors that you gave were within its tolerance or within rounding, every point is kept, in order. The default tolerance is finite and at least 0, but its size is only tested.
-- A point that is left out of an accepted outline changes no answer. The kept points alone give the very same outline, with a tolerance of 0 or with the one that you gave.
+- An outline with fewer than three control points is rejected, and so is one with a coordinate that isn't finite. Any other is rejected for its tolerance exactly when the one that you gave is negative, infinite or NaN. After that, it's rejected for a corner exactly when one isn't an index of your points, and the reason gives the first.
+- An outline's corners are indexes of its points, rising.
+- No two neighboring points of an outline, counting the last and the first, are within its tolerance of each other. If an outline is accepted, and no neighbors that you gave were within its tolerance or within rounding, every point is kept, in order, and the corners are just those that you gave. The default tolerance is finite and at least 0, but its size is only tested.
+- A point that is left out of an accepted outline changes no answer. The kept points and the outline's corners alone give the very same outline, with a tolerance of 0 or with the one that you gave.
 - Every call ends. Each step checks that the cost, or else the damping, has fallen, and the steps stop if it hasn't.
 - Nothing in the package panics. Two mistakes of a caller's are checked at run time, and do panic: a fraction outside 0 to 1, and a point for `nearest` that isn't finite.
 
 The proofs stop here:
 - They take the points and normals that `outline.contact` gives, and say nothing of whether those are right.
-- They would allow a stall from any start that doesn't already hold.
+- They would allow a stall from any start that doesn't already hold or isn't clear.
 - They would allow any outline to be rejected as too large, as having no area or as doubling back.
 - They put no useful limit on time. On an outline with a spike that is many thousands of times longer than it's wide, a rare call takes seconds.
 
@@ -94,6 +118,10 @@ The proofs stop here:
 - That both jaws of a grasp are outside the part, on tangled outlines and in slots that the curve closes, and that sound parts and thin walls get no `OnLoop`.
 - That a grasp obeys Coulomb's law of friction, and that its margin matches normals which are measured from the curve.
 - That the gradient is right, and that the steps find a grasp when one is near, even from exactly opposite contacts, and don't crawl along a simple spike.
+- That an outline whose points are all corners is that polygon, and that its grasps hold on it, listed either way round.
+- That a grasp with room to spare is found on the starts' straight sides, or round a corner from them, and that contacts slide along curved sides to one that is near.
+- That a stall names the clearance when the contacts that hold were found during the search, and not given as its start.
+- That the clearance changes no answer on an outline with no corners, and that a sample of those answers is what it was before there were corners.
 - That the end of a segment and the start of the next count as the same point.
-- Which points are left out when some are near repeats, and that the default tolerance is a millionth of the larger span. Also that the kept points alone give the same outline with their own default, and the same reason if they're rejected.
+- Which points are left out when some are near repeats, which points get their corners, and that the default tolerance is a millionth of the larger span. Also that the kept points alone give the same outline with their own default, and the same reason if they're rejected.
 - That degenerate outlines are rejected, and that sound ones are accepted.
