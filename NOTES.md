@@ -1,7 +1,8 @@
 # Notes
 
 ## Open questions
-- **Is a contact on a corner if that corner belongs to another side?** That takes an outline that touches or crosses itself right at a corner. I count only the two corners of the contact's own side, as for the clearance.
+- **What if the middle of the overlap is no grasp?** It may be outside the cone or the stroke, too near a corner, or on a loop, and the ticket doesn't say. Rules 1, 2, 7, 11 and 15 leave one answer, so you get the grasp that you'd get without asking, not squared.
+- **May `Grasp` gain a field?** Code that doesn't ask must still compile, but every grasp must say whether it was squared. I added `is_squared`, so a pattern that lists all four of the old fields now needs `..` at its end.
 
 ## Rules that must always hold
 1. A grasp that I'm given won't slip: at each contact, the angle between the inward normal and the line to the other contact is within the friction angle.
@@ -17,16 +18,19 @@
 11. Neither contact of a grasp is on a corner, or nearer than the clearance to a corner of its side.
 12. If every point is a corner, a grasp holds on that very polygon, whichever way round it's listed.
 13. An outline with no corners gives the answers of the smooth curve and the gradient steps alone, with any valid clearance.
+14. If I don't ask for squaring, no grasp is squared or says that it was.
+15. Asking for squaring never costs me a grasp, never moves a contact to another side, and changes no stall, loop or refusal.
+16. A grasp that says it was squared has its first contact in the middle of the overlap, and its second straight along that contact's normal, to within rounding.
 
 ## Other rules
-- Starting contacts that already hold and are clear are returned where they are, unless one is on a loop. Ones that aren't clear are moved, not refused.
+- Starting contacts that already hold and are clear are returned where they are, unless one is on a loop or they're squared. Ones that aren't clear are moved, not refused.
 - Starting contacts at the same point, to within rounding, are refused, since there's no line between them. Rounding is 8 float epsilons (about 1.8e-15) of the outline's largest coordinate, and never less than the smallest normal float (about 2.2e-308).
 - The first control point is always kept. Each later one is left out if it's no further than the tolerance from the last that was kept. Then, while the last kept point is no further than the tolerance from the first, it's left out too. Points within rounding are left out at any tolerance. Kept points never move, and segment indexes count them.
 - The tolerance only chooses which points are kept. It doesn't loosen the cone or the stroke, or change which starting contacts are at the same point.
 - An outline is rejected for the first of these that applies: fewer than three points are given, a coordinate isn't finite, the tolerance is negative or isn't finite, a corner's index is negative or past the last point, fewer than three points are kept, the kept points' size or their curve could overflow, they enclose no area, or they have a spike of no width, even at a corner.
 - A segment between two corners is a straight line, and its fraction is the share of its length. One with a corner at one end curves as if the point beyond that corner lay straight on along its chord, a chord's length away. At a corner, a position has the normal, and the side, of the segment that it names.
 - A corner that's left out passes its mark to the point that it was too near, and on to the first point if that one is left out too.
-- A side runs from one corner to the next, so an outline with one corner has one side. A contact is clear if it's at least the clearance, in a straight line, from both corners of its side, and isn't within rounding of either.
+- A side runs from one corner to the next, so an outline with one corner has one side. A contact is clear if it's at least the clearance, in a straight line, from both corners of its side, and isn't within rounding of either. No other corner counts, even where the outline touches or crosses itself at one.
 - An outline that crosses itself is accepted, and only a grasp on a loop is refused. Near the crossing, an opening can be far from the part's, and a stall's contacts may be on the loop.
 - If an outline crosses itself, and straight lines through its points don't, inward is the side on which they have the part. If both cross, it's the side on which most of the area lies, or where their areas disagree, the side that they turn toward. Along a loop that winds the other way, `contact` then gives a normal that points out.
 - If the steps end with a contact that the curve buries in the part, or on a loop that winds the other way, `refine` fails with `OnLoop` and doesn't search further. The faces of a thin wall that bulge through each other don't count as a loop, so long as the straight line between the two control points is on the part's outside and no other crosses it.
@@ -34,7 +38,9 @@
 - Both stroke limits and the edge of the cone count as inside, with no tolerance. So a stroke whose limits are equal sometimes stalls within rounding of a grasp, and a friction of 0 nearly always does.
 - The jaws have no size apart from the clearance, so a contact may slide into a slot of any width.
 - The jaws only squeeze. Contacts that would have to push outward, as on the walls of a slot, are outside the cone.
-- `refine` stops at the first grasp that holds, however small its margin.
+- `refine` stops at the first grasp that holds, however small its margin, and squaring begins from that one.
+- Squaring applies if both contacts are on straight sides whose normals are opposite to within one degree, and that have an overlap of some length. The overlap is the stretch of the first contact's side from which a line along its inward normal meets the second's side. That line only runs inward, which matters where the two sides cross, and it may pass through other sides.
+- A grasp that is already within rounding of its squared place stays where it is, and counts as squared if that was asked for.
 - On an outline that doesn't cross itself, starts on two straight sides that have a grasp with room to spare get a grasp with each contact on its start's side. Otherwise they get some grasp if two straight sides have one with room to spare, where each is a start's side or next to it. Room to spare is a tenth of a degree in the cone, and a thousandth of the opening in the stroke and in the clearance.
 - Starts that don't hold on their own sides are tried again with one contact or both just round a corner, nearest first, and on straight sides before curved ones. So a grasp may be on any side, however far a corner is from the start.
 - A stall names the clearance if the search found contacts that are inside the cone and fit the stroke, and its nearest miss is then such a pair. Otherwise it names the stroke if it found contacts inside the cone, and otherwise the cone.
