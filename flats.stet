@@ -1,4 +1,4 @@
-// Works out where two straight sides can be gripped, with no steps that could stall.
+// Works out where two straight sides can be gripped or squared, with no steps that could stall.
 //
 // A pair of contacts is a point in a plane of its own, whose x is the distance along the first side
 // and whose y is the distance along the second. The normals don't turn, so the pairs that are
@@ -77,7 +77,10 @@ pub fn Flats.place(self, outline: Outline, gripper: Gripper, inset: F64) -> Plac
     rough
   }
 
-  pair = try @fitted(near, landmarks, gripper, inset)
+  @placement_at(try @fitted(near, landmarks, gripper, inset), outline, gripper)
+}
+
+fn Flats.placement_at(self, pair: Point, outline: Outline, gripper: Gripper) -> Placement? {
   gripper.place(
     outline.contact(try @first.position(pair.x)),
     outline.contact(try @second.position(pair.y)),
@@ -145,6 +148,39 @@ fn Flats.fitted(self, near: Point, landmarks: [Point], gripper: Gripper, inset: 
   })
 
   reached.min_by(pair => (pair - near).length()) else extreme
+}
+
+// Sides are parallel if their normals are opposite to within this angle, as drawings are rounded.
+const max_skew = F64(1.0).to_radians()
+
+// Returns a grasp's contacts, moved to face each other across the middle of their sides' overlap.
+// Returns none unless the sides are straight and parallel, and that place is a grasp too.
+pub fn square_up(outline: Outline, gripper: Gripper, held: Placement) -> Placement? {
+  flats = try Flats.under(outline, held)
+  if held.first.normal.angle_to(-held.second.normal).abs() > max_skew { return none }
+
+  square = try flats.placement_at(try flats.middle_of_overlap(outline), outline, gripper)
+  is_grasp = gripper.accepts(outline, square)
+    and outline.is_on_surface(square.first)
+    and outline.is_on_surface(square.second)
+  if is_grasp { square } else { none }
+}
+
+// The overlap is the stretch of the first side from which its normal leads to the second. Returns
+// the pair that faces straight across its middle, or none if it has no length.
+fn Flats.middle_of_overlap(self, outline: Outline) -> Point? {
+  // The pairs that face straight across lie on a line. These two are at the second side's ends.
+  slope = @second.way.dot(@first.way)
+  start = Point { x: (@second.start - @first.start).dot(@first.way), y: 0.0 }
+  end = Point { x: start.x + slope * @second.length, y: @second.length }
+
+  // Where the sides cross, part of the second is behind the first. Where they only share a corner,
+  // rounding mustn't make it seem so.
+  ahead = clipped([start, end], pair => @line(pair).dot(@first.normal) + outline.resolution)
+  low = max((try ahead.min_by(pair => pair.x)).x, 0.0)
+  high = min((try ahead.max_by(pair => pair.x)).x, @first.length)
+  middle = (low + high) / 2.0
+  if low < high { Point { x: middle, y: (middle - start.x) / slope } } else { none }
 }
 
 // Returns the part of a convex polygon where `slack`, which must be linear, is at least 0.

@@ -5,6 +5,7 @@ pub module
 must not panic
 must terminate
 
+import ./flats { square_up }
 import ./gripper as grippers
 import ./outline as outlines
 import ./plane
@@ -31,6 +32,8 @@ pub type Grasp {
   pub readonly opening: F64,
   // The angle in radians that the worse contact has left inside its friction cone.
   pub readonly margin: F64,
+  // Whether squaring was asked for, and the contacts are now in the middle of their sides' overlap.
+  pub readonly is_squared: Bool,
 }
 
 pub type Limit = friction_cone | stroke | clearance
@@ -70,9 +73,15 @@ OnLoop is Shown {
 }
 
 // Slides two rough contacts along the outline, and returns the first grasp that holds. The search
-// is local, so after a Stall, other starting contacts may still find one.
-pub fn refine(outline: Outline, first: Position, second: Position, gripper: Gripper) -> Grasp
-    fails Stall | OnLoop | SameStart | GripperError {
+// is local, so after a Stall, other starting contacts may still find one. With `squared`, a grasp
+// on parallel straight sides then moves to the middle of their overlap, if that's a grasp too.
+pub fn refine(
+  outline: Outline,
+  first: Position,
+  second: Position,
+  gripper: Gripper,
+  squared: Bool = false,
+) -> Grasp fails Stall | OnLoop | SameStart | GripperError {
   spec first_start = outline.contact(first)
   spec second_start = outline.contact(second)
   spec start_margin = margin(first_start, second_start, gripper.friction)
@@ -89,7 +98,7 @@ pub fn refine(outline: Outline, first: Position, second: Position, gripper: Grip
   claim (fails :bad_clearance) == (can_grip and not is_usable)
   claim (fails SameStart {}) == (is_usable and not is_apart)
 
-  // Starting contacts that already hold and are clear are returned where they are.
+  // Starting contacts that already hold and are clear are returned where they are, unless squared.
   claim if is_usable
       and is_apart
       and outline.is_on_surface(first_start)
@@ -97,8 +106,13 @@ pub fn refine(outline: Outline, first: Position, second: Position, gripper: Grip
       and start_holds
       and keeps_clear(outline, first_start, gripper.clearance)
       and keeps_clear(outline, second_start, gripper.clearance) {
-    succeeds and identical(result.first, first_start) and identical(result.second, second_start)
+    succeeds
+      and if not result.is_squared {
+        identical(result.first, first_start) and identical(result.second, second_start)
+      }
   }
+
+  claim if succeeds and result.is_squared { squared }
 
   claim if succeeds {
     off_normal(result.first, result.second) <= gripper.friction.atan()
@@ -171,10 +185,18 @@ pub fn refine(outline: Outline, first: Position, second: Position, gripper: Grip
   if not outline.is_on_surface(found.first) { fail OnLoop { contact: found.first } }
   if not outline.is_on_surface(found.second) { fail OnLoop { contact: found.second } }
 
+  square = if squared { square_up(outline, gripper, found) } else { none }
+  held = square else found
   proof margin_is_exact(
     gripper.friction.atan(),
-    off_normal(found.first, found.second),
-    off_normal(found.second, found.first),
+    off_normal(held.first, held.second),
+    off_normal(held.second, held.first),
   )
-  Grasp { first: found.first, second: found.second, opening: found.opening, margin: found.margin }
+  Grasp {
+    first: held.first,
+    second: held.second,
+    opening: held.opening,
+    margin: held.margin,
+    is_squared: square is not none,
+  }
 }

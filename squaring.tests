@@ -1,0 +1,171 @@
+// Tests that a grasp on parallel flats is squared when that's asked for, and only then.
+
+import ./grasp { Grasp, Gripper, OnLoop, Outline, Point, Position, SameStart, Stall, refine }
+import ./shapes { angle_bracket, hex_nut, notched, on, plate, point, sharp, tab }
+
+const pads = Gripper { friction: 0.3, min_opening: 10.0, max_opening: 50.0 }
+
+fn expect_at(grasp: Grasp, first: Point, second: Point) {
+  expect (grasp.first.point - first).length() < 0.005
+  expect (grasp.second.point - second).length() < 0.005
+}
+
+// The opening, and the margin in degrees.
+fn numbers_of(grasp: Grasp) -> Text {
+  "{grasp.opening.to_fixed(2)}, {grasp.margin.to_degrees().to_fixed(2)}"
+}
+
+// The starts hold, and asking leaves them as they are.
+fn expect_left_alone(outline: Outline, first: Position, second: Position, gripper: Gripper) {
+  grasp = refine(outline, first, second, gripper, squared: true)
+  expect grasp.first.position == first and grasp.second.position == second and not grasp.is_squared
+  expect grasp == refine(outline, first, second, gripper)
+}
+
+test "a grasp on a plate is squared only if that's asked for" {
+  square = refine(sharp(plate), on(1, 0.5), on(3, 0.5), pads, squared: true)
+  expect_at(square, point(40.0, 0.0), point(40.0, 30.0))
+  expect square.is_squared and numbers_of(square) == "30.00, 16.70"
+
+  askew = refine(sharp(plate), on(1, 0.5), on(3, 0.5), pads)
+  expect_at(askew, point(42.2, 0.0), point(37.8, 30.0))
+  expect not askew.is_squared and numbers_of(askew) == "30.32, 8.35"
+}
+
+test "starts that already hold are moved to the middle, each along its own side" {
+  gripper = Gripper { ..pads, clearance: 5.0 }
+  grasp = refine(sharp(plate), on(0, 0.0625), on(2, 0.9375), gripper, squared: true)
+  expect_at(grasp, point(40.0, 0.0), point(40.0, 30.0))
+
+  swapped = refine(sharp(plate), on(2, 0.9375), on(0, 0.0625), gripper, squared: true)
+  expect_at(swapped, point(40.0, 30.0), point(40.0, 0.0))
+  expect grasp.is_squared and swapped.is_squared
+}
+
+test "starts in the middle stay, and count as squared if that's asked for" {
+  squared = each(false, true)
+  grasp = refine(sharp(plate), on(0, 0.5), on(2, 0.5), Gripper { ..pads, clearance: 5.0 }, squared)
+  expect grasp.first.position == on(0, 0.5) and grasp.second.position == on(2, 0.5)
+  expect grasp.is_squared == squared
+}
+
+test "a bracket is squared in the middle of the overlap, listed either way round" {
+  (outline, first, second) = each(
+    (sharp(angle_bracket), on(0, 0.05), on(2, 0.02)),
+    (sharp(angle_bracket.reversed()), on(4, 0.5), on(2, 0.3)),
+  )
+
+  grasp = refine(outline, first, second, Gripper { ..pads, clearance: 4.0 }, squared: true)
+  expect_at(grasp, point(45.0, 0.0), point(45.0, 20.0))
+  expect grasp.is_squared and grasp.opening.to_fixed(2) == "20.00"
+}
+
+test "a nut is squared across its flats" {
+  grasp = refine(sharp(hex_nut), on(0, 0.5), on(3, 0.3), pads, squared: true)
+  expect_at(grasp, point(15.0, 8.66), point(-15.0, -8.66))
+  expect grasp.is_squared and numbers_of(grasp) == "34.64, 16.70"
+}
+
+// A plate that is 30 high at its left end, and this high at its right.
+fn tapered(height: F64) -> Outline {
+  sharp([point(0.0, 0.0), point(80.0, 0.0), point(80.0, height), point(0.0, 30.0)])
+}
+
+test "sides that are almost parallel are squared along the first contact's normal" {
+  (first, second, first_place, second_place) = each(
+    (on(0, 0.25), on(2, 0.75), point(40.0, 0.0), point(40.0, 30.5)),
+    (on(2, 0.75), on(0, 0.25), point(39.81, 30.5), point(40.19, 0.0)),
+  )
+
+  grasp = refine(tapered(31.0), first, second, pads, squared: true)
+  expect_at(grasp, first_place, second_place)
+  expect grasp.is_squared and numbers_of(grasp) == "30.50, 15.98"
+}
+
+test "sides that are more than a degree from parallel are left alone" {
+  expect_left_alone(tapered(32.0), on(0, 0.25), on(2, 0.75), pads)
+
+  rise = each(80.0, -80.0)
+  (under, over) = (F64(0.9999).to_radians().tan(), F64(1.0001).to_radians().tan())
+  expect_left_alone(tapered(30.0 + rise * over), on(0, 0.25), on(2, 0.75), pads)
+  grasp = refine(tapered(30.0 + rise * under), on(0, 0.25), on(2, 0.75), pads, squared: true)
+  expect grasp.is_squared
+}
+
+// Its short sides are 10 long, and the top one is this far to the right of the bottom one.
+fn leaning(shift: F64) -> Outline {
+  sharp([point(0.0, 0.0), point(10.0, 0.0), point(shift + 10.0, 30.0), point(shift, 30.0)])
+}
+
+test "sides with no overlap, or one of no length, are left alone" {
+  expect_left_alone(leaning(each(12.0, 10.0)), on(0, 0.9), on(2, 0.9), pads)
+
+  grasp = refine(leaning(12.0), on(0, 0.9), on(2, 0.9), pads, squared: true)
+  expect_at(grasp, point(9.0, 0.0), point(13.0, 30.0))
+  expect grasp.opening.to_fixed(2) == "30.27"
+}
+
+test "a tab is squared on its straight sides, and not on its curved one" {
+  grasp = refine(tab(), on(1, 0.2), on(4, 0.7), pads, squared: true)
+  expect_at(grasp, point(40.0, 10.0), point(0.0, 10.0))
+  expect grasp.is_squared
+
+  expect_left_alone(tab(), on(0, 0.5), on(3, 0.0), pads)
+  expect_left_alone(tab(), on(3, 0.0), on(0, 0.5), pads)
+}
+
+test "an outline with no corners is never squared" {
+  grasp = refine(Outline(plate), on(0, 0.3), on(2, 0.6), pads, squared: true)
+  expect grasp == refine(Outline(plate), on(0, 0.3), on(2, 0.6), pads) and not grasp.is_squared
+}
+
+test "a grasp is left alone if the middle would miss the stroke, the cone or the clearance" {
+  expect_left_alone(sharp(plate), on(0, 0.5), on(2, 0.4), Gripper { ..pads, min_opening: 30.5 })
+  expect_left_alone(tapered(31.0), on(0, 0.1), on(2, 0.9), Gripper { ..pads, max_opening: 30.2 })
+
+  // These starts share the taper between them, where squaring would give it all to the second.
+  expect_left_alone(tapered(31.0), on(0, 0.5), on(2, 0.5024), Gripper { ..pads, friction: 0.01 })
+  expect_left_alone(leaning(6.0), on(0, 0.5), on(2, 0.5), Gripper { ..pads, clearance: 3.0 })
+}
+
+test "so it is if either jaw would be buried where the outline crosses itself" {
+  // The outline runs on from the plate's left end, and goes round the middle of its bottom again.
+  curl = [point(10.0, 10.0), point(30.0, -5.0), point(50.0, -5.0), point(45.0, 5.0)]
+  outline = sharp(plate[..] + curl[..])
+  expect not outline.is_on_surface(outline.contact(on(0, 0.5)))
+  expect_left_alone(outline, on(0, 0.875), on(2, 0.125), pads)
+  expect_left_alone(outline, on(2, 0.125), on(0, 0.875), pads)
+}
+
+test "where the two sides cross, the overlap ends" {
+  outline = sharp([point(0.0, 0.0), point(100.0, 0.0), point(100.0, -0.25), point(0.0, 1.0)])
+  gripper = Gripper { ..pads, min_opening: 0.0 }
+  grasp = refine(outline, on(0, 0.1), on(2, 0.9), gripper, squared: true)
+  expect_at(grasp, point(40.0, 0.0), point(40.0, 0.5))
+}
+
+fn stall_of(first: Position, second: Position, gripper: Gripper, squared: Bool) -> Stall {
+  _ = refine(sharp(plate), first, second, gripper, squared) catch Stall(stall) { return stall }
+  panic("a grasp was found")
+}
+
+test "a stall has the same limit and nearest miss as without asking" {
+  (first, second, gripper, limit) = each(
+    (on(1, 0.5), on(3, 0.5), Gripper { ..pads, max_opening: 20.0 }, "stroke"),
+    (on(0, 0.0625), on(2, 0.9375), Gripper { ..pads, clearance: 41.0 }, "clearance"),
+  )
+
+  stall = stall_of(first, second, gripper, squared: true)
+  expect stall.limit.name == limit and stall == stall_of(first, second, gripper, squared: false)
+}
+
+test "loops and refusals are reported when squaring too" {
+  slot = Outline(notched(2.0))
+  (left, right) = (slot.nearest(point(19.0, 35.0)), slot.nearest(point(21.0, 35.0)))
+  any_stroke = Gripper { ..pads, min_opening: 0.0 }
+  expect refine(slot, left, right, any_stroke, squared: true) fails OnLoop { .. }
+  expect refine(sharp(plate), on(0, 1.0), on(1, 0.0), pads, squared: true) fails SameStart {}
+
+  bad = Gripper { ..pads, friction: -1.0 }
+  expect refine(sharp(plate), on(0, 0.5), on(2, 0.5), bad, squared: true) fails :bad_friction
+}
