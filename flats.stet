@@ -160,6 +160,12 @@ pub fn square_up(outline: Outline, gripper: Gripper, held: Placement) -> Placeme
   if held.first.normal.angle_to(-held.second.normal).abs() > max_skew { return none }
 
   square = try flats.placement_at(try flats.middle_of_overlap(outline), outline, gripper)
+
+  // A move of no more than rounding could take a grasp that is already there just past a limit.
+  is_in_place = outline.is_same_point(square.first.point, held.first.point)
+    and outline.is_same_point(square.second.point, held.second.point)
+  if is_in_place { return held }
+
   is_grasp = gripper.accepts(outline, square)
     and outline.is_on_surface(square.first)
     and outline.is_on_surface(square.second)
