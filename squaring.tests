@@ -2,7 +2,9 @@
 
 import math { tau }
 import random
-import ./grasp { Grasp, Gripper, OnLoop, Outline, Point, Position, SameStart, Stall, refine }
+import ./grasp {
+  Contact, Grasp, Gripper, OnLoop, Outline, Point, Position, SameStart, Stall, refine,
+}
 import ./shapes { angle_bracket, ellipse, hex_nut, notched, on, plate, point, sharp, tab }
 
 const pads = Gripper { friction: 0.3, min_opening: 10.0, max_opening: 50.0 }
@@ -192,5 +194,97 @@ test "starts that are already in place count as squared, though the stroke has n
     snug = Gripper { ..pads, min_opening: opening, max_opening: opening }
     grasp = refine(outline, first.position, second.position, snug, squared: true)
     expect grasp.is_squared and grasp.first == first and grasp.second == second
+  }
+}
+
+// A side of a polygon, worked out from its points alone.
+data Edge { start: Point, way: Point, length: F64 }
+
+fn edge_under(points: [Point], contact: Contact) -> Edge {
+  start = points[contact.position.segment]
+  chord = points[(contact.position.segment + 1) % points.size] - start
+  Edge { start, way: chord.unit(), length: chord.length() }
+}
+
+fn Edge.at(self, distance: F64) -> Point { @start + @way * distance }
+
+// Returns where a ray meets this edge, if it does.
+fn Edge.hit(self, from: Point, direction: Point) -> Point? {
+  along = (from - @start).cross(direction) / @way.cross(direction)
+  if 0.0 <= along <= @length and (@at(along) - from).dot(direction) > 0.0 {
+    @at(along)
+  } else {
+    none
+  }
+}
+
+// Returns where the ticket's words put a grasp's contacts, on a polygon that doesn't cross itself.
+// It cuts the first side level with each of the polygon's points, and tries a ray from each piece.
+fn modeled_place(points: [Point], grasp: Grasp) -> (Point, Point)? {
+  normal = grasp.first.normal
+  if normal.dot(grasp.second.normal) > -F64(1.0).to_radians().cos() { return none }
+
+  (own, other) = (edge_under(points, grasp.first), edge_under(points, grasp.second))
+  cuts = points.map(p => (p - own.start).dot(own.way).clamp(0.0, own.length)).sorted_by(cut => cut)
+  var overlap = List<F64>()
+  for i in 1..cuts.size {
+    is_hit = other.hit(own.at((cuts[i - 1] + cuts[i]) / 2.0), normal) is not none
+    if is_hit and cuts[i - 1] < cuts[i] { overlap.extend(cuts[i - 1..=i]) }
+  }
+
+  middle = own.at(((try overlap.first()) + (try overlap.last())) / 2.0)
+  (middle, try other.hit(middle, normal))
+}
+
+fn Edge.room_at(self, place: Point) -> F64 {
+  min((place - @start).length(), (place - @at(@length)).length())
+}
+
+// Says whether a gripper would hold at two places on a grasp's sides.
+fn would_hold(points: [Point], grasp: Grasp, places: (Point, Point), gripper: Gripper) -> Bool {
+  line = places.1 - places.0
+  grasp.second.normal.angle_to(-line.unit()).abs() <= gripper.friction.atan()
+    and gripper.min_opening <= line.length() <= gripper.max_opening
+    and edge_under(points, grasp.first).room_at(places.0) >= gripper.clearance
+    and edge_under(points, grasp.second).room_at(places.1) >= gripper.clearance
+}
+
+// A part whose top is up to 1.5 degrees from parallel to its bottom, and may be off to one side.
+// Some are slivers, whose top and bottom share a corner.
+fn some_part(edit rng: random.Rng) -> List<Point> {
+  (width, skew) = (10.0 + 70.0 * rng.float(), (3.0 * rng.float() - 1.5).to_radians())
+  (a, b) = (point(0.0, 0.0), point(width, 0.0))
+  if rng.below(6) == 0 { return [a, b, point(1.0, width * (skew.abs() + 1e-4))] }
+
+  left = point(80.0 * rng.float() - 30.0, 10.0 + 20.0 * rng.float())
+  [a, b, left + point(skew.cos(), skew.sin()) * (10.0 + 70.0 * rng.float()), left]
+}
+
+test "a grasp is squared just when and where the model says, whatever the part's unit and place" (
+  seed: u32,
+) {
+  var rng = random.new(seed)
+  for _ in 0..4 {
+    scale = [1e-290, 1.0, 1e290][rng.below(3)]
+    points = anywhere(some_part(edit rng), scale, edit rng)
+    outline = sharp(points)
+    (bottom, top) = (on(0, rng.float()), on(points.size - 2, rng.float()))
+    (first, second) = if rng.below(2) == 0 { (bottom, top) } else { (top, bottom) }
+    gripper = Gripper {
+      friction: [0.015, 0.3, 1.0][rng.below(3)] * rng.float(),
+      min_opening: 20.0 * rng.float() * F64(rng.below(2)) * scale,
+      max_opening: (20.0 + 30.0 * rng.float()) * scale,
+      clearance: 15.0 * rng.float() * F64(rng.below(2)) * scale,
+    }
+
+    plain = refine(outline, first, second, gripper) catch _ { continue }
+    asked = refine(outline, first, second, gripper, squared: true)
+    if modeled_place(points, plain) is some(places) and would_hold(points, plain, places, gripper) {
+      expect asked.is_squared
+      expect outline.is_same_point(asked.first.point, places.0)
+      expect outline.is_same_point(asked.second.point, places.1)
+    } else {
+      expect asked == plain and not asked.is_squared
+    }
   }
 }
