@@ -156,6 +156,19 @@ const max_skew = F64(1.0).to_radians()
 // Returns a grasp's contacts, moved to face each other across the middle of their sides' overlap.
 // Returns none unless the sides are straight and parallel, and that place is a grasp too.
 pub fn square_up(outline: Outline, gripper: Gripper, held: Placement) -> Placement? {
+  claim if result is some(square) and held.is_on(outline, gripper) {
+    square.is_on(outline, gripper)
+      and square.first.position.segment == held.first.position.segment
+      and square.second.position.segment == held.second.position.segment
+  }
+
+  claim if result is some(square) {
+    identical(square, held)
+      or (gripper.accepts(outline, square)
+        and outline.is_on_surface(square.first)
+        and outline.is_on_surface(square.second))
+  }
+
   flats = try Flats.under(outline, held)
   if held.first.normal.angle_to(-held.second.normal).abs() > max_skew { return none }
 

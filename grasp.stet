@@ -91,6 +91,7 @@ pub fn refine(
     is_friction(gripper.friction) and is_stroke(gripper.min_opening, gripper.max_opening)
   spec is_usable = can_grip and is_length(gripper.clearance)
   spec is_apart = not is_one_point(outline, first_start, second_start)
+  spec reached = search(outline, gripper, gripper.place(first_start, second_start))
 
   // Bad input is refused for its own reason, and good input is always searched.
   claim (fails :bad_friction) == not is_friction(gripper.friction)
@@ -113,6 +114,30 @@ pub fn refine(
   }
 
   claim if succeeds and result.is_squared { squared }
+
+  // What the search reached decides how a call ends, so `asking_is_safe` can compare two calls.
+  claim (fails Stall { .. }) == (is_usable and is_apart and not gripper.accepts(outline, reached))
+  claim if fails Stall { nearest, .. } { identical(nearest, reached) }
+  claim if fails OnLoop { contact } {
+    identical(
+      contact,
+      if outline.is_on_surface(reached.first) { reached.second } else { reached.first },
+    )
+  }
+
+  claim if succeeds {
+    outline.is_on_surface(reached.first)
+      and outline.is_on_surface(reached.second)
+      and result.first.position.segment == reached.first.position.segment
+      and result.second.position.segment == reached.second.position.segment
+  }
+
+  claim if succeeds and not result.is_squared {
+    identical(
+      (result.first, result.second, result.opening, result.margin),
+      (reached.first, reached.second, reached.opening, reached.margin),
+    )
+  }
 
   claim if succeeds {
     off_normal(result.first, result.second) <= gripper.friction.atan()
@@ -198,5 +223,20 @@ pub fn refine(
     opening: held.opening,
     margin: held.margin,
     is_squared: square is not none,
+  }
+}
+
+// Asking for squaring never costs a grasp, changes a failure or moves a contact to another side,
+// and a grasp that it doesn't square is left as it was.
+pub proof fn asking_is_safe(outline: Outline, first: Position, second: Position, gripper: Gripper) {
+  claim if refine(outline, first, second, gripper) returns plain {
+    refine(outline, first, second, gripper, squared: true) returns asked
+      and asked.first.position.segment == plain.first.position.segment
+      and asked.second.position.segment == plain.second.position.segment
+      and (asked.is_squared or identical(asked, plain))
+  }
+
+  claim if refine(outline, first, second, gripper) fails failure {
+    refine(outline, first, second, gripper, squared: true) fails same and identical(same, failure)
   }
 }
