@@ -30,9 +30,19 @@ fn main() -> u8 {
     is_cramped = stall.limit == :clearance
   }
 
+  // The strip's two ends are its only parallel sides.
+  left = outline.nearest(Point { x: -1.0, y: 2.0 })
+  right = outline.nearest(Point { x: F64(teeth), y: 25.0 })
+  wide = Gripper { ..gripper, max_opening: F64(teeth) }
+  square = grasp.refine(outline, left, right, wide, squared: true)
+  Console.print("squared at y {square.first.point.y} and {square.second.point.y}")
+
   is_right = outline.corners.size == 1_000_000
     and found.second.position.segment == second.segment
     and 30.0 <= found.opening <= 31.5
     and is_cramped
+    and square.is_squared
+    and square.first.point.y.is_near(15.0, 1e-9)
+    and square.second.point.y.is_near(15.0, 1e-9)
   if is_right { 0 } else { 1 }
 }
