@@ -39,7 +39,7 @@
 - The jaws have no size apart from the clearance, so a contact may slide into a slot of any width.
 - The jaws only squeeze. Contacts that would have to push outward, as on the walls of a slot, are outside the cone.
 - `refine` stops at the first grasp that holds, however small its margin, and squaring begins from that one.
-- Squaring applies if both contacts are on straight sides whose normals are opposite to within one degree, and that have an overlap of some length. The overlap is the stretch of the first contact's side from which a line along its inward normal meets the second's side. That line only runs inward, which matters where the two sides cross, and it may pass through other sides.
+- The line that defines an overlap only runs inward from the first contact's side, so the overlap ends where the two sides cross. The line may pass through other sides.
 - A grasp that is already within rounding of its squared place stays where it is, and counts as squared if that was asked for.
 - On an outline that doesn't cross itself, starts on two straight sides that have a grasp with room to spare get a grasp with each contact on its start's side. Otherwise they get some grasp if two straight sides have one with room to spare, where each is a start's side or next to it. Room to spare is a tenth of a degree in the cone, and a thousandth of the opening in the stroke and in the clearance.
 - Starts that don't hold on their own sides are tried again with one contact or both just round a corner, nearest first, and on straight sides before curved ones. So a grasp may be on any side, however far a corner is from the start.

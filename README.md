@@ -44,8 +44,9 @@ This prints `open to 39.2, with 6.6 degrees to spare`. demo/main.stet tries thre
 | `outline.nearest(point)` | The position nearest to a finite point. |
 | `outline.contact(position)` | The `Contact` there: its wrapped `position`, its `point` and its inward unit `normal`. |
 | `refine(outline, first, second, gripper)` | Returns a `Grasp`, or fails with a `Stall` or an `OnLoop`. Bad input fails with a `GripperError` or `SameStart`. |
-| `Grasp` | The contacts `first` and `second`, the `opening` between them, and the `margin`: the angle in radians that the worse contact has left inside its cone. |
-| `Stall` | The `limit`, which is `:friction_cone`, `:stroke` or `:clearance`, and the `nearest` miss, with the same fields as a grasp. |
+| `refine(outline, first, second, gripper, squared: true)` | The same, but a grasp on parallel flats is straightened and centered. See below. |
+| `Grasp` | The contacts `first` and `second`, the `opening` between them, and the `margin`: the angle in radians that the worse contact has left inside its cone. `is_squared` says whether it was squared. |
+| `Stall` | The `limit`, which is `:friction_cone`, `:stroke` or `:clearance`, and the `nearest` miss, with contacts, an opening and a margin like a grasp's. |
 | `OnLoop` | The steps ended on a loop where the outline crosses itself, so a jaw at its `contact` would be inside the part. Mend the outline there, or try other starting contacts. |
 
 - **The curve is smooth, except at the corners that you name.** It's a centripetal Catmull-Rom spline, so four points make a rounded shape, and not a rectangle, unless you say that they're corners. Along a thin wall or a narrow notch, put them close together, or the curve may bulge across the gap and cross itself. That isn't rejected, but near the crossing you may get an `OnLoop`, or an opening that isn't the part's.
@@ -73,6 +74,25 @@ A corner doesn't trap the contacts, so long as the outline doesn't cross itself:
 
 Along curved sides, and further than one corner away, the search is still local. So **give a straight edge as just its two corners.** With points between them it doesn't count as straight, and if those are corners too, each piece is a side with its own clearance.
 
+## Squaring a grasp
+A grasp that holds may still be askew, and flat jaws then twist the part as they close. Ask for it to be squared, here with the plate and the gripper above:
+```stet
+(first, second) = (plate.nearest(Point { x: 10.0, y: 0.0 }), plate.nearest(Point { x: 15.0, y: 30.0 }))
+found = grasp.refine(plate, first, second, gripper, squared: true)
+if found.is_squared {
+  Console.print("squared at x = {found.first.point.x}, open to {found.opening}")
+}
+```
+This prints `squared at x = 40, open to 30`. Without `squared: true`, those starts hold and stay where they are, 9.5 degrees askew.
+
+Squaring begins from the grasp that you'd get without it. It applies if both contacts are on straight sides that are *parallel*, which means that their normals are opposite to within one degree. The *overlap* is the stretch of the first contact's side from which a line along its inward normal meets the second's side. The first contact moves to the middle of the overlap, and the second to where that line meets its own side. You get the opening and the margin of the new contacts. A grasp that was already there counts as squared.
+
+**Check `is_squared`.** It's false, and you get the grasp that you'd get without asking, if:
+- a side is curved, the sides aren't parallel, or there's no overlap of any length.
+- the squared contacts would be outside the cone or the stroke, too near a corner, or on a loop. Squaring usually narrows the opening, so a part that only fills the smallest opening when it's held askew stays askew.
+
+Stalls, loops and refusals are the same whether or not you ask.
+
 ## Choosing a tolerance
 In a drawing or a scan, the end of one edge and the start of the next often differ slightly. A curve through both would have a kink that seems to hold a jaw. So a point is left out if it's no further than the tolerance from the last point that was kept, and so are last points that are as near to the first.
 
@@ -95,7 +115,8 @@ These are proved for every input:
 - Neither contact of a grasp is at the same point as a corner of its side, or nearer to one than the clearance. That's checked on every call too, and it's proved that the check uses the right two corners.
 - A grasp's opening and margin are those of its two contacts, and each contact is the one that `outline.contact` gives for its position. So are a stall's.
 - `refine` refuses its input exactly when the friction, the stroke or the clearance is bad, or the starting contacts are at the same point, and it gives the right reason. Any other input gets a grasp, a stall or an `OnLoop`, whose contact was found to be on a loop.
-- Starting contacts that already hold and are clear, and aren't at the same point or on a loop, are returned where they are.
+- Starting contacts that already hold and are clear, and aren't at the same point or on a loop, are returned where they are, unless they're squared.
+- A grasp says that it was squared only if you asked. Asking never costs you a grasp, never moves a contact to another segment, and changes no stall, loop or refusal. A grasp that isn't squared is exactly the one that you'd get without asking. Every rule above holds for a squared grasp too.
 - A stall names the friction cone only if neither its contacts nor the starting ones are inside it, and its margin is then no worse than the start's. It names the stroke only if its contacts are inside the cone and their opening doesn't fit. If the start was inside the cone too, that opening is no further from the stroke than the start's.
 - A stall names the clearance only if its contacts are inside the cone, their opening fits and one of them isn't clear. It does name it if the start was inside the cone and fit, and never does on an outline with no corners.
 - Every segment index that the package returns is from zero up to, but not including, the number of segments.
@@ -109,6 +130,7 @@ These are proved for every input:
 The proofs stop here:
 - They take the points and normals that `outline.contact` gives, and say nothing of whether those are right.
 - They would allow a stall from any start that doesn't already hold or isn't clear.
+- They don't say which grasps are squared, or where along their sides those end up.
 - They would allow any outline to be rejected as too large, as having no area or as doubling back.
 - They put no useful limit on time. On an outline with a spike that is many thousands of times longer than it's wide, a rare call takes seconds.
 
@@ -120,6 +142,7 @@ The proofs stop here:
 - That the gradient is right, and that the steps find a grasp when one is near, even from exactly opposite contacts, and don't crawl along a simple spike.
 - That an outline whose points are all corners is that polygon, and that its grasps hold on it, listed either way round.
 - That a grasp with room to spare is found on the starts' straight sides, or round a corner from them, and that contacts slide along curved sides to one that is near.
+- That a grasp is squared just when its sides are straight and parallel and the middle of their overlap holds. Its first contact is then in that middle, and its second straight along the first's normal, to within rounding.
 - That a stall names the clearance when the contacts that hold were found during the search, and not given as its start.
 - That the clearance changes no answer on an outline with no corners, and that a sample of those answers is what it was before there were corners.
 - That the end of a segment and the start of the next count as the same point.
