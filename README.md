@@ -106,33 +106,48 @@ The tolerance is a length in the points' unit, and must be finite and at least 0
 ## What's proved
 The angles and distances are those that 64-bit floats give. Two points are "the same" if they're within rounding, which NOTES.md defines.
 
-These three rules are checked on every call, and it's proved that no grasp is returned without passing:
-- At each contact of a grasp, the angle between the normal and the line to the other contact is within the friction angle.
-- A grasp's opening lies between the two stroke limits.
-- Neither contact of a grasp is found to be on a loop. Finding loops is only tested.
+These rules are checked on every call, and it's proved that no grasp is returned without passing, whether or not it's squared:
+- At each contact, the angle between the normal and the line to the other contact is within the friction angle.
+- The opening lies between the two stroke limits.
+- Neither contact is at the same point as a corner of its side, or nearer to one than the clearance.
+- Neither contact is found to be on a loop. Finding loops is only tested.
 
-These are proved for every input:
-- Neither contact of a grasp is at the same point as a corner of its side, or nearer to one than the clearance. That's checked on every call too, and it's proved that the check uses the right two corners.
-- A grasp's opening and margin are those of its two contacts, and each contact is the one that `outline.contact` gives for its position. So are a stall's.
-- `refine` refuses its input exactly when the friction, the stroke or the clearance is bad, or the starting contacts are at the same point, and it gives the right reason. Any other input gets a grasp, a stall or an `OnLoop`, whose contact was found to be on a loop.
-- Starting contacts that already hold and are clear, and aren't at the same point or on a loop, are returned where they are, unless they're squared.
-- A grasp says that it was squared only if you asked. Asking never costs you a grasp, never moves a contact to another segment, and changes no stall, loop or refusal. A grasp that isn't squared is exactly the one that you'd get without asking. Every rule above holds for a squared grasp too.
-- A stall names the friction cone only if neither its contacts nor the starting ones are inside it, and its margin is then no worse than the start's. It names the stroke only if its contacts are inside the cone and their opening doesn't fit. If the start was inside the cone too, that opening is no further from the stroke than the start's.
-- A stall names the clearance only if its contacts are inside the cone, their opening fits and one of them isn't clear. It does name it if the start was inside the cone and fit, and never does on an outline with no corners.
+The rest are proved for every input.
+
+**What `refine` returns**
+- The opening and the margin of a grasp or a stall are those of its two contacts. Each contact is the one that `outline.contact` gives for its position.
+- Input is refused exactly when the friction, the stroke or the clearance is bad, or the starts are at the same point, and you're given the right reason. Any other input gets a grasp, a stall or an `OnLoop`, whose contact was found to be on a loop.
+- Starts that already pass the four checks above, and aren't at the same point, are returned where they are, unless they're squared.
+
+**Squaring**
+- A grasp says that it was squared only if you asked.
+- Asking never costs you a grasp, never moves a contact to another segment, and changes no stall, loop or refusal.
+- A grasp that isn't squared is exactly the one that you'd get without asking.
+
+**Stalls**
+- A stall names the first limit that its nearest miss doesn't meet: the friction cone, then the stroke, then the clearance. On an outline with no corners, it never names the clearance.
+- The nearest miss is no worse than your starts. If they were outside the cone, it's no further outside. If they were inside, so is it, and its opening either fits or is no further from the stroke. If their opening fit too, so does its own.
+
+**Outlines**
+- An outline is rejected if it has fewer than three control points, or a coordinate that isn't finite.
+- Otherwise, it's rejected for its tolerance exactly when the one that you gave is negative, infinite or NaN. After that, it's rejected for a corner exactly when one isn't an index of your points, and you're told the first such corner.
+- No two neighbors in `outline.points`, counting the last and the first, are within the tolerance of each other. The default tolerance is finite and at least 0, but its size is only tested.
+- If no neighbors that you gave were within the tolerance or within rounding, an accepted outline has all your points, in order, and just your corners.
+- `outline.points` and `outline.corners` alone give the very same outline again, with a tolerance of 0 or with the one that you gave. So a point that is left out doesn't bend the curve, though if it was a corner, it passes its mark on.
+- `outline.corners` holds indexes of `outline.points`, rising.
+
+**Every call**
 - Every segment index that the package returns is from zero up to, but not including, the number of segments.
-- An outline with fewer than three control points is rejected, and so is one with a coordinate that isn't finite. Any other is rejected for its tolerance exactly when the one that you gave is negative, infinite or NaN. After that, it's rejected for a corner exactly when one isn't an index of your points, and the reason gives the first.
-- An outline's corners are indexes of its points, rising.
-- No two neighboring points of an outline, counting the last and the first, are within its tolerance of each other. If an outline is accepted, and no neighbors that you gave were within its tolerance or within rounding, every point is kept, in order, and the corners are just those that you gave. The default tolerance is finite and at least 0, but its size is only tested.
-- A point that is left out of an accepted outline changes no answer. The kept points and the outline's corners alone give the very same outline, with a tolerance of 0 or with the one that you gave.
-- Every call ends. Each step checks that the cost, or else the damping, has fallen, and the steps stop if it hasn't.
-- Nothing in the package panics. Two mistakes of a caller's are checked at run time, and do panic: a fraction outside 0 to 1, and a point for `nearest` that isn't finite.
+- Every call ends. For the gradient steps, that's because each one is checked for progress, and they stop if it made none.
+- Nothing panics, apart from two mistakes of a caller's: a fraction outside 0 to 1, and a point for `nearest` that isn't finite.
 
-The proofs stop here:
+**Where the proofs stop**
 - They take the points and normals that `outline.contact` gives, and say nothing of whether those are right.
-- They would allow a stall from any start that doesn't already hold or isn't clear.
+- They don't promise a grasp, unless your starts already are one.
 - They don't say which grasps are squared, or where along their sides those end up.
+- If some points are near repeats, they don't say which are kept, or which become corners.
 - They would allow any outline to be rejected as too large, as having no area or as doubling back.
-- They put no useful limit on time. On an outline with a spike that is many thousands of times longer than it's wide, a rare call takes seconds.
+- They put no useful limit on time, and a rare call takes seconds. That has been seen on very thin spikes, and also on ordinary parts that have both curved sides and a pointed corner.
 
 ## What's only tested
 - That the curve matches the textbook spline, that its points and normals are finite, and that `nearest` finds the nearest position.
