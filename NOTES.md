@@ -1,8 +1,7 @@
 # Notes
 
 ## Open questions
-- **What if the middle of the overlap is no grasp?** It may be outside the cone or the stroke, too near a corner, or on a loop, and the ticket doesn't say. Rules 1, 2, 7, 11 and 15 leave one answer, so you get the grasp that you'd get without asking, not squared.
-- **May `Grasp` gain a field?** Code that doesn't ask must still compile, but every grasp must say whether it was squared. I added `is_squared`, so a pattern that lists all four of the old fields now needs `..` at its end.
+None.
 
 ## Rules that must always hold
 1. A grasp that I'm given won't slip: at each contact, the angle between the inward normal and the line to the other contact is within the friction angle.
