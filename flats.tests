@@ -100,6 +100,45 @@ test "starts at the tip of a wedge that holds don't give a pinch of no size" {
   expect segments_of(grasp) == (0, 1) and grasp.opening > 0.01
 }
 
+const wedge = [point(0.0, 0.0), point(50.0, 0.0), point(50.0, 30.0)]
+const steep_wedge = [point(0.0, 0.0), point(60.0, 0.0), point(100.0, 60.0)]
+const closing = Gripper { ..pads, min_opening: 0.0 }
+
+test "a gripper that closes to 0 holds a wedge near its starts, and not by the tip" {
+  grasp = refine(sharp(wedge), on(0, 0.5), on(2, 0.5), closing)
+  expect segments_of(grasp) == (0, 2)
+  expect (grasp.first.point - point(25.0, 0.0)).length() <= 3.0
+  expect (grasp.second.point - point(25.0, 15.0)).length() <= 3.0
+
+  narrow =
+    refine(sharp(steep_wedge), on(0, 0.3), on(2, 0.8), Gripper { ..closing, max_opening: 20.0 })
+  expect segments_of(narrow) == (0, 2) and narrow.opening >= 5.0
+}
+
+test "so it does from anywhere along the wedge" {
+  (first, second) = (on(0, F64(each(1..=9)) / 10.0), on(2, F64(each(1..=9)) / 10.0))
+  expect refine(sharp(wedge), first, second, closing).opening >= 1.0
+}
+
+test "starts at a wedge's tip that hold only by rounding are moved to a real grasp" {
+  (first, second) = (on(0, 1.3381888190148553e-14), on(2, 0.9999999999999932))
+  grasp = refine(sharp(steep_wedge), first, second, closing)
+  expect segments_of(grasp) == (0, 2) and grasp.opening > 0.01
+}
+
+test "a foil keeps its grasp" {
+  thickness = each(0.01, 1e-10)
+  points = plate.map(p => point(p.x, p.y / 30.0 * thickness))
+  grasp = refine(Outline(points, 0.0, [0, 1, 2, 3]), on(0, 0.3), on(2, 0.4), closing)
+  expect segments_of(grasp) == (0, 2) and thickness <= grasp.opening < 1.05 * thickness
+}
+
+test "starts on the very edge of the cone still hold on a foil" {
+  foil = sharp(plate.map(p => point(p.x, p.y / 3000.0)))
+  grasp = refine(foil, on(0, 0.25), on(2, 0.75), Gripper { ..closing, friction: 0.0 })
+  expect grasp.first.position == on(0, 0.25) and grasp.second.position == on(2, 0.75)
+}
+
 test "the clearance is blamed if only it is in the way, though the starts are outside the cone" {
   gripper = Gripper { ..pads, clearance: 41.0 }
   expect refine(sharp(plate), on(0, 0.1), on(2, 0.1), gripper) fails Stall { limit: :clearance, .. }
