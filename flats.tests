@@ -4,7 +4,7 @@ import math { pi }
 import random
 import ./grasp { Grasp, Stall, refine }
 import ./shapes {
-  angle_bracket, blob, bracket, hex_nut, is_inside, notched, on, plate, point, sharp, tab,
+  angle_bracket, anywhere, blob, bracket, hex_nut, is_inside, notched, on, plate, point, sharp, tab,
 }
 
 const pads = Gripper { friction: 0.3, min_opening: 10.0, max_opening: 50.0 }
@@ -261,4 +261,62 @@ test "the grasp on a polygon doesn't depend on its unit, place or direction" {
 
   expect grasp.first.position.fraction.is_near(usual.first.position.fraction, 1e-6)
   expect grasp.second.position.fraction.is_near(usual.second.position.fraction, 1e-6)
+}
+
+// Returns a place on a triangle, measured from a corner of its side, so that it keeps its precision
+// however near to that corner it is.
+fn touch_from(corner: Int, points: [Point], position: Position) -> Touch {
+  edge = points[(position.segment + 1) % 3] - points[position.segment]
+  share = if position.segment == corner { position.fraction } else { position.fraction - 1.0 }
+  Touch { ..touch(points, position), point: edge * share }
+}
+
+// Returns the tilt and the opening of two places on different sides of a triangle.
+fn measured_on(points: [Point], first: Position, second: Position) -> (F64, F64) {
+  corner = if (first.segment + 1) % 3 == second.segment { second.segment } else { first.segment }
+  (a, b) = (touch_from(corner, points, first), touch_from(corner, points, second))
+  (worst_tilt(a, b), (b.point - a.point).length())
+}
+
+// Returns a wedge that a cone of this angle can hold, often only just.
+fn some_wedge(cone: F64, edit rng: random.Rng) -> List<Point> {
+  angle = 2.0 * cone * [0.1 + 0.89 * rng.float(), 0.5, 0.9, 0.99][rng.below(4)]
+    + F64(0.1).powi(rng.between(3, 12))
+  far = point(angle.cos(), angle.sin()) * (20.0 + 60.0 * rng.float())
+  anywhere([point(0.0, 0.0), point(50.0, 0.0), far], 1.0, edit rng)
+}
+
+test "a gripper that closes to 0 gets some of any wedge between its jaws" (seed: u32) {
+  var rng = random.new(seed)
+  for _ in 0..40 {
+    gripper = Gripper { ..closing, friction: 0.1 + rng.float() }
+    points = some_wedge(gripper.friction.atan(), edit rng)
+    (first, second) = (on(0, rng.float()), on(rng.between(1, 2), rng.float()))
+    grasp = refine(sharp(points), first, second, gripper)
+    (tilt, opening) = measured_on(points, grasp.first.position, grasp.second.position)
+    expect tilt <= gripper.friction.atan() + 1e-9 and opening > 1e-5
+  }
+}
+
+test "a grasp holds on the very wedge, however near its tip the starts or the stroke put it" (
+  seed: u32,
+) {
+  var rng = random.new(seed)
+  for _ in 0..40 {
+    (friction, tip) = (0.1 + rng.float(), F64(0.1).powi(rng.between(10, 14)))
+    gripper = Gripper { ..closing, friction, max_opening: [50.0, 50.0, 50.0 * tip][rng.below(3)] }
+    points = some_wedge(friction.atan(), edit rng)
+    side = rng.below(3)
+    (first, second) = (on(side, tip), on((side + 2) % 3, 1.0 - tip * (0.5 + rng.float())))
+    grasp = refine(sharp(points), first, second, gripper) catch e {
+      if e is Stall(stall) {
+        expect (stall.limit == :friction_cone) == (stall.nearest.margin < 0.0)
+      }
+
+      continue
+    }
+
+    expect measured_on(points, grasp.first.position, grasp.second.position).0
+      <= friction.atan() + 1e-9
+  }
 }

@@ -11,7 +11,7 @@ import ./outline as outlines
 import ./plane
 import ./rules {
   distance, grips, is_friction, is_length, is_one_point, is_stroke, keeps_clear, margin,
-  margin_is_exact, off_normal, off_stroke,
+  margin_is_exact, off_normal, off_stroke, rests_on_rounding,
 }
 import ./search { search }
 
@@ -142,6 +142,10 @@ pub fn refine(
   claim if succeeds {
     off_normal(result.first, result.second) <= gripper.friction.atan()
       and off_normal(result.second, result.first) <= gripper.friction.atan()
+  }
+
+  claim if succeeds {
+    not rests_on_rounding(outline, result.first, result.second, gripper.friction)
   }
 
   claim if succeeds { gripper.min_opening <= result.opening <= gripper.max_opening }

@@ -97,6 +97,14 @@ pub spec fn margin(a: Contact, b: Contact, friction: F64) -> F64 {
   friction.atan() - max(off_normal(a, b), off_normal(b, a))
 }
 
+// Rounding can shift one contact's point against the other's by up to the resolution. On an outline
+// with corners, that mustn't be able to turn their line out of the cone by over 1e-9 radians.
+pub spec fn rests_on_rounding(outline: Outline, a: Contact, b: Contact, friction: F64) -> Bool {
+  not outline.corners.is_empty()
+    and margin(a, b, friction) >= 0.0
+    and outline.resolution / distance(a, b) > margin(a, b, friction) + 1e-9
+}
+
 // How far an opening is outside a stroke, which is 0 or less if it fits.
 pub spec fn off_stroke(opening: F64, smallest: F64, largest: F64) -> F64 {
   max(smallest - opening, opening - largest)

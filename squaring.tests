@@ -1,11 +1,10 @@
 // Tests that a grasp on parallel flats is squared when that's asked for, and only then.
 
-import math { tau }
 import random
 import ./grasp {
   Contact, Grasp, Gripper, OnLoop, Outline, Point, Position, SameStart, Stall, refine,
 }
-import ./shapes { angle_bracket, ellipse, hex_nut, notched, on, plate, point, sharp, tab }
+import ./shapes { angle_bracket, anywhere, ellipse, hex_nut, notched, on, plate, point, sharp, tab }
 
 const pads = Gripper { friction: 0.3, min_opening: 10.0, max_opening: 50.0 }
 
@@ -172,15 +171,6 @@ test "loops and refusals are reported when squaring too" {
 
   bad = Gripper { ..pads, friction: -1.0 }
   expect refine(sharp(plate), on(0, 0.5), on(2, 0.5), bad, squared: true) fails :bad_friction
-}
-
-// Turns, moves and scales a part at random, and sometimes lists it the other way round.
-fn anywhere(points: [Point], scale: F64, edit rng: random.Rng) -> List<Point> {
-  angle = tau * rng.float()
-  way = point(angle.cos(), angle.sin())
-  shift = point(rng.float() - 0.5, rng.float() - 0.5) * [0.0, 100.0, 1e5][rng.below(3)]
-  placed = points.map(p => (way * p.x + way.turned_left() * p.y + shift) * scale)
-  if rng.below(2) == 0 { placed.reversed() } else { placed }
 }
 
 test "starts that are already in place count as squared, though the stroke has nothing to spare" {
