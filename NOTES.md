@@ -15,7 +15,7 @@ None.
 9. A point that is left out changes no answer: I get what the kept points and the outline's corners alone would give.
 10. An outline with no neighbors within its tolerance, or within rounding, keeps every point, and gives the same answers as with a tolerance of 0.
 11. Neither contact of a grasp is on a corner, or nearer than the clearance to a corner of its side.
-12. If every point is a corner, a grasp holds on that very polygon, whichever way round it's listed.
+12. If every point is a corner, a grasp holds on that very polygon, whichever way round it's listed, and also when the gripper closes to 0. No grasp on an outline with corners holds only by rounding.
 13. An outline with no corners gives the answers of the smooth curve and the gradient steps alone, with any valid clearance.
 14. If I don't ask for squaring, no grasp is squared or says that it was.
 15. Asking for squaring never costs me a grasp, never moves a contact to another side, and changes no stall, loop or refusal.
@@ -34,7 +34,8 @@ None.
 - If an outline crosses itself, and straight lines through its points don't, inward is the side on which they have the part. If both cross, it's the side on which most of the area lies, or where their areas disagree, the side that they turn toward. Along a loop that winds the other way, `contact` then gives a normal that points out.
 - If the steps end with a contact that the curve buries in the part, or on a loop that winds the other way, `refine` fails with `OnLoop` and doesn't search further. The faces of a thin wall that bulge through each other don't count as a loop, so long as the straight line between the two control points is on the part's outside and no other crosses it.
 - The friction coefficient must be finite and at least 0. The smallest opening must be finite and from 0 up to the largest, which may be infinite. The clearance must be finite and at least 0. They're checked in that order, and before the starting contacts.
-- Both stroke limits and the edge of the cone count as inside, with no tolerance. So a stroke whose limits are equal sometimes stalls within rounding of a grasp, and a friction of 0 nearly always does.
+- Both stroke limits and the edge of the cone count as inside, with no tolerance, unless the contacts hold only by rounding. So a stroke whose limits are equal sometimes stalls within rounding of a grasp, and a friction of 0 nearly always does.
+- On an outline with corners, contacts hold only by rounding if rounding divided by their opening is more than their margin plus 1e-9 radians. They don't count as inside the cone, so such starts are moved, and any other miss is nearer.
 - The jaws have no size apart from the clearance, so a contact may slide into a slot of any width.
 - The jaws only squeeze. Contacts that would have to push outward, as on the walls of a slot, are outside the cone.
 - `refine` stops at the first grasp that holds, however small its margin, and squaring begins from that one.

@@ -108,6 +108,7 @@ The angles and distances are those that 64-bit floats give. Two points are "the 
 
 These rules are checked on every call, and it's proved that no grasp is returned without passing, whether or not it's squared:
 - At each contact, the angle between the normal and the line to the other contact is within the friction angle.
+- On an outline with corners, the contacts don't hold only by rounding. That is, they're far enough apart that rounding can't turn their line out of the cone by more than 1e-9 radians.
 - The opening lies between the two stroke limits.
 - Neither contact is at the same point as a corner of its side, or nearer to one than the clearance.
 - Neither contact is found to be on a loop. Finding loops is only tested.
@@ -117,7 +118,7 @@ The rest are proved for every input.
 **What `refine` returns**
 - The opening and the margin of a grasp or a stall are those of its two contacts. Each contact is the one that `outline.contact` gives for its position.
 - Input is refused exactly when the friction, the stroke or the clearance is bad, or the starts are at the same point, and you're given the right reason. Any other input gets a grasp, a stall or an `OnLoop`, whose contact was found to be on a loop.
-- Starts that already pass the four checks above, and aren't at the same point, are returned where they are, unless they're squared.
+- Starts that already pass the five checks above, and aren't at the same point, are returned where they are, unless they're squared.
 
 **Squaring**
 - A grasp says that it was squared only if you asked.
@@ -125,8 +126,8 @@ The rest are proved for every input.
 - A grasp that isn't squared is exactly the one that you'd get without asking.
 
 **Stalls**
-- A stall names the first limit that its nearest miss doesn't meet: the friction cone, then the stroke, then the clearance. On an outline with no corners, it never names the clearance.
-- The nearest miss is no worse than your starts. If they were outside the cone, it's no further outside. If they were inside, so is it, and its opening either fits or is no further from the stroke. If their opening fit too, so does its own.
+- A stall names the first limit that its nearest miss doesn't meet: the friction cone, then the stroke, then the clearance. Contacts that hold only by rounding don't meet the cone, and are never the nearest miss unless your starts were like that too. On an outline with no corners, it never names the clearance.
+- The nearest miss is no worse than your starts, unless they held only by rounding. If they were outside the cone, it's no further outside. If they were inside, so is it, and its opening either fits or is no further from the stroke. If their opening fit too, so does its own.
 
 **Outlines**
 - An outline is rejected if it has fewer than three control points, or a coordinate that isn't finite.
@@ -155,7 +156,7 @@ The rest are proved for every input.
 - That both jaws of a grasp are outside the part, on tangled outlines and in slots that the curve closes, and that sound parts and thin walls get no `OnLoop`.
 - That a grasp obeys Coulomb's law of friction, and that its margin matches normals which are measured from the curve.
 - That the gradient is right, and that the steps find a grasp when one is near, even from exactly opposite contacts, and don't crawl along a simple spike.
-- That an outline whose points are all corners is that polygon, and that its grasps hold on it, listed either way round.
+- That an outline whose points are all corners is that polygon, and that its grasps hold on it, listed either way round. That includes the tip of a wedge, where a gripper that closes to 0 gets some of the part between its jaws, and a foil.
 - That a grasp with room to spare is found on the starts' straight sides, or round a corner from them, and that contacts slide along curved sides to one that is near.
 - That a grasp is squared just when its sides are straight and parallel and the middle of their overlap holds. Its first contact is then in that middle, and its second straight along the first's normal, to within rounding.
 - That a stall names the clearance when the contacts that hold were found during the search, and not given as its start.

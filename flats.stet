@@ -49,6 +49,9 @@ fn Flats.line(self, pair: Point) -> Point {
 
 fn Flats.opening(self, pair: Point) -> F64 { @line(pair).length() }
 
+// Returns the angle by which the sides' normals miss being opposite.
+fn Flats.skew(self) -> F64 { @first.normal.angle_to(-@second.normal).abs() }
+
 // An inset of 1 would add up to this share of the opening to the clearance.
 const clearance_inset = 0.1
 
@@ -95,7 +98,11 @@ fn Flats.allowed(
   gripper: Gripper,
   inset: F64,
 ) -> List<Point> {
+  // Cones with no direction in common meet only where the sides do. Clipping would leave a sliver
+  // of rounding there, which is the longer the more narrowly they miss.
   max_tilt = Aim(gripper, inset).max_tilt
+  if @skew() > 2.0 * max_tilt { return [] }
+
   var kept = copy pairs
   for axis in [@first.normal, -@second.normal] {
     for across in [axis.turned_left(), -axis.turned_left()] {
@@ -170,7 +177,7 @@ pub fn square_up(outline: Outline, gripper: Gripper, held: Placement) -> Placeme
   }
 
   flats = try Flats.under(outline, held)
-  if held.first.normal.angle_to(-held.second.normal).abs() > max_skew { return none }
+  if flats.skew() > max_skew { return none }
 
   square = try flats.placement_at(try flats.middle_of_overlap(outline), outline, gripper)
 

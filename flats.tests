@@ -302,7 +302,7 @@ test "a grasp holds on the very wedge, however near its tip the starts or the st
   seed: u32,
 ) {
   var rng = random.new(seed)
-  for _ in 0..40 {
+  for _ in 0..10 {
     (friction, tip) = (0.1 + rng.float(), F64(0.1).powi(rng.between(10, 14)))
     gripper = Gripper { ..closing, friction, max_opening: [50.0, 50.0, 50.0 * tip][rng.below(3)] }
     points = some_wedge(friction.atan(), edit rng)

@@ -85,7 +85,9 @@ pub fn refine(
   spec first_start = outline.contact(first)
   spec second_start = outline.contact(second)
   spec start_margin = margin(first_start, second_start, gripper.friction)
-  spec start_holds = start_margin >= 0.0
+  spec start_in_doubt = rests_on_rounding(outline, first_start, second_start, gripper.friction)
+  spec start_in_cone = start_margin >= 0.0 and not start_in_doubt
+  spec start_holds = start_in_cone
     and gripper.min_opening <= distance(first_start, second_start) <= gripper.max_opening
   spec can_grip =
     is_friction(gripper.friction) and is_stroke(gripper.min_opening, gripper.max_opening)
@@ -169,7 +171,13 @@ pub fn refine(
 
   // The limit that a stall names is one that its contacts really miss.
   claim if fails Stall { limit, nearest } {
-    (limit != :friction_cone) == (margin(nearest.first, nearest.second, gripper.friction) >= 0.0)
+    (limit != :friction_cone)
+      == (margin(nearest.first, nearest.second, gripper.friction) >= 0.0
+        and not rests_on_rounding(outline, nearest.first, nearest.second, gripper.friction))
+  }
+
+  claim if fails Stall { nearest, .. } and not start_in_doubt {
+    not rests_on_rounding(outline, nearest.first, nearest.second, gripper.friction)
   }
 
   claim if fails Stall { limit: :stroke, nearest } {
@@ -186,12 +194,12 @@ pub fn refine(
   claim if fails Stall { limit: :clearance, .. } { not outline.corners.is_empty() }
 
   // The cone is blamed only if the start was outside it too, and the steps never made that worse.
-  claim if fails Stall { limit: :friction_cone, nearest } {
+  claim if fails Stall { limit: :friction_cone, nearest } and not start_in_doubt {
     start_margin.is_nan() or start_margin <= nearest.margin < 0.0
   }
 
   // If the start was inside the cone, the steps never took its opening further from the stroke.
-  claim if fails Stall { limit: :stroke, nearest } and start_margin >= 0.0 {
+  claim if fails Stall { limit: :stroke, nearest } and start_in_cone {
     not (off_stroke(nearest.opening, gripper.min_opening, gripper.max_opening)
       > off_stroke(distance(first_start, second_start), gripper.min_opening, gripper.max_opening))
   }
@@ -208,7 +216,10 @@ pub fn refine(
 
   prove outline.has(start.first) and outline.has(start.second)
   found = search(outline, gripper, start)
-  if not found.is_in_cone() { fail Stall { limit: :friction_cone, nearest: found } }
+  if not found.is_in_cone() or found.is_in_doubt(outline) {
+    fail Stall { limit: :friction_cone, nearest: found }
+  }
+
   if not gripper.fits(found.opening) { fail Stall { limit: :stroke, nearest: found } }
   if not gripper.accepts(outline, found) { fail Stall { limit: :clearance, nearest: found } }
   if not outline.is_on_surface(found.first) { fail OnLoop { contact: found.first } }

@@ -63,15 +63,27 @@ internal spec fn Placement.is_on(self, outline: Outline, gripper: Gripper) -> Bo
 
 internal fn Placement.is_in_cone(self) -> Bool { @margin >= 0.0 }
 
+// Doubt of less than this many radians is overlooked, so that the cone's edge counts as inside.
+const least_doubt = 1e-9
+
+// Says that the contacts seem to be inside the cone, but are so close together that rounding could
+// have turned the line between them by more than their margin. That takes a corner to pinch.
+internal fn Placement.is_in_doubt(self, outline: Outline) -> Bool {
+  not outline.corners.is_empty()
+    and @is_in_cone()
+    and outline.resolution / @opening > @margin + least_doubt
+}
+
 internal fn Gripper.fits(self, opening: F64) -> Bool { @min_opening <= opening <= @max_opening }
 
 internal fn Gripper.holds(self, placement: Placement) -> Bool {
   placement.is_in_cone() and @fits(placement.opening)
 }
 
-// Says that the contacts hold, and that both are clear of the corners.
+// Says that the contacts hold beyond doubt, and that both are clear of the corners.
 internal fn Gripper.accepts(self, outline: Outline, placement: Placement) -> Bool {
   @holds(placement)
+    and not placement.is_in_doubt(outline)
     and outline.is_clear(placement.first, @clearance)
     and outline.is_clear(placement.second, @clearance)
 }

@@ -17,7 +17,7 @@ const shake = 1e-3
 pub fn search(outline: Outline, gripper: Gripper, start: Placement) -> Placement {
   claim if start.is_on(outline, gripper) { result.is_on(outline, gripper) }
   claim if gripper.accepts(outline, start) { identical(result, start) }
-  claim is_no_worse(gripper, result, than: start)
+  claim is_no_worse(outline, gripper, result, than: start)
 
   if gripper.accepts(outline, start) { return start }
   if outline.corners.is_empty() { return follow(outline, gripper, start) }
@@ -62,7 +62,7 @@ fn best_from(
     result.is_on(outline, gripper)
   }
 
-  claim is_no_worse(gripper, result, than: miss)
+  claim is_no_worse(outline, gripper, result, than: miss)
 
   var best = miss
   for start in starts { best = solve(outline, gripper, start, best) }
@@ -80,7 +80,7 @@ fn best_from(
 // unless what was found before is a grasp or is as near to one.
 fn solve(outline: Outline, gripper: Gripper, rough: Placement, before: Placement) -> Placement {
   claim if before.is_on(outline, gripper) { result.is_on(outline, gripper) }
-  claim is_no_worse(gripper, result, than: before)
+  claim is_no_worse(outline, gripper, result, than: before)
 
   flats = Flats.under(outline, rough) else return before
   var best = before
@@ -102,7 +102,7 @@ fn solve(outline: Outline, gripper: Gripper, rough: Placement, before: Placement
 fn follow(outline: Outline, gripper: Gripper, start: Placement) -> Placement {
   claim if start.is_on(outline, gripper) { result.is_on(outline, gripper) }
   claim if gripper.accepts(outline, start) { identical(result, start) }
-  claim is_no_worse(gripper, result, than: start)
+  claim is_no_worse(outline, gripper, result, than: start)
 
   found = approach(outline, gripper, start)
   if gripper.accepts(outline, found) { return found }
@@ -119,7 +119,7 @@ fn follow(outline: Outline, gripper: Gripper, start: Placement) -> Placement {
 fn approach(outline: Outline, gripper: Gripper, start: Placement) -> Placement {
   claim if start.is_on(outline, gripper) { result.is_on(outline, gripper) }
   claim if gripper.accepts(outline, start) { identical(result, start) }
-  claim is_no_worse(gripper, result, than: start)
+  claim is_no_worse(outline, gripper, result, than: start)
 
   var best = enter_cone(outline, gripper, start, insets)
   if not best.is_in_cone() { return best }
@@ -140,7 +140,9 @@ fn approach(outline: Outline, gripper: Gripper, start: Placement) -> Placement {
 fn clear_corners(outline: Outline, gripper: Gripper, start: Placement) -> Placement {
   claim if start.is_on(outline, gripper) { result.is_on(outline, gripper) }
   claim if gripper.accepts(outline, start) { identical(result, start) }
-  claim if gripper.holds(start) { gripper.holds(result) }
+  claim if gripper.holds(start) and not start.is_in_doubt(outline) {
+    gripper.holds(result) and not result.is_in_doubt(outline)
+  }
 
   var best = start, reached = start
   for inset in insets {
@@ -158,6 +160,7 @@ fn enter_cone(outline: Outline, gripper: Gripper, start: Placement, aims: [F64])
   claim if start.is_on(outline, gripper) { result.is_on(outline, gripper) }
   claim if start.is_in_cone() { identical(result, start) }
   claim if start.margin < 0.0 { result.margin >= start.margin }
+  claim if result.is_in_doubt(outline) { start.is_in_doubt(outline) }
 
   any_stroke = Gripper { ..gripper, min_opening: 0.0, max_opening: F64.infinity(), clearance: 0.0 }
   var best = start
@@ -165,15 +168,17 @@ fn enter_cone(outline: Outline, gripper: Gripper, start: Placement, aims: [F64])
     if best.is_in_cone() { break }
 
     reached = descend(outline, any_stroke, best, inset)
-    if reached.margin > best.margin { best = reached }
+    if reached.margin > best.margin and not reached.is_in_doubt(outline) { best = reached }
   }
 
   best
 }
 
 // Misses are ranked by their margins until one is inside the cone, then by their openings until
-// one fits, and then by how far they are from the corners.
+// one fits, and then by how far they are from the corners. One that's in doubt comes last of all.
 fn is_nearer(outline: Outline, gripper: Gripper, placement: Placement, than: Placement) -> Bool {
+  if placement.is_in_doubt(outline) { return false }
+  if than.is_in_doubt(outline) { return not placement.margin.is_nan() }
   if not than.is_in_cone() { return placement.margin > than.margin }
   if not gripper.holds(than) {
     return placement.is_in_cone() and stroke_gap(gripper, placement) < stroke_gap(gripper, than)
@@ -192,8 +197,18 @@ fn stroke_gap(gripper: Gripper, placement: Placement) -> F64 {
 }
 
 // A placement keeps each limit that another has met, and is no further from the first that it
-// hasn't.
-spec fn is_no_worse(gripper: Gripper, placement: Placement, than: Placement) -> Bool {
+// hasn't. One that's in doubt sets no standard, and meets none.
+spec fn is_no_worse(
+  outline: Outline,
+  gripper: Gripper,
+  placement: Placement,
+  than: Placement,
+) -> Bool {
+  than.is_in_doubt(outline)
+    or (not placement.is_in_doubt(outline) and keeps_limits(gripper, placement, than))
+}
+
+spec fn keeps_limits(gripper: Gripper, placement: Placement, than: Placement) -> Bool {
   (if than.margin < 0.0 { placement.margin >= than.margin })
     and (if gripper.holds(than) { gripper.holds(placement) })
     and if than.is_in_cone() {
