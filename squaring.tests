@@ -140,6 +140,45 @@ test "so it is if either jaw would be buried where the outline crosses itself" {
   expect_left_alone(outline, on(2, 0.125), on(0, 0.875), pads)
 }
 
+// Its slot runs along the top of the base from x = 20 to 70, and its roof is at this height.
+fn hook(roof: F64) -> Outline {
+  sharp([
+    point(0.0, 0.0),
+    point(80.0, 0.0),
+    point(80.0, 30.0),
+    point(20.0, 30.0),
+    point(20.0, roof),
+    point(70.0, roof),
+    point(70.0, 20.0),
+    point(0.0, 20.0),
+  ])
+}
+
+const wide_pads = Gripper { ..pads, clearance: 4.0 }
+
+test "squaring doesn't drive either jaw into a slot that is narrower than the clearance" {
+  outline = hook(each(20.5, 23.5))
+  expect_left_alone(outline, on(0, 0.1), on(6, 0.9), wide_pads)
+  expect_left_alone(outline, on(6, 0.9), on(0, 0.1), wide_pads)
+
+  grasp = refine(outline, on(0, 0.1), on(6, 0.9), wide_pads, squared: true)
+  expect_at(grasp, point(8.0, 0.0), point(7.0, 20.0))
+  expect numbers_of(grasp) == "20.02, 13.84"
+}
+
+test "a slot that is at least as wide as the clearance is no bar to squaring" {
+  (roof, gripper) = each((20.5, pads), (24.5, wide_pads), (24.0, wide_pads))
+  grasp = refine(hook(roof), on(0, 0.1), on(6, 0.9), gripper, squared: true)
+  expect_at(grasp, point(35.0, 0.0), point(35.0, 20.0))
+  expect grasp.is_squared
+}
+
+test "a grasp that is already in its place in a slot counts as squared" {
+  grasp = refine(hook(20.5), on(0, 0.4375), on(6, 0.5), wide_pads, squared: true)
+  expect grasp.first.position == on(0, 0.4375) and grasp.second.position == on(6, 0.5)
+  expect grasp.is_squared
+}
+
 test "where the two sides cross, the overlap ends" {
   outline = sharp([point(0.0, 0.0), point(100.0, 0.0), point(100.0, -0.25), point(0.0, 1.0)])
   gripper = Gripper { ..pads, min_opening: 0.0 }
