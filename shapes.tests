@@ -179,11 +179,16 @@ pub const angle_bracket = [
   point(0.0, 60.0),
 ]
 
-// Turns, moves and scales a part at random, and sometimes lists it the other way round.
-pub fn anywhere(points: [Point], scale: F64, edit rng: random.Rng) -> List<Point> {
+// Turns, moves and scales a part at random.
+pub fn displaced(points: [Point], scale: F64, edit rng: random.Rng) -> List<Point> {
   angle = tau * rng.float()
   way = point(angle.cos(), angle.sin())
   shift = point(rng.float() - 0.5, rng.float() - 0.5) * [0.0, 100.0, 1e5][rng.below(3)]
-  placed = points.map(p => (way * p.x + way.turned_left() * p.y + shift) * scale)
+  points.map(p => (way * p.x + way.turned_left() * p.y + shift) * scale)
+}
+
+// Does the same, and sometimes lists it the other way round.
+pub fn anywhere(points: [Point], scale: F64, edit rng: random.Rng) -> List<Point> {
+  placed = displaced(points, scale, edit rng)
   if rng.below(2) == 0 { placed.reversed() } else { placed }
 }

@@ -4,7 +4,10 @@ import random
 import ./grasp {
   Contact, Grasp, Gripper, OnLoop, Outline, Point, Position, SameStart, Stall, refine,
 }
-import ./shapes { angle_bracket, anywhere, ellipse, hex_nut, notched, on, plate, point, sharp, tab }
+import ./shapes {
+  angle_bracket, anywhere, displaced, ellipse, hex_nut, notched, on, plate, point, samples, sharp,
+  tab,
+}
 
 const pads = Gripper { friction: 0.3, min_opening: 10.0, max_opening: 50.0 }
 
@@ -314,6 +317,67 @@ test "a grasp is squared just when and where the model says, whatever the part's
       expect outline.is_same_point(asked.second.point, places.1)
     } else {
       expect asked == plain and not asked.is_squared
+    }
+  }
+}
+
+// A hook whose roof is lumpy, and partly curved. It may end short of the base's middle at x = 35,
+// or have a point right over it. The base's top is the last segment but one.
+fn some_hook(edit rng: random.Rng) -> (List<Point>, List<Int>) {
+  var x = [35.0, 15.0 + 25.0 * rng.float(), 20.0][rng.below(3)]
+  var points: List<Point> = [point(0.0, 0.0), point(80.0, 0.0), point(80.0, 40.0), point(x, 40.0)]
+  var corners: List<Int> = [0, 1, 2, 3, 4]
+  while x < 65.0 {
+    if rng.below(3) == 0 { corners.push(points.size) }
+    points.push(point(x, 22.0 + 6.0 * rng.float()))
+    x += [15.0, 5.0 + 20.0 * rng.float()][rng.below(2)]
+  }
+
+  for corner in [point(70.0, 25.0), point(70.0, 20.0), point(0.0, 20.0)] {
+    corners.push(points.size)
+    points.push(corner)
+  }
+
+  (points, corners)
+}
+
+// Returns how far above the base's middle a hook's roof is, by straight lines through fine samples.
+fn headroom(outline: Outline) -> F64 {
+  fine = samples(outline, 100).map(sample => sample.point - point(35.0, 20.0))
+  var lowest = F64.infinity()
+  for i in 1..fine.size {
+    (a, b) = (fine[i - 1], fine[i])
+    height = if a.x == 0.0 { a.y } else { a.y + (b.y - a.y) * a.x / (a.x - b.x) }
+    if a.x * b.x <= 0.0 and height > 0.0 { lowest = min(lowest, height) }
+  }
+
+  lowest
+}
+
+test "a jaw is moved under a roof of any shape just when the clearance fits there" (seed: u32) {
+  var rng = random.new(seed)
+  (points, corners) = some_hook(edit rng)
+  room = headroom(Outline(points, corners: corners))
+  (scale, mirror) = ([1e-290, 1.0, 1e290][rng.below(3)], [1.0, -1.0][rng.below(2)])
+  placed = displaced(points.map(p => point(p.x * mirror, p.y)), scale, edit rng)
+  outline = Outline(placed, corners: corners)
+  (bottom, top) = (on(0, 0.175), on(points.size - 2, 0.8))
+  (first, second) = if rng.below(2) == 0 { (bottom, top) } else { (top, bottom) }
+  for clearance in [min(room, 13.0) - 0.01, min(room, 13.0) + 0.01, 13.0 * rng.float()] {
+    // The samples aren't fine enough to settle a closer call.
+    if (clearance - room).abs() < 0.005 { continue }
+
+    gripper = Gripper {
+      ..pads,
+      min_opening: 0.0,
+      max_opening: 50.0 * scale,
+      clearance: clearance * scale,
+    }
+
+    if clearance < room {
+      expect refine(outline, first, second, gripper, squared: true).is_squared
+    } else {
+      expect_left_alone(outline, first, second, gripper)
     }
   }
 }
