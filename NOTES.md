@@ -20,6 +20,7 @@ None.
 14. If I don't ask for squaring, no grasp is squared or says that it was.
 15. Asking for squaring never costs me a grasp, never moves a contact to another side, and changes no stall, loop or refusal.
 16. A grasp that says it was squared has its first contact in the middle of the overlap, and its second straight along that contact's normal, to within rounding.
+17. Squaring never moves a jaw to where the part is less than the clearance straight behind it.
 
 ## Other rules
 - Starting contacts that already hold and are clear are returned where they are, unless one is on a loop or they're squared. Ones that aren't clear are moved, not refused.
@@ -36,10 +37,11 @@ None.
 - The friction coefficient must be finite and at least 0. The smallest opening must be finite and from 0 up to the largest, which may be infinite. The clearance must be finite and at least 0. They're checked in that order, and before the starting contacts.
 - Both stroke limits and the edge of the cone count as inside, with no tolerance, unless the contacts hold only by rounding. So a stroke whose limits are equal sometimes stalls within rounding of a grasp, and a friction of 0 nearly always does.
 - On an outline with corners, contacts hold only by rounding if rounding divided by their opening is more than their margin plus 1e-9 radians. They don't count as inside the cone, so such starts are moved, and any other miss is nearer.
-- The jaws have no size apart from the clearance, so a contact may slide into a slot of any width.
+- The jaws have no size apart from the clearance, so the search may slide a contact into a slot of any width.
 - The jaws only squeeze. Contacts that would have to push outward, as on the walls of a slot, are outside the cone.
 - `refine` stops at the first grasp that holds, however small its margin, and squaring begins from that one.
 - The line that defines an overlap only runs inward from the first contact's side, so the overlap ends where the two sides cross. The line may pass through other sides.
+- Squaring looks behind both jaws, even if only one would move. A line that only grazes the outline, to within rounding, meets it, and a gap of just the clearance is enough.
 - A grasp that is already within rounding of its squared place stays where it is, and counts as squared if that was asked for.
 - On an outline that doesn't cross itself, starts on two straight sides that have a grasp with room to spare get a grasp with each contact on its start's side. Otherwise they get some grasp if two straight sides have one with room to spare, where each is a start's side or next to it. Room to spare is a tenth of a degree in the cone, and a thousandth of the opening in the stroke and in the clearance.
 - Starts that don't hold on their own sides are tried again with one contact or both just round a corner, nearest first, and on straight sides before curved ones. So a grasp may be on any side, however far a corner is from the start.

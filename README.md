@@ -50,7 +50,7 @@ This prints `open to 39.2, with 6.6 degrees to spare`. demo/main.stet tries thre
 | `OnLoop` | The steps ended on a loop where the outline crosses itself, so a jaw at its `contact` would be inside the part. Mend the outline there, or try other starting contacts. |
 
 - **The curve is smooth, except at the corners that you name.** It's a centripetal Catmull-Rom spline, so four points make a rounded shape, and not a rectangle, unless you say that they're corners. Along a thin wall or a narrow notch, put them close together, or the curve may bulge across the gap and cross itself. That isn't rejected, but near the crossing you may get an `OnLoop`, or an opening that isn't the part's.
-- **The search is local.** A stall doesn't mean that the part has no grasp, so try other starting contacts. Nothing checks that the jaws have room to reach the contacts, which may slide into a slot.
+- **The search is local.** A stall doesn't mean that the part has no grasp, so try other starting contacts. It doesn't check that the jaws have room to reach the contacts, which may slide into a slot.
 - **It stops at the first grasp that holds,** so the margin may be small. For a safety factor, pass less friction than you have.
 
 `refine` typically takes 0.1 ms to find a grasp and 0.3 ms to stall, even with a million control points. Making that outline takes about 0.25 s, and `nearest` on it 0.1 s, or 5 s if the whole outline is equally near, as it is from a disc's center. With corners, a grasp typically takes under 1 ms and a stall 3 ms, or 30 ms with a million corners, since the search has up to nine starts.
@@ -90,6 +90,9 @@ Squaring begins from the grasp that you'd get without it. It applies if both con
 **Check `is_squared`.** It's false, and you get the grasp that you'd get without asking, if:
 - a side is curved, the sides aren't parallel, or there's no overlap of any length.
 - the squared contacts would be outside the cone or the stroke, too near a corner, or on a loop. Squaring usually narrows the opening, so a part that only fills the smallest opening when it's held askew stays askew.
+- a line straight out of the part from either squared contact, along its normal, meets the outline again nearer than the clearance. A grasp that was already there still counts as squared.
+
+**That line is the only check of a jaw's room.** It doesn't see what's beside the line, or whether the jaw can get there, and it isn't made for a grasp that squaring doesn't move.
 
 Stalls, loops and refusals are the same whether or not you ask.
 
@@ -124,6 +127,7 @@ The rest are proved for every input.
 - A grasp says that it was squared only if you asked.
 - Asking never costs you a grasp, never moves a contact to another segment, and changes no stall, loop or refusal.
 - A grasp that isn't squared is exactly the one that you'd get without asking.
+- Whenever squaring moves a grasp, it has looked behind both jaws, and found no outline nearer than the clearance. That's checked on every call, and finding the outline there is only tested.
 
 **Stalls**
 - A stall names the first limit that its nearest miss doesn't meet: the friction cone, then the stroke, then the clearance. Contacts that hold only by rounding don't meet the cone, and are never the nearest miss unless your starts were like that too. On an outline with no corners, it never names the clearance.
@@ -158,7 +162,7 @@ The rest are proved for every input.
 - That the gradient is right, and that the steps find a grasp when one is near, even from exactly opposite contacts, and don't crawl along a simple spike.
 - That an outline whose points are all corners is that polygon, and that its grasps hold on it, listed either way round. That includes the tip of a wedge, where a gripper that closes to 0 gets some of the part between its jaws, and a foil.
 - That a grasp with room to spare is found on the starts' straight sides, or round a corner from them, and that contacts slide along curved sides to one that is near.
-- That a grasp is squared just when its sides are straight and parallel and the middle of their overlap holds. Its first contact is then in that middle, and its second straight along the first's normal, to within rounding.
+- That a grasp is squared just when its sides are straight and parallel and the middle of their overlap holds, with the clearance free behind each jaw under a straight or a curved roof. Its first contact is then in that middle, and its second straight along the first's normal, to within rounding.
 - That a stall names the clearance when the contacts that hold were found during the search, and not given as its start.
 - That the clearance changes no answer on an outline with no corners, and that a sample of those answers is what it was before there were corners.
 - That the end of a segment and the start of the next count as the same point.

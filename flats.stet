@@ -161,7 +161,8 @@ fn Flats.fitted(self, near: Point, landmarks: [Point], gripper: Gripper, inset: 
 const max_skew = F64(1.0).to_radians()
 
 // Returns a grasp's contacts, moved to face each other across the middle of their sides' overlap.
-// Returns none unless the sides are straight and parallel, and that place is a grasp too.
+// Returns none unless the sides are straight and parallel, and that place is a grasp too, with the
+// clearance free behind each jaw.
 pub fn square_up(outline: Outline, gripper: Gripper, held: Placement) -> Placement? {
   claim if result is some(square) and held.is_on(outline, gripper) {
     square.is_on(outline, gripper)
@@ -173,7 +174,9 @@ pub fn square_up(outline: Outline, gripper: Gripper, held: Placement) -> Placeme
     identical(square, held)
       or (gripper.accepts(outline, square)
         and outline.is_on_surface(square.first)
-        and outline.is_on_surface(square.second))
+        and outline.is_on_surface(square.second)
+        and not outline.is_met_behind(square.first, 0.0, gripper.clearance)
+        and not outline.is_met_behind(square.second, 0.0, gripper.clearance))
   }
 
   flats = try Flats.under(outline, held)
@@ -189,7 +192,11 @@ pub fn square_up(outline: Outline, gripper: Gripper, held: Placement) -> Placeme
   is_grasp = gripper.accepts(outline, square)
     and outline.is_on_surface(square.first)
     and outline.is_on_surface(square.second)
-  if is_grasp { square } else { none }
+  if not is_grasp { return none }
+
+  is_cramped = outline.is_met_behind(square.first, 0.0, gripper.clearance)
+    or outline.is_met_behind(square.second, 0.0, gripper.clearance)
+  if is_cramped { none } else { square }
 }
 
 // The overlap is the stretch of the first side from which its normal leads to the second. Returns

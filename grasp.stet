@@ -74,7 +74,8 @@ OnLoop is Shown {
 
 // Slides two rough contacts along the outline, and returns the first grasp that holds. The search
 // is local, so after a Stall, other starting contacts may still find one. With `squared`, a grasp
-// on parallel straight sides then moves to the middle of their overlap, if that's a grasp too.
+// on parallel straight sides then moves to the middle of their overlap, if that's a grasp too and
+// the clearance is free behind each jaw.
 pub fn refine(
   outline: Outline,
   first: Position,
@@ -139,6 +140,13 @@ pub fn refine(
       (result.first, result.second, result.opening, result.margin),
       (reached.first, reached.second, reached.opening, reached.margin),
     )
+  }
+
+  // Squaring never moves a jaw to where the part is found less than the clearance behind it.
+  claim if succeeds
+      and not identical((result.first, result.second), (reached.first, reached.second)) {
+    not outline.is_met_behind(result.first, 0.0, gripper.clearance)
+      and not outline.is_met_behind(result.second, 0.0, gripper.clearance)
   }
 
   claim if succeeds {

@@ -551,9 +551,7 @@ fn Outline.layers_at(self, probe: Point, detail: F64) -> F64 {
     decreases count - at
 
     // Segments that are too short to reach the probe sweep what a straight line across them does.
-    // Skipping them keeps this quick on an outline with many points.
-    harmless = @marks[at] + (@points[at] - probe).length() / @perimeter / 2.0
-    next = @marks.partition_point(mark => mark <= harmless) - 1
+    next = @first_to_reach(at, (@points[at] - probe).length())
     if next > at {
       angle += probe.angle_along(@points[at], @points[next % count])
       at = next
@@ -564,6 +562,39 @@ fn Outline.layers_at(self, probe: Point, detail: F64) -> F64 {
   }
 
   (angle / if @is_clockwise { -tau } else { tau }).round()
+}
+
+// Returns the first segment from `at` on that could get this far from where `at` starts. Skipping
+// to it keeps a search quick on an outline with many points.
+fn Outline.first_to_reach(self, at: Int, distance: F64) -> Int {
+  proved require 0 <= at < @points.size
+
+  harmless = @marks[at] + distance / @perimeter / 2.0
+  @marks.partition_point(mark => mark <= harmless) - 1
+}
+
+// Looks straight out of the part from a contact, and says whether another segment is met at a
+// distance from `near` up to, but not including, `far`.
+internal fn Outline.is_met_behind(self, contact: Contact, near: F64, far: F64) -> Bool {
+  if far <= near { return false }
+
+  start = contact.point - contact.normal * near
+  var at = 0
+  while at < @points.size {
+    decreases @points.size - at
+
+    next = @first_to_reach(at, (@points[at] - start).length() - (far - near))
+    if next > at {
+      at = next
+    } else if at != contact.position.segment
+        and @segments[at].meets(start, -contact.normal, far - near, detail: @resolution) {
+      return true
+    } else {
+      at += 1
+    }
+  }
+
+  false
 }
 
 // Says that a contact has the outline's own point and normal, at a position that is in range.

@@ -101,6 +101,39 @@ pub fn Segment.swept_angle(self, pivot: Point, detail: F64) -> F64 {
   angle
 }
 
+// Says whether the segment meets a straight line that is `length` long, short of its far end. The
+// line runs from `start` along the unit vector `way`. A miss by no more than `detail` may count.
+pub fn Segment.meets(self, start: Point, way: Point, length: F64, detail: F64) -> Bool {
+  var done = 0, span = ticks
+  while done < ticks {
+    invariant 0 <= done and 0 <= span <= ticks - done and (span > 0 or done == ticks)
+    decreases (ticks - done, span)
+
+    piece = @between(F64(done) / F64(ticks), F64(done + span) / F64(ticks))
+    (least_ahead, most_ahead) = piece.extent(start, way)
+    (least_aside, most_aside) = piece.extent(start, way.turned_left())
+    if most_ahead < 0.0 or least_ahead >= length or most_aside < -detail or least_aside > detail {
+      done += span
+      span = min(2 * span, ticks - done)
+    } else if span > 1 and piece.reach() > detail {
+      span /= 2
+    } else {
+      return true
+    }
+  }
+
+  false
+}
+
+// Returns limits on how far along `way` the segment is from `origin`. They're those of its Bezier
+// control points, which enclose it.
+fn Segment.extent(self, origin: Point, way: Point) -> (F64, F64) {
+  first = (@start - origin).dot(way)
+  last = first + @chord.dot(way)
+  (second, third) = (first + @leaving.dot(way) / 3.0, last - @arriving.dot(way) / 3.0)
+  (min(min(first, second), min(third, last)), max(max(first, second), max(third, last)))
+}
+
 // A fraction near 1 can't be split any finer than into this many parts.
 const ticks = 1 << 53
 
