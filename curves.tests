@@ -44,6 +44,21 @@ test "starts that hold on the corners of curved sides are moved off them" {
   }
 }
 
+const cam = [
+  point(37.0, 8.0),
+  point(12.0, 16.0),
+  point(-10.0, 24.0),
+  point(-19.0, 15.0),
+  point(-26.0, -11.0),
+  point(-8.0, -16.0),
+  point(3.0, -20.0),
+  point(34.0, -19.0),
+]
+
+test "steps that end on a corner don't stall at a clearance of 0" {
+  expect refine(Outline(cam, corners: [3, 4, 5, 6, 7]), on(6, 0.3), on(5, 0.6), pads) succeeds
+}
+
 test "a grasp that is known to exist is found from nearby, even from round a corner" {
   var rng = random.new(1), tried = 0
   for seed in u32(0)..50 {
