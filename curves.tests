@@ -1,7 +1,7 @@
 // Tests that contacts slide along curved sides, and on round their corners.
 
 import random
-import ./grasp { Gripper, Outline, Point, Stall, refine }
+import ./grasp { Gripper, OnLoop, Outline, Placement, Point, Stall, refine }
 import ./shapes { angle_bracket, blob, ellipse, on, point, polygon }
 
 const pads = Gripper { friction: 0.3, min_opening: 10.0, max_opening: 50.0 }
@@ -57,6 +57,57 @@ const cam = [
 
 test "steps that end on a corner don't stall at a clearance of 0" {
   expect refine(Outline(cam, corners: [3, 4, 5, 6, 7]), on(6, 0.3), on(5, 0.6), pads) succeeds
+}
+
+// Room to spare is a tenth of a degree in the cone, and a thousandth of the opening in the stroke.
+const spare_angle = F64(0.1).to_radians()
+
+fn has_room_to_spare(placement: Placement, gripper: Gripper) -> Bool {
+  placement.margin >= spare_angle
+    and gripper.min_opening <= placement.opening * 0.999
+    and placement.opening * 1.001 <= gripper.max_opening
+}
+
+test "with no clearance, a stall's nearest miss never has room to spare" (seed: u32) {
+  var rng = random.new(seed)
+
+  // On about one of these cams in 15, the steps end right on a corner.
+  worn = cam.map(p => p + point(rng.float() - 0.5, rng.float() - 0.5) * 2.0)
+  outline = if rng.below(4) == 0 {
+    partly_sharp(blob(seed), edit rng)
+  } else {
+    Outline(worn, corners: [3, 4, 5, 6, 7])
+  }
+
+  gripper = Gripper { ..pads, friction: 0.2 + 0.2 * rng.float() }
+  (first, second) = (on(rng.between(5, 7), rng.float()), on(rng.between(4, 6), rng.float()))
+  _ = refine(outline, first, second, gripper) catch e {
+    if e is Stall(stall) { expect not has_room_to_spare(stall.nearest, gripper) }
+  }
+}
+
+test "and starts that have it never stall, though they're on corners" (seed: u32) {
+  var rng = random.new(seed)
+
+  // On the thin parts, a thousandth of a segment is far more than the room to spare.
+  thinness = [1.0, 1e-2, 1e-5][rng.below(3)]
+  outline = partly_sharp(blob(seed).map(p => point(p.x, p.y * thinness)), edit rng)
+  for corner in outline.corners {
+    a = outline.contact([on(corner, 0.0), on(corner - 1, 1.0)][rng.below(2)])
+    b = outline.contact(on(rng.below(99), [0.0, 1.0, rng.float()][rng.below(3)]))
+    known = Gripper { ..pads, friction: 0.0 }.place(a, b)
+    if not (known.margin > -1.56 and known.opening > 1e-6) { continue }
+
+    snug = Gripper {
+      friction: (spare_angle - known.margin).tan(),
+      min_opening: known.opening * 0.999,
+      max_opening: known.opening * 1.001,
+    }
+
+    // A thin part's curve may cross itself.
+    found = refine(outline, a.position, b.position, snug) catch OnLoop(_) { continue }
+    expect outline.room_at(found.first) > 0.0 and outline.room_at(found.second) > 0.0
+  }
 }
 
 test "a grasp that is known to exist is found from nearby, even from round a corner" {
