@@ -45,5 +45,6 @@ None.
 - A grasp that is already within rounding of its squared place stays where it is, and counts as squared if that was asked for.
 - On an outline that doesn't cross itself, starts on two straight sides that have a grasp with room to spare get a grasp with each contact on its start's side. Otherwise they get some grasp if two straight sides have one with room to spare, where each is a start's side or next to it. Room to spare is a tenth of a degree in the cone, and a thousandth of the opening in the stroke and in the clearance.
 - Starts that don't hold on their own sides are tried again with one contact or both just round a corner, nearest first, and on straight sides before curved ones. So a grasp may be on any side, however far a corner is from the start.
+- With no clearance, a nearest miss or starts that have room to spare in the cone and the stroke are moved off their corner to a grasp. Contacts with nothing to spare can still stall there, and name the clearance.
 - A stall names the clearance if the search found contacts that are inside the cone and fit the stroke, and its nearest miss is then such a pair. Otherwise it names the stroke if it found contacts inside the cone, and otherwise the cone.
 - There's no limit on the number of steps, so a rare call is slow, as README.md describes. When they stop making progress, they try once more with the first contact slid a thousandth of the way round, and a stall reports the nearest of the misses. On an outline with corners, 64 steps that save less than a hundredth of the cost have stopped making progress.

@@ -65,7 +65,7 @@ gripper = Gripper { friction: 0.3, min_opening: 10.0, max_opening: 50.0, clearan
 ```
 A segment between two corners is a straight line. A *side* runs from one corner to the next, and is *straight* if it's a single segment. At a corner, a position has the normal of the segment that it names. A corner that's left out as a near repeat passes its mark to the point that it was too near.
 
-Both contacts of a grasp are at least the clearance, in a straight line, from both corners of their own sides, and are never on one. Starts that are too near are moved. With no clearance, a contact may be very near a corner, so give at least half the width of a jaw.
+Both contacts of a grasp are at least the clearance, in a straight line, from both corners of their own sides, and are never on one. Starts that are too near are moved. With no clearance, a contact may be very near a corner, so give at least half the width of a jaw. But contacts on a corner that have room to spare in the cone and the stroke are then moved off it, and never end as a stall.
 
 A corner doesn't trap the contacts, so long as the outline doesn't cross itself:
 - If both starts are on straight sides that have a grasp with room to spare, you get a grasp on those sides. It's worked out directly, with no steps.
@@ -164,6 +164,7 @@ The rest are proved for every input.
 - That a grasp with room to spare is found on the starts' straight sides, or round a corner from them, and that contacts slide along curved sides to one that is near.
 - That a grasp is squared just when its sides are straight and parallel and the middle of their overlap holds, with the clearance free behind each jaw under a straight or a curved roof. Its first contact is then in that middle, and its second straight along the first's normal, to within rounding.
 - That a stall names the clearance when the contacts that hold were found during the search, and not given as its start.
+- That with no clearance, neither a stall's nearest miss nor its starts have room to spare.
 - That the clearance changes no answer on an outline with no corners, and that a sample of those answers is what it was before there were corners.
 - That the end of a segment and the start of the next count as the same point.
 - Which points are left out when some are near repeats, which points get their corners, and that the default tolerance is a millionth of the larger span. Also that the kept points alone give the same outline with their own default, and the same reason if they're rejected.

@@ -475,6 +475,17 @@ internal fn Outline.off_corner(self, contact: Contact) -> Contact {
   @contact(Position { ..contact.position, fraction })
 }
 
+// Returns a contact moved about this far toward its segment's further end, and so off any corner
+// that it's on. Returns none if the segment is too short for that.
+internal fn Outline.eased(self, contact: Contact, distance: F64) -> Contact? {
+  claim if result is some(moved) { @has(moved) }
+
+  Position { segment, fraction } = contact.position
+  share = distance / @piece_at(contact.position).chord.length()
+  reached = if fraction < 0.5 { fraction + share } else { fraction - share }
+  if 0.0 <= reached <= 1.0 { @contact(Position { segment, fraction: reached }) } else { none }
+}
+
 // Returns the contacts that are just round the corners at both ends of a contact's side.
 internal fn Outline.round_corners(self, contact: Contact) -> List<Contact> {
   claim every each in result { @has(each) }

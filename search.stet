@@ -13,6 +13,11 @@ const insets = [0.5, 0.1, 1e-2, 1e-4, 0.0]
 // A slide of this many laps is small, but enough to leave a line of symmetry.
 const shake = 1e-3
 
+// The first move that `ease` tries is this share of the opening. Each is a quarter as long as the
+// last, and after `ease_count` of them, they're lost in rounding.
+const longest_ease = 1e-2
+const ease_count = 24
+
 // Returns a placement that the gripper accepts, or else the nearest miss.
 pub fn search(outline: Outline, gripper: Gripper, start: Placement) -> Placement {
   claim if start.is_on(outline, gripper) { result.is_on(outline, gripper) }
@@ -26,7 +31,30 @@ pub fn search(outline: Outline, gripper: Gripper, start: Placement) -> Placement
   found = best_from(outline, gripper, [own], start)
   if gripper.accepts(outline, found) { return found }
 
-  best_from(outline, gripper, detours(outline, gripper, own), found)
+  best = best_from(outline, gripper, detours(outline, gripper, own), found)
+
+  // The steps can end right on a corner, and with no clearance, nothing in the cost moves them off.
+  ease(outline, gripper, start, before: ease(outline, gripper, best, before: best))
+}
+
+// Moves contacts that hold a little way along their segments, to where they're a grasp. If they
+// have room to spare, a small enough move keeps them inside the cone and the stroke. Returns what
+// was found before, if that's a grasp or no move does better.
+fn ease(outline: Outline, gripper: Gripper, held: Placement, before: Placement) -> Placement {
+  claim if before.is_on(outline, gripper) { result.is_on(outline, gripper) }
+  claim identical(result, before) or gripper.accepts(outline, result)
+
+  if not gripper.holds(held) or gripper.accepts(outline, before) { return before }
+
+  for i in 0..ease_count {
+    distance = held.opening * longest_ease * F64(0.25).powi(i)
+    first = outline.eased(held.first, distance) else continue
+    second = outline.eased(held.second, distance) else continue
+    moved = gripper.place(first, second)
+    if gripper.accepts(outline, moved) { return moved }
+  }
+
+  before
 }
 
 // The cost jumps at a corner, and its slope says nothing of what's beyond. So this returns the
