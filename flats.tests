@@ -2,7 +2,7 @@
 
 import math { pi }
 import random
-import ./grasp { Grasp, Stall, refine }
+import ./grasp { Grasp, OnLoop, Stall, refine }
 import ./shapes {
   angle_bracket, anywhere, blob, bracket, hex_nut, is_inside, notched, on, plate, point, sharp, tab,
 }
@@ -319,4 +319,55 @@ test "a grasp holds on the very wedge, however near its tip the starts or the st
     expect measured_on(points, grasp.first.position, grasp.second.position).0
       <= friction.atan() + 1e-9
   }
+}
+
+// Its window is joined to its left end by a cut of no width, which is the segments 4 and 10.
+const windowed = [
+  point(0.0, 0.0),
+  point(80.0, 0.0),
+  point(80.0, 30.0),
+  point(0.0, 30.0),
+  point(0.0, 15.0),
+  point(20.0, 15.0),
+  point(20.0, 20.0),
+  point(60.0, 20.0),
+  point(60.0, 10.0),
+  point(20.0, 10.0),
+  point(20.0, 15.0),
+  point(0.0, 15.0),
+]
+
+// Says whether another side of a polygon runs back along this one.
+fn is_cut(points: [Point], segment: Int) -> Bool {
+  end = points[(segment + 1) % points.size]
+  List
+    .filled_by(points.size, i => i)
+    .any(i => points[i] == end and points[(i + 1) % points.size] == points[segment])
+}
+
+fn expect_out_of_cuts(points: [Point], grasp: Grasp) {
+  expect not is_cut(points, grasp.first.position.segment)
+  expect not is_cut(points, grasp.second.position.segment)
+}
+
+test "starts on the ends of a plate with a window get a grasp, with no jaw in its cut" {
+  points = if each(false, true) { windowed.reversed() } else { copy windowed[..] }
+  (usual, outline) = (sharp(windowed), sharp(points))
+  first = usual.contact(on(each(3, 11), F64(each(1..=9)) / 10.0))
+  second = usual.contact(on(1, F64(each(1..=9)) / 10.0))
+  grasp = refine(outline, outline.nearest(first.point), outline.nearest(second.point), pads)
+  expect_out_of_cuts(points, grasp)
+}
+
+test "starts that hold are moved if one is in the cut, and otherwise stay" {
+  expect_out_of_cuts(windowed, refine(sharp(windowed), on(4, 0.5), on(2, 0.875), pads))
+
+  grasp = refine(sharp(windowed), on(0, 0.5), on(2, 0.5), pads)
+  expect grasp.first.position == on(0, 0.5) and grasp.second.position == on(2, 0.5)
+  expect grasp.opening == 30.0
+}
+
+test "if contacts hold only with a jaw in the cut, that's reported as a loop" {
+  gripper = Gripper { ..pads, min_opening: 14.0, max_opening: 16.0, friction: 0.1 }
+  expect refine(sharp(windowed), on(4, 0.5), on(2, 0.875), gripper) fails OnLoop { .. }
 }
