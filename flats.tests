@@ -4,7 +4,8 @@ import math { pi }
 import random
 import ./grasp { Grasp, OnLoop, Stall, refine }
 import ./shapes {
-  angle_bracket, anywhere, blob, bracket, hex_nut, is_inside, notched, on, plate, point, sharp, tab,
+  angle_bracket, anywhere, blob, bracket, displaced, hex_nut, is_inside, notched, on, plate, point,
+  sharp, tab,
 }
 
 const pads = Gripper { friction: 0.3, min_opening: 10.0, max_opening: 50.0 }
@@ -370,4 +371,62 @@ test "starts that hold are moved if one is in the cut, and otherwise stay" {
 test "if contacts hold only with a jaw in the cut, that's reported as a loop" {
   gripper = Gripper { ..pads, min_opening: 14.0, max_opening: 16.0, friction: 0.1 }
   expect refine(sharp(windowed), on(4, 0.5), on(2, 0.875), gripper) fails OnLoop { .. }
+}
+
+// Its tooth touches the top of its base, a quarter of the way along segment 7.
+const clasp = [
+  point(0.0, 0.0),
+  point(80.0, 0.0),
+  point(80.0, 30.0),
+  point(40.0, 30.0),
+  point(52.5, 20.0),
+  point(60.0, 25.0),
+  point(70.0, 25.0),
+  point(70.0, 20.0),
+  point(0.0, 20.0),
+]
+
+// Polygons that touch themselves but don't cross: at a point of a side, at a corner, or along a cut
+// that may slant or bend. Each is listed either way round.
+fn some_touching_polygon(edit rng: random.Rng) -> List<Point> {
+  (mouth, bend) = (point(0.0, 1.0 + 28.0 * rng.float()), point(10.0, 1.0 + 28.0 * rng.float()))
+  window = windowed[5..=10]
+  points: List<Point> = match rng.below(4) {
+    0 => copy clasp[..]
+    1 => clasp[..4] + [point(0.0, 20.0)] + clasp[5..]
+    2 => plate[..] + [mouth] + window + [mouth]
+    else => plate[..] + [mouth, bend] + window + [bend, mouth]
+  }
+
+  if rng.below(2) == 0 { points.reversed() } else { points }
+}
+
+test "the promise holds on any polygon that only touches itself, and no jaw is shut in" (
+  seed: u32,
+) {
+  var rng = random.new(seed)
+  drawn = some_touching_polygon(edit rng)
+  points = if rng.below(2) == 0 { displaced(drawn, 1.0, edit rng) } else { drawn }
+  var solved = 0
+  while solved < 3 {
+    a = on(rng.below(points.size), [0.25, 0.75, rng.float()][rng.below(3)])
+    b = on(rng.below(points.size), rng.float())
+    if is_cut(points, a.segment) or is_cut(points, b.segment) { continue }
+
+    gripper = snug_gripper(touch(points, a), touch(points, b), edit rng) else continue
+    own = refine(sharp(points), a, b, gripper)
+    expect segments_of(own) == (a.segment, b.segment)
+
+    first = on(a.segment + rng.between(-1, 1), rng.float())
+    second = on(b.segment + rng.between(-1, 1), rng.float())
+    for grasp in [own, refine(sharp(points), first, second, gripper)] {
+      expect_holds_on(points, grasp, gripper)
+      expect_out_of_cuts(points, grasp)
+      for jaw in [grasp.first, grasp.second] {
+        expect not is_inside(points, jaw.point - jaw.normal * 1e-8)
+      }
+    }
+
+    solved += 1
+  }
 }
