@@ -47,7 +47,7 @@ This prints `open to 39.2, with 6.6 degrees to spare`. demo/main.stet tries thre
 | `refine(outline, first, second, gripper, squared: true)` | The same, but a grasp on parallel flats is straightened and centered. See below. |
 | `Grasp` | The contacts `first` and `second`, the `opening` between them, and the `margin`: the angle in radians that the worse contact has left inside its cone. `is_squared` says whether it was squared. |
 | `Stall` | The `limit`, which is `:friction_cone`, `:stroke` or `:clearance`, and the `nearest` miss, with contacts, an opening and a margin like a grasp's. |
-| `OnLoop` | The steps ended on a loop where the outline crosses itself, so a jaw at its `contact` would be inside the part. Mend the outline there, or try other starting contacts. |
+| `OnLoop` | The steps ended on a loop where the outline crosses itself, so a jaw at its `contact` would be inside the part. Or the only contacts that held had it in a cut of no width. Mend the outline there, or try other starting contacts. |
 
 - **The curve is smooth, except at the corners that you name.** It's a centripetal Catmull-Rom spline, so four points make a rounded shape, and not a rectangle, unless you say that they're corners. Along a thin wall or a narrow notch, put them close together, or the curve may bulge across the gap and cross itself. That isn't rejected, but near the crossing you may get an `OnLoop`, or an opening that isn't the part's.
 - **The search is local.** A stall doesn't mean that the part has no grasp, so try other starting contacts. It doesn't check that the jaws have room to reach the contacts, which may slide into a slot.
@@ -71,6 +71,8 @@ A corner doesn't trap the contacts, so long as the outline doesn't cross itself:
 - If both starts are on straight sides that have a grasp with room to spare, you get a grasp on those sides. It's worked out directly, with no steps.
 - Otherwise, take each start's side and the two next to it. If two straight sides, one from each three, have a grasp with room to spare, you get a grasp.
 - Room to spare is a tenth of a degree in the cone, and a thousandth of the opening in the stroke and in the clearance.
+
+The outline may touch itself, as it does where a window is joined to the edge by a cut of no width. A jaw is never in such a cut, so those promises leave out any side that another runs along.
 
 Along curved sides, and further than one corner away, the search is still local. So **give a straight edge as just its two corners.** With points between them it doesn't count as straight, and if those are corners too, each piece is a side with its own clearance.
 
@@ -114,13 +116,13 @@ These rules are checked on every call, and it's proved that no grasp is returned
 - On an outline with corners, the contacts don't hold only by rounding. That is, they're far enough apart that rounding can't turn their line out of the cone by more than 1e-9 radians.
 - The opening lies between the two stroke limits.
 - Neither contact is at the same point as a corner of its side, or nearer to one than the clearance.
-- Neither contact is found to be on a loop. Finding loops is only tested.
+- Neither contact is found to be on a loop or in a cut. Finding those is only tested.
 
 The rest are proved for every input.
 
 **What `refine` returns**
 - The opening and the margin of a grasp or a stall are those of its two contacts. Each contact is the one that `outline.contact` gives for its position.
-- Input is refused exactly when the friction, the stroke or the clearance is bad, or the starts are at the same point, and you're given the right reason. Any other input gets a grasp, a stall or an `OnLoop`, whose contact was found to be on a loop.
+- Input is refused exactly when the friction, the stroke or the clearance is bad, or the starts are at the same point, and you're given the right reason. Any other input gets a grasp, a stall or an `OnLoop`, whose contact was found to be on a loop or in a cut.
 - Starts that already pass the five checks above, and aren't at the same point, are returned where they are, unless they're squared.
 
 **Squaring**
@@ -162,6 +164,7 @@ The rest are proved for every input.
 - That the gradient is right, and that the steps find a grasp when one is near, even from exactly opposite contacts, and don't crawl along a simple spike.
 - That an outline whose points are all corners is that polygon, and that its grasps hold on it, listed either way round. That includes the tip of a wedge, where a gripper that closes to 0 gets some of the part between its jaws, and a foil.
 - That a grasp with room to spare is found on the starts' straight sides, or round a corner from them, and that contacts slide along curved sides to one that is near.
+- That the same goes for the straight sides of a polygon that touches itself, at a point or along a cut, and that no jaw is in the cut.
 - That a grasp is squared just when its sides are straight and parallel and the middle of their overlap holds, with the clearance free behind each jaw under a straight or a curved roof. Its first contact is then in that middle, and its second straight along the first's normal, to within rounding.
 - That a stall names the clearance when the contacts that hold were found during the search, and not given as its start.
 - That with no clearance, neither a stall's nearest miss nor its starts have room to spare.

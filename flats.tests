@@ -430,3 +430,16 @@ test "the promise holds on any polygon that only touches itself, and no jaw is s
     solved += 1
   }
 }
+
+test "a jaw isn't let into the very mouth of a cut that slants" {
+  mouth = point(0.0, each(1.0, 29.0))
+  points: List<Point> = plate[..] + [mouth] + windowed[5..=10] + [mouth]
+  outline = sharp(points)
+  for power in 1..=15 {
+    tip = F64(0.1).powi(power)
+    for position in [on(4, tip), on(4, 1.0 - tip), on(10, tip), on(10, 1.0 - tip)] {
+      contact = outline.contact(position)
+      if outline.is_clear(contact, 0.0) { expect not outline.is_on_surface(contact) }
+    }
+  }
+}

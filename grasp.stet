@@ -63,7 +63,8 @@ SameStart is Shown {
 }
 
 // The steps ended on a loop where the outline crosses itself, so that a jaw at `contact` would be
-// inside the part. Other starting contacts may still find a grasp.
+// inside the part, or the only contacts that held had it in a cut of no width. Other starting
+// contacts may still find a grasp.
 pub data OnLoop { contact: Contact }
 
 OnLoop is Shown {

@@ -471,8 +471,11 @@ internal fn Outline.off_corner(self, contact: Contact) -> Contact {
 
   if @is_clear(contact, 0.0) { return contact }
 
-  fraction = contact.position.fraction.clamp(toehold, 1.0 - toehold)
-  @contact(Position { ..contact.position, fraction })
+  @contact(off_ends(contact.position))
+}
+
+fn off_ends(position: Position) -> Position {
+  Position { ..position, fraction: position.fraction.clamp(toehold, 1.0 - toehold) }
 }
 
 // Returns a contact moved about this far toward its segment's further end, and so off any corner
@@ -500,11 +503,35 @@ internal fn Outline.round_corners(self, contact: Contact) -> List<Contact> {
 // A point that is this many times the resolution from the curve is clear of its rounding.
 const probe_depth = 16.0
 
-// Says whether a jaw at this contact is outside the part. It always is, unless the curve crosses
-// itself, which can bury a contact in the part or put it on a loop that is inside out.
+// Says whether a jaw at this contact is outside the part. It always is, unless the curve touches or
+// crosses itself, which can bury a contact in the part or put it on a loop that is inside out.
 internal fn Outline.is_on_surface(self, contact: Contact) -> Bool {
-  piece = @piece_at(contact.position)
-  fraction = @out_of_notches(contact.position)
+  if not @is_open_behind(contact.position) { return false }
+
+  // At the very mouth of a cut, a probe can slip out past the other wall, so this looks further in.
+  further = off_ends(contact.position)
+  @corners.is_empty()
+    or further == contact.position
+    or not @is_touched(contact)
+    or @is_open_behind(further)
+}
+
+// Says whether another segment lies right against this contact and leaves a jaw no room, as in a
+// cut of no width. Unless the outline crosses itself, every other contact is on the surface.
+internal fn Outline.is_shut_in(self, contact: Contact) -> Bool {
+  @is_touched(contact) and not @is_on_surface(contact)
+}
+
+// Says whether another segment passes so near a contact that a probe could cross it.
+fn Outline.is_touched(self, contact: Contact) -> Bool {
+  reach = 2.0 * probe_depth * @resolution
+  @is_met_behind(contact, -reach, reach)
+}
+
+// Says whether a probe just behind a position is outside the part.
+fn Outline.is_open_behind(self, position: Position) -> Bool {
+  piece = @piece_at(position)
+  fraction = @out_of_notches(position)
   backward = @inward_normal(piece, fraction) * (-probe_depth * @resolution)
   probe = piece.point(fraction) + backward
   layers = @layers_at(probe, detail: @resolution)

@@ -18,18 +18,19 @@ const shake = 1e-3
 const longest_ease = 1e-2
 const ease_count = 24
 
-// Returns a placement that the gripper accepts, or else the nearest miss.
+// Returns a placement that the gripper accepts, or else the nearest miss. On an outline with
+// corners, one with a jaw shut in is returned only if no other was found.
 pub fn search(outline: Outline, gripper: Gripper, start: Placement) -> Placement {
   claim if start.is_on(outline, gripper) { result.is_on(outline, gripper) }
-  claim if gripper.accepts(outline, start) { identical(result, start) }
+  claim if is_usable(outline, gripper, start) { identical(result, start) }
   claim is_no_worse(outline, gripper, result, than: start)
 
-  if gripper.accepts(outline, start) { return start }
   if outline.corners.is_empty() { return follow(outline, gripper, start) }
+  if is_usable(outline, gripper, start) { return start }
 
   own = gripper.place(outline.off_corner(start.first), outline.off_corner(start.second))
   found = best_from(outline, gripper, [own], start)
-  if gripper.accepts(outline, found) { return found }
+  if is_usable(outline, gripper, found) { return found }
 
   best = best_from(outline, gripper, detours(outline, gripper, own), found)
 
@@ -37,24 +38,33 @@ pub fn search(outline: Outline, gripper: Gripper, start: Placement) -> Placement
   ease(outline, gripper, start, before: ease(outline, gripper, best, before: best))
 }
 
-// Moves contacts that hold a little way along their segments, to where they're a grasp. If they
+// Contacts in a cut can hold like any others, but a jaw can't get there, so the search goes on.
+fn is_usable(outline: Outline, gripper: Gripper, placement: Placement) -> Bool {
+  gripper.accepts(outline, placement)
+    and not outline.is_shut_in(placement.first)
+    and not outline.is_shut_in(placement.second)
+}
+
+// Moves contacts that hold a little way along their segments, to where they're usable. If they
 // have room to spare, a small enough move keeps them inside the cone and the stroke. Returns what
-// was found before, if that's a grasp or no move does better.
+// was found before, if that's usable or no move does better.
 fn ease(outline: Outline, gripper: Gripper, held: Placement, before: Placement) -> Placement {
   claim if before.is_on(outline, gripper) { result.is_on(outline, gripper) }
   claim identical(result, before) or gripper.accepts(outline, result)
 
-  if not gripper.holds(held) or gripper.accepts(outline, before) { return before }
+  if not gripper.holds(held) or is_usable(outline, gripper, before) { return before }
 
+  var best = before
   for i in 0..ease_count {
     distance = held.opening * longest_ease * F64(0.25).powi(i)
     first = outline.eased(held.first, distance) else continue
     second = outline.eased(held.second, distance) else continue
     moved = gripper.place(first, second)
-    if gripper.accepts(outline, moved) { return moved }
+    if is_usable(outline, gripper, moved) { return moved }
+    if gripper.accepts(outline, moved) and not gripper.accepts(outline, best) { best = moved }
   }
 
-  before
+  best
 }
 
 // The cost jumps at a corner, and its slope says nothing of what's beyond. So this returns the
@@ -95,7 +105,7 @@ fn best_from(
   var best = miss
   for start in starts { best = solve(outline, gripper, start, best) }
   for start in starts {
-    if gripper.accepts(outline, best) { break }
+    if is_usable(outline, gripper, best) { break }
 
     found = follow(outline, gripper, start)
     if is_nearer(outline, gripper, found, than: best) { best = found }
@@ -105,10 +115,12 @@ fn best_from(
 }
 
 // If both rough contacts are on straight sides, works out the best placement there. Returns that,
-// unless what was found before is a grasp or is as near to one.
+// unless what was found before is usable or is as near to a grasp.
 fn solve(outline: Outline, gripper: Gripper, rough: Placement, before: Placement) -> Placement {
   claim if before.is_on(outline, gripper) { result.is_on(outline, gripper) }
   claim is_no_worse(outline, gripper, result, than: before)
+
+  if is_usable(outline, gripper, before) { return before }
 
   flats = Flats.under(outline, rough) else return before
   var best = before
@@ -116,10 +128,11 @@ fn solve(outline: Outline, gripper: Gripper, rough: Placement, before: Placement
   // Trying without the clearance shows whether it's the limit.
   for clearance in [gripper.clearance, 0.0] {
     for inset in insets {
-      if gripper.accepts(outline, best) { return best }
-
       found = flats.place(outline, Gripper { ..gripper, clearance }, inset) else continue
       if is_nearer(outline, gripper, found, than: best) { best = found }
+
+      // If the outline touches a jaw's place at just a point, there's room right beside it.
+      if gripper.accepts(outline, found) { return ease(outline, gripper, found, before: best) }
     }
   }
 
@@ -203,10 +216,12 @@ fn enter_cone(outline: Outline, gripper: Gripper, start: Placement, aims: [F64])
 }
 
 // Misses are ranked by their margins until one is inside the cone, then by their openings until
-// one fits, and then by how far they are from the corners. One that's in doubt comes last of all.
+// one fits, and then by how far they are from the corners. One that's in doubt comes last of all,
+// and one that only has a jaw shut in gives way to none but a usable one.
 fn is_nearer(outline: Outline, gripper: Gripper, placement: Placement, than: Placement) -> Bool {
   if placement.is_in_doubt(outline) { return false }
   if than.is_in_doubt(outline) { return not placement.margin.is_nan() }
+  if gripper.accepts(outline, than) { return is_usable(outline, gripper, placement) }
   if not than.is_in_cone() { return placement.margin > than.margin }
   if not gripper.holds(than) {
     return placement.is_in_cone() and stroke_gap(gripper, placement) < stroke_gap(gripper, than)
