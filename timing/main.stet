@@ -2,6 +2,7 @@
 // second.
 
 import grasp { Gripper, Outline, Point, Position }
+import random
 
 const time_limit = 250ms
 
@@ -34,6 +35,45 @@ fn blades() -> List<Call> {
 
 fn points_at(places: [(F64, F64)]) -> List<Point> { places.map(((x, y)) => Point { x, y }) }
 
+fn some_position(edit rng: random.Rng) -> Position {
+  Position { segment: rng.below(1000), fraction: rng.float() }
+}
+
+// Returns a call on a part like another's, from any starts.
+fn some_call_like(call: Call, edit rng: random.Rng) -> Call {
+  Call {
+    ..call,
+    points: call.points.map(p => p + Point { x: rng.float() - 0.5, y: rng.float() - 0.5 }),
+    first: some_position(edit rng),
+    second: some_position(edit rng),
+  }
+}
+
+// Returns a call on any scatter of points, some of which may be the tips of very long spikes.
+fn some_call(edit rng: random.Rng) -> Call {
+  stretch = F64(10.0).pow(4.0 * rng.float())
+  points = List.filled_by(rng.between(3, 20), _ => {
+    Point {
+      x: 60.0 * rng.float() * if rng.below(5) == 0 { stretch } else { 1.0 },
+      y: 60.0 * rng.float(),
+    }
+  })
+
+  min_opening = 60.0 * rng.float() * F64(rng.below(2))
+  Call {
+    points,
+    corners: List.filled_by(rng.between(1, 6), _ => rng.below(points.size)),
+    first: some_position(edit rng),
+    second: some_position(edit rng),
+    gripper: Gripper {
+      friction: 0.3 * rng.float().powi(4),
+      min_opening,
+      max_opening: min_opening + 40.0 * rng.float(),
+      clearance: 3.0 * rng.float() * F64(rng.below(2)),
+    },
+  }
+}
+
 fn time_of(call: Call) -> Duration {
   outline = Outline(call.points, corners: call.corners)
   began = Clock.monotonic()
@@ -42,8 +82,12 @@ fn time_of(call: Call) -> Duration {
 }
 
 fn main() -> u8 {
-  calls = blades()
-  var slow = 0
+  var rng = random.new(1), calls = blades(), slow = 0
+  for _ in 0..200 {
+    for blade in blades() { calls.push(some_call_like(blade, edit rng)) }
+    for _ in 0..4 { calls.push(some_call(edit rng)) }
+  }
+
   for i, call in calls {
     // A busy machine can hold up any one run, so a slow call gets a second.
     if time_of(call) < time_limit { continue }
