@@ -21,6 +21,7 @@ None.
 15. Asking for squaring never costs me a grasp, never moves a contact to another side, and changes no stall, loop or refusal.
 16. A grasp that says it was squared has its first contact in the middle of the overlap, and its second straight along that contact's normal, to within rounding.
 17. Squaring never moves a jaw to where the part is less than the clearance straight behind it.
+18. On an outline with corners and up to 20 points, a built program gets any answer within a quarter of a second.
 
 ## Other rules
 - Starting contacts that already hold and are clear are returned where they are, unless one is on a loop or in a cut, or they're squared. Ones that aren't clear are moved, not refused.
@@ -48,4 +49,4 @@ None.
 - Starts that don't hold on their own sides are tried again with one contact or both just round a corner, nearest first, and on straight sides before curved ones. So a grasp may be on any side, however far a corner is from the start.
 - With no clearance, a nearest miss or starts that have room to spare in the cone and the stroke are moved off their corner to a grasp. Contacts with nothing to spare can still stall there, and name the clearance.
 - A stall names the clearance if the search found contacts that are inside the cone and fit the stroke, and its nearest miss is then such a pair. Otherwise it names the stroke if it found contacts inside the cone, and otherwise the cone.
-- There's no limit on the number of steps, so a rare call is slow, as README.md describes. When they stop making progress, they try once more with the first contact slid a thousandth of the way round, and a stall reports the nearest of the misses. On an outline with corners, 64 steps that save less than a hundredth of the cost have stopped making progress.
+- On an outline with no corners, there's no limit on the number of steps, so a rare call is slow, as README.md describes. With corners, they stop after 4,000 tries at a step, however many points there are, and each new start gets as many again. When they run out or stop making progress, they try once more with the first contact slid a thousandth of the way round, and a stall reports the nearest of the misses. On an outline with corners, 64 steps that save less than a hundredth of the cost have stopped making progress.

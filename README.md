@@ -53,7 +53,7 @@ This prints `open to 39.2, with 6.6 degrees to spare`. demo/main.stet tries thre
 - **The search is local.** A stall doesn't mean that the part has no grasp, so try other starting contacts. It doesn't check that the jaws have room to reach the contacts, which may slide into a slot.
 - **It stops at the first grasp that holds,** so the margin may be small. For a safety factor, pass less friction than you have.
 
-`refine` typically takes 0.1 ms to find a grasp and 0.3 ms to stall, even with a million control points. Making that outline takes about 0.25 s, and `nearest` on it 0.1 s, or 5 s if the whole outline is equally near, as it is from a disc's center. With corners, a grasp typically takes under 1 ms and a stall 3 ms, or 30 ms with a million corners, since the search has up to nine starts.
+`refine` typically takes 0.1 ms to find a grasp and 0.3 ms to stall, even with a million control points. Making that outline takes about 0.25 s, and `nearest` on it 0.1 s, or 5 s if the whole outline is equally near, as it is from a disc's center. With corners, a grasp typically takes under 1 ms and a stall 3 ms, or 30 ms with a million corners, since the search has up to nine starts. Its steps are then limited too, so that with up to 20 points, any answer comes within a quarter of a second. The slowest that was found took 0.07 s. The limit very rarely costs a grasp, mostly on a long thin spike, and never one that is promised below.
 
 ## Corners and clearance
 ```stet
@@ -154,7 +154,7 @@ The rest are proved for every input.
 - They don't say which grasps are squared, or where along their sides those end up.
 - If some points are near repeats, they don't say which are kept, or which become corners.
 - They would allow any outline to be rejected as too large, as having no area or as doubling back.
-- They put no useful limit on time, and a rare call takes seconds. That has been seen on very thin spikes, and also on ordinary parts that have both curved sides and a pointed corner.
+- They put no useful limit on time. On an outline with no corners, a rare call takes seconds, which has been seen on very thin spikes and slivers.
 
 ## What's only tested
 - That the curve matches the textbook spline, that its points and normals are finite, and that `nearest` finds the nearest position.
@@ -169,6 +169,7 @@ The rest are proved for every input.
 - That a stall names the clearance when the contacts that hold were found during the search, and not given as its start.
 - That with no clearance, neither a stall's nearest miss nor its starts have room to spare.
 - That the clearance changes no answer on an outline with no corners, and that a sample of those answers is what it was before there were corners.
+- That a call on an outline with corners and up to 20 points takes under a quarter of a second, in a built program. `stet test --scripts` times 1,200 of them.
 - That the end of a segment and the start of the next count as the same point.
 - Which points are left out when some are near repeats, which points get their corners, and that the default tolerance is a millionth of the larger span. Also that the kept points alone give the same outline with their own default, and the same reason if they're rejected.
 - That degenerate outlines are rejected, and that sound ones are accepted.

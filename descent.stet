@@ -33,10 +33,38 @@ const patience = 64
 // to nine starts, some at the very tip of any spike, and would otherwise often crawl for seconds.
 const least_headway = 1e-2
 
+// Steps can crawl for seconds and still make headway. So on an outline with corners, each approach
+// to a grasp gets this many tries at a step. A search makes up to 18 approaches, and a try takes
+// under a microsecond, which keeps a call well within a quarter of a second.
+const tries_per_approach = 4000
+
+// What the descents of one approach have left to spend. With no corners, there's no limit.
+pub type Effort { tries_left: Size? }
+
+pub fn Effort.new(outline: Outline) -> Effort {
+  Effort { tries_left: if outline.corners.is_empty() { none } else { tries_per_approach } }
+}
+
+// Uses up one try, or returns false if there are none left.
+fn Effort.spend(edit self) -> Bool {
+  left = @tries_left else return true
+  if left == 0 { return false }
+
+  @tries_left = left - 1
+  true
+}
+
 type Descent { aim: Aim, placement: Placement, objective: Objective, damping: F64 = first_damping }
 
-// Returns the first placement that the gripper accepts, or else the one where the steps stalled.
-pub fn descend(outline: Outline, gripper: Gripper, start: Placement, inset: F64) -> Placement {
+// Returns the first placement that the gripper accepts, or else the one where the steps stalled or
+// ran out.
+pub fn descend(
+  outline: Outline,
+  gripper: Gripper,
+  start: Placement,
+  inset: F64,
+  edit effort: Effort,
+) -> Placement {
   claim if start.is_on(outline, gripper) { result.is_on(outline, gripper) }
 
   aim = Aim(gripper, inset)
@@ -47,12 +75,13 @@ pub fn descend(outline: Outline, gripper: Gripper, start: Placement, inset: F64)
     decreases (height.0, height.1)
 
     before = descent
-    descent = before.stepped(outline, gripper) else if has_corners { before } else { break }
+    descent = before.stepped(outline, gripper, edit effort)
+      else if has_corners { before } else { break }
     steps = (steps + 1) % patience
 
     // A contact that has run up against a corner stops both, though the other could go on.
     if steps == 0 or (has_corners and descent.has_stalled_since(before)) {
-      descent = descent.stepped_singly(outline, gripper)
+      descent = descent.stepped_singly(outline, gripper, edit effort)
     }
 
     if steps == 0 and has_corners {
@@ -80,13 +109,13 @@ fn Descent.has_stalled_since(self, before: Descent) -> Bool {
 }
 
 // Tries shorter and shorter steps, and takes the first that gives a grasp or lowers the cost.
-fn Descent.stepped(self, outline: Outline, gripper: Gripper) -> Descent? {
+fn Descent.stepped(self, outline: Outline, gripper: Gripper, edit effort: Effort) -> Descent? {
   claim if result is some(next) { next.placement.is_on(outline, gripper) }
 
   var damping = @damping
   for _ in 0..most_tries {
     step = shortened(try @objective.step(damping))
-    if step.largest() < shortest_step { return none }
+    if step.largest() < shortest_step or not effort.spend() { return none }
 
     placement = gripper.place(
       outline.slide(@placement.first, step.first),
@@ -108,7 +137,12 @@ fn Descent.stepped(self, outline: Outline, gripper: Gripper) -> Descent? {
 
 // Gives each contact a step of its own. One that sits on a very sharp bend needs so much damping
 // that the other hardly moves when they step together.
-fn Descent.stepped_singly(self, outline: Outline, gripper: Gripper) -> Descent {
+fn Descent.stepped_singly(
+  self,
+  outline: Outline,
+  gripper: Gripper,
+  edit effort: Effort,
+) -> Descent {
   claim if @placement.is_on(outline, gripper) { result.placement.is_on(outline, gripper) }
 
   var best = self
@@ -116,7 +150,7 @@ fn Descent.stepped_singly(self, outline: Outline, gripper: Gripper) -> Descent {
     if gripper.accepts(outline, best.placement) { break }
 
     alone = Descent { ..best, objective: best.objective.sliding_only(side), damping: first_damping }
-    if alone.stepped(outline, gripper) is some(next) {
+    if alone.stepped(outline, gripper, edit effort) is some(next) {
       best = Descent { ..next, damping: @damping }
     }
   }

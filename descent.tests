@@ -8,12 +8,17 @@ fn place(outline: Outline, gripper: Gripper, first: Int, second: Int) -> Placeme
   )
 }
 
+fn descended(outline: Outline, gripper: Gripper, start: Placement) -> Placement {
+  var effort = Effort(outline)
+  descend(outline, gripper, start, 0.5, edit effort)
+}
+
 test "contacts on a disc slide until they face each other" {
   outline = Outline(ellipse(10.0, 10.0, 36))
   gripper = Gripper { friction: each(1e-6, 0.3), min_opening: 0.0, max_opening: 25.0 }
   start = place(outline, gripper, 0, each(1, 9, 30))
   expect not gripper.holds(start)
-  expect gripper.holds(descend(outline, gripper, start, inset: 0.5))
+  expect gripper.holds(descended(outline, gripper, start))
 }
 
 test "contacts travel together along a thin wedge to where it fits" {
@@ -21,7 +26,7 @@ test "contacts travel together along a thin wedge to where it fits" {
     Outline(polygon([point(0.0, -0.5), point(400.0, -1.5), point(400.0, 1.5), point(0.0, 0.5)], 40))
   (min_opening, max_opening) = each((1.3, 1.4), (2.6, 2.7))
   gripper = Gripper { friction: 0.1, min_opening, max_opening }
-  expect gripper.holds(descend(outline, gripper, place(outline, gripper, 20, 100), inset: 0.5))
+  expect gripper.holds(descended(outline, gripper, place(outline, gripper, 20, 100)))
 }
 
 test "contacts travel most of the way along a needle without crawling" {
@@ -37,7 +42,7 @@ test "contacts travel most of the way along a needle without crawling" {
       outline.contact(Position { segment: 2, fraction: 1.0 - fraction }),
     )
 
-    expect gripper.holds(descend(outline, gripper, start, inset: 0.5))
+    expect gripper.holds(descended(outline, gripper, start))
   }
 }
 
@@ -50,7 +55,8 @@ test "the height falls at each step that makes progress, so it never cuts the st
   start = place(outline, gripper, first, Int(first) + 3)
   aim = Aim(gripper, 0.5)
   var descent = Descent { aim, placement: start, objective: Objective(outline, start, aim) }
-  while descent.stepped(outline, gripper) is some(next) {
+  var effort = Effort(outline)
+  while descent.stepped(outline, gripper, edit effort) is some(next) {
     if gripper.holds(next.placement) or next.has_stalled_since(descent) { break }
 
     expect next.height() < descent.height()
@@ -68,7 +74,7 @@ test "contacts on one straight edge have no slope to follow" {
   outline = Outline(polygon([point(0.0, 0.0), point(9.0, 0.0), point(0.0, 9.0)], 9))
   gripper = Gripper { friction: 0.3, min_opening: 0.0, max_opening: 25.0 }
   start = place(outline, gripper, 3, 6)
-  expect descend(outline, gripper, start, inset: 0.5) == start
+  expect descended(outline, gripper, start) == start
 }
 
 test "the steps along a spike end soon, however thin it is" {
@@ -84,7 +90,8 @@ test "the steps along a spike end soon, however thin it is" {
   aim = Aim(gripper, 0.5)
   var descent = Descent { aim, placement: start, objective: Objective(outline, start, aim) }
   var steps = 0
-  while descent.stepped(outline, gripper) is some(next) {
+  var effort = Effort(outline)
+  while descent.stepped(outline, gripper, edit effort) is some(next) {
     if gripper.holds(next.placement) or next.has_stalled_since(descent) { break }
 
     steps += 1

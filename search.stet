@@ -1,6 +1,6 @@
 // Chooses where to look for a grasp, and what each run of gradient steps aims for.
 
-import ./descent { descend }
+import ./descent { Effort, descend }
 import ./flats { Flats }
 import ./gripper { Gripper, Placement }
 import ./outline { Outline }
@@ -162,23 +162,29 @@ fn approach(outline: Outline, gripper: Gripper, start: Placement) -> Placement {
   claim if gripper.accepts(outline, start) { identical(result, start) }
   claim is_no_worse(outline, gripper, result, than: start)
 
-  var best = enter_cone(outline, gripper, start, insets)
+  var effort = Effort(outline)
+  var best = enter_cone(outline, gripper, start, insets, edit effort)
   if not best.is_in_cone() { return best }
 
   for i, inset in insets {
     if gripper.holds(best) { break }
 
     // Reaching for the stroke may pull the contacts out of the cone, so they slide back in.
-    reached = descend(outline, Gripper { ..gripper, clearance: 0.0 }, best, inset)
-    settled = enter_cone(outline, gripper, reached, insets[i..])
+    reached = descend(outline, Gripper { ..gripper, clearance: 0.0 }, best, inset, edit effort)
+    settled = enter_cone(outline, gripper, reached, insets[i..], edit effort)
     if is_nearer(outline, gripper, settled, than: best) { best = settled }
   }
 
-  if gripper.holds(best) { clear_corners(outline, gripper, best) } else { best }
+  if gripper.holds(best) { clear_corners(outline, gripper, best, edit effort) } else { best }
 }
 
 // Slides contacts that hold away from the corners, to where they still do.
-fn clear_corners(outline: Outline, gripper: Gripper, start: Placement) -> Placement {
+fn clear_corners(
+  outline: Outline,
+  gripper: Gripper,
+  start: Placement,
+  edit effort: Effort,
+) -> Placement {
   claim if start.is_on(outline, gripper) { result.is_on(outline, gripper) }
   claim if gripper.accepts(outline, start) { identical(result, start) }
   claim if gripper.holds(start) and not start.is_in_doubt(outline) {
@@ -189,7 +195,7 @@ fn clear_corners(outline: Outline, gripper: Gripper, start: Placement) -> Placem
   for inset in insets {
     if gripper.accepts(outline, best) { break }
 
-    reached = descend(outline, gripper, reached, inset)
+    reached = descend(outline, gripper, reached, inset, edit effort)
     if is_nearer(outline, gripper, reached, than: best) { best = reached }
   }
 
@@ -197,7 +203,13 @@ fn clear_corners(outline: Outline, gripper: Gripper, start: Placement) -> Placem
 }
 
 // Returns the first placement inside the cone, whatever its opening, or else the nearest to it.
-fn enter_cone(outline: Outline, gripper: Gripper, start: Placement, aims: [F64]) -> Placement {
+fn enter_cone(
+  outline: Outline,
+  gripper: Gripper,
+  start: Placement,
+  aims: [F64],
+  edit effort: Effort,
+) -> Placement {
   claim if start.is_on(outline, gripper) { result.is_on(outline, gripper) }
   claim if start.is_in_cone() { identical(result, start) }
   claim if start.margin < 0.0 { result.margin >= start.margin }
@@ -208,7 +220,7 @@ fn enter_cone(outline: Outline, gripper: Gripper, start: Placement, aims: [F64])
   for inset in aims {
     if best.is_in_cone() { break }
 
-    reached = descend(outline, any_stroke, best, inset)
+    reached = descend(outline, any_stroke, best, inset, edit effort)
     if reached.margin > best.margin and not reached.is_in_doubt(outline) { best = reached }
   }
 
