@@ -39,7 +39,7 @@ This prints `open to 39.2, with 6.6 degrees to spare`. demo/main.stet tries thre
 | `Outline(points)` | The closed curve through the points, in either direction and any unit. A point that almost repeats its neighbor is left out, and `outline.points` has the rest. It fails with an `OutlineError`. |
 | `Outline(points, tolerance: 0.01)` | The same, with your own limit on how near a repeat is. See below. |
 | `Outline(points, corners: [0, 1, 4])` | The same, with sharp corners at those indexes of your list, in any order. `outline.corners` has them as indexes of `outline.points`, rising. |
-| `Gripper { friction, min_opening, max_opening, clearance }` | The `clearance` is how far a jaw must stay from the corners of its side. It's 0 if you leave it out. |
+| `Gripper { friction, min_opening, max_opening, clearance }` | The `clearance` is how far a jaw must stay from the corners of its side, and how much room squaring must leave behind it. It's 0 if you leave it out. |
 | `Position { segment, fraction }` | A place on the outline. Segment i starts at `outline.points[i]`, any index wraps, and the fraction is from 0 to 1. |
 | `outline.nearest(point)` | The position nearest to a finite point. |
 | `outline.contact(position)` | The `Contact` there: its wrapped `position`, its `point` and its inward unit `normal`. |
@@ -53,7 +53,7 @@ This prints `open to 39.2, with 6.6 degrees to spare`. demo/main.stet tries thre
 - **The search is local.** A stall doesn't mean that the part has no grasp, so try other starting contacts. It doesn't check that the jaws have room to reach the contacts, which may slide into a slot.
 - **It stops at the first grasp that holds,** so the margin may be small. For a safety factor, pass less friction than you have.
 
-`refine` typically takes 0.1 ms to find a grasp and 0.3 ms to stall, even with a million control points. Making that outline takes about 0.25 s, and `nearest` on it 0.1 s, or 5 s if the whole outline is equally near, as it is from a disc's center. With corners, a grasp typically takes under 1 ms and a stall 3 ms, or 30 ms with a million corners, since the search has up to nine starts. Its steps are then limited too, so that with up to 20 points, any answer comes within a quarter of a second. The slowest that was found took 0.07 s. The limit very rarely costs a grasp, mostly on a long thin spike, and never one that is promised below.
+`refine` typically takes 0.1 ms to find a grasp and 0.3 ms to stall, even with a million control points. Making that outline takes about 0.25 s, and `nearest` on it 0.1 s, or 5 s if the whole outline is equally near, as it is from a disc's center. With corners, a grasp typically takes under 1 ms and a stall 3 ms, or 30 ms with a million corners, since the search has up to nine starts. The steps from each are limited, so that with up to 20 points, any answer comes within a quarter of a second. The slowest that was found took 0.07 s. The limit very rarely costs a grasp, mostly on a long thin spike, and never one that is promised below.
 
 ## Corners and clearance
 ```stet
@@ -94,7 +94,7 @@ Squaring begins from the grasp that you'd get without it. It applies if both con
 - the squared contacts would be outside the cone or the stroke, too near a corner, or on a loop. Squaring usually narrows the opening, so a part that only fills the smallest opening when it's held askew stays askew.
 - a line straight out of the part from either squared contact, along its normal, meets the outline again nearer than the clearance. A grasp that was already there still counts as squared.
 
-**That line is the only check of a jaw's room.** It doesn't see what's beside the line, or whether the jaw can get there, and it isn't made for a grasp that squaring doesn't move.
+**That line is the only check of a jaw's room.** It doesn't see what's beside the line, or whether the jaw can get there, and a grasp that squaring doesn't move isn't checked at all.
 
 Stalls, loops and refusals are the same whether or not you ask.
 
@@ -113,7 +113,7 @@ The angles and distances are those that 64-bit floats give. Two points are "the 
 
 These rules are checked on every call, and it's proved that no grasp is returned without passing, whether or not it's squared:
 - At each contact, the angle between the normal and the line to the other contact is within the friction angle.
-- On an outline with corners, the contacts don't hold only by rounding. That is, they're far enough apart that rounding can't turn their line out of the cone by more than 1e-9 radians.
+- On an outline with corners, the contacts don't hold only by rounding. That is, rounding divided by the opening is at most the margin plus 1e-9 radians. That this is enough for them to hold on the exact polygon is only tested.
 - The opening lies between the two stroke limits.
 - Neither contact is at the same point as a corner of its side, or nearer to one than the clearance.
 - Neither contact is found to be on a loop or in a cut. Finding those is only tested.
@@ -164,7 +164,7 @@ The rest are proved for every input.
 - That the gradient is right, and that the steps find a grasp when one is near, even from exactly opposite contacts, and don't crawl along a simple spike.
 - That an outline whose points are all corners is that polygon, and that its grasps hold on it, listed either way round. That includes the tip of a wedge, where a gripper that closes to 0 gets some of the part between its jaws, and a foil.
 - That a grasp with room to spare is found on the starts' straight sides, or round a corner from them, and that contacts slide along curved sides to one that is near.
-- That the same goes for the straight sides of a polygon that touches itself, at a point or along a cut, and that no jaw is in the cut.
+- That the grasps promised on straight sides are also found on a polygon that touches itself, at a point or along a cut, and that no jaw is in the cut.
 - That a grasp is squared just when its sides are straight and parallel and the middle of their overlap holds, with the clearance free behind each jaw under a straight or a curved roof. Its first contact is then in that middle, and its second straight along the first's normal, to within rounding.
 - That a stall names the clearance when the contacts that hold were found during the search, and not given as its start.
 - That with no clearance, neither a stall's nearest miss nor its starts have room to spare.

@@ -7,7 +7,7 @@ import ./rules
 
 // `friction` is the coefficient between the jaws and the part. The openings are in the outline's
 // units, and are the two ends of the stroke. `clearance` is how far a jaw must stay from the
-// corners of the side that it touches, in the same units.
+// corners of the side that it touches, in the same units. Squaring leaves as much behind a jaw.
 pub data Gripper { friction: F64, min_opening: F64, max_opening: F64, clearance: F64 = 0.0 }
 
 pub type GripperError = bad_friction | bad_stroke | bad_clearance
@@ -67,7 +67,8 @@ internal fn Placement.is_in_cone(self) -> Bool { @margin >= 0.0 }
 const least_doubt = 1e-9
 
 // Says that the contacts seem to be inside the cone, but are so close together that rounding could
-// have turned the line between them by more than their margin. That takes a corner to pinch.
+// have turned the line between them by more than their margin, as at a wedge's tip. An outline with
+// no corners has no such tip, and is left out.
 internal fn Placement.is_in_doubt(self, outline: Outline) -> Bool {
   not outline.corners.is_empty()
     and @is_in_cone()
