@@ -52,6 +52,21 @@ test "a contact slides along a curved side to a grasp that is clear" {
   expect tab().points.filter(p => p.y == 20.0).all(p => (grasp.second.point - p).length() >= 10.0)
 }
 
+test "an outline with one corner keeps both jaws clear of it" {
+  tip = point(30.0, 0.0)
+  outline = Outline([tip, point(0.0, 20.0), point(-30.0, 0.0), point(0.0, -20.0)], corners: [0])
+  (first, second) = (on(1, 0.0), on(3, 0.0))
+
+  kept = refine(outline, first, second, Gripper { ..pads, clearance: 36.0 })
+  expect kept.first.position == first and kept.second.position == second and kept.opening == 40.0
+
+  moved = refine(outline, first, second, Gripper { ..pads, clearance: 37.0 })
+  expect (moved.first.point - tip).length() >= 37.0 and (moved.second.point - tip).length() >= 37.0
+
+  bulky = Gripper { ..pads, clearance: 61.0 }
+  expect refine(outline, first, second, bulky) fails Stall { limit: :clearance, .. }
+}
+
 test "both contacts slide clear along sides of many segments, however little room there is" {
   outline = Outline(polygon(plate, 16), corners: [0, 16, 32, 48])
   clearance = each(6.0, 12.0, 39.9)

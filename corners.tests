@@ -1,7 +1,7 @@
 // Tests the shape of an outline that has corners, and which points get the marks.
 
 import ./grasp { Outline, Point }
-import ./shapes { blob, is_inside, on, plate, point, samples, sharp, tab }
+import ./shapes { blob, is_inside, on, plate, point, redrawn_plate, samples, sharp, tab }
 
 test "a plate has straight edges, and a corner has the normal of the segment that's named" {
   (position, place, normal) = each(
@@ -55,15 +55,6 @@ test "no sample of an outline with corners is nearer than the nearest position" 
   distance = (outline.contact(outline.nearest(target)).point - target).length()
   expect samples(outline, 20).all(sample => distance <= (sample.point - target).length() + 1e-12)
 }
-
-const redrawn_plate = [
-  point(0.0, 0.0),
-  point(80.0, 0.0),
-  point(80.000001, 0.0),
-  point(80.0, 30.0),
-  point(0.0, 30.0),
-  point(0.0, 0.000001),
-]
 
 test "a corner that is left out passes its mark to the point that it was too near" {
   outline = Outline(redrawn_plate, corners: [5, 2, 3, 4, 3])

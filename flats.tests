@@ -5,7 +5,7 @@ import random
 import ./grasp { Grasp, OnLoop, Stall, refine }
 import ./shapes {
   angle_bracket, anywhere, blob, bracket, displaced, hex_nut, is_inside, notched, on, plate, point,
-  sharp, tab,
+  sharp, tab, windowed,
 }
 
 const pads = Gripper { friction: 0.3, min_opening: 10.0, max_opening: 50.0 }
@@ -321,22 +321,6 @@ test "a grasp holds on the very wedge, however near its tip the starts or the st
       <= friction.atan() + 1e-9
   }
 }
-
-// Its window is joined to its left end by a cut of no width, which is the segments 4 and 10.
-const windowed = [
-  point(0.0, 0.0),
-  point(80.0, 0.0),
-  point(80.0, 30.0),
-  point(0.0, 30.0),
-  point(0.0, 15.0),
-  point(20.0, 15.0),
-  point(20.0, 20.0),
-  point(60.0, 20.0),
-  point(60.0, 10.0),
-  point(20.0, 10.0),
-  point(20.0, 15.0),
-  point(0.0, 15.0),
-]
 
 // Says whether another side of a polygon runs back along this one.
 fn is_cut(points: [Point], segment: Int) -> Bool {

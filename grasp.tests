@@ -1,5 +1,5 @@
 import random
-import ./shapes { blob, channel, ellipse, notched, point, polygon, scattered }
+import ./shapes { blob, channel, ellipse, notched, on, plate, point, polygon, scattered, sharp }
 
 const pads = Gripper { friction: 0.3, min_opening: 10.0, max_opening: 50.0 }
 
@@ -69,6 +69,21 @@ test "a bad gripper or a single starting point is refused" {
   expect refine(oval(), at(7), at(39), Gripper { ..pads, friction: -0.3 }) fails :bad_friction
   expect refine(oval(), at(7), at(39), Gripper { ..pads, max_opening: 9.0 }) fails :bad_stroke
   expect refine(oval(), at(7), at(7 + 48), pads) fails SameStart {}
+}
+
+fn refusal_of(first: Position, second: Position, gripper: Gripper) -> Text {
+  _ = refine(sharp(plate), first, second, gripper) catch e { return "{e}" }
+  panic("a grasp was found")
+}
+
+test "a refused call says why" {
+  broken = Gripper { friction: -1.0, min_opening: 9.0, max_opening: 3.0, clearance: -1.0 }
+  expect refusal_of(on(0, 0.25), on(2, 0.75), broken)
+    == "the friction coefficient must be finite and at least 0"
+  expect refusal_of(on(0, 0.25), on(2, 0.75), Gripper { ..broken, friction: 0.3 })
+    == "the stroke needs a finite min_opening, from 0 up to max_opening"
+  expect refusal_of(on(0, 0.25), on(4, 0.25), pads)
+    == "the two starting contacts are at the same point"
 }
 
 test "the end of a segment and the start of the next are one starting point" {

@@ -21,6 +21,22 @@ test "points that make no outline are rejected" {
   _ = Outline(spiked) catch e { expect e == :doubles_back(point(9.0, 0.0)) }
 }
 
+fn rejection_of(places: [(F64, F64)]) -> Text {
+  _ = Outline(places.map(((x, y)) => point(x, y))) catch e { return "{e}" }
+  panic("the outline was accepted")
+}
+
+test "a rejected outline says why" {
+  expect rejection_of([(0.0, 0.0), (1.0, 0.0)])
+    == "an outline needs at least three control points, not counting repeats"
+  expect rejection_of([(0.0, 0.0), (1.0, F64.nan()), (0.0, 3.0)]) == "control point 1 isn't finite"
+  expect rejection_of([(0.0, 0.0), (1.0, 1.0), (2.0, 2.0)]) == "the outline encloses no area"
+  expect rejection_of([(0.0, 0.0), (4.0, 0.0), (9.0, 0.0), (4.0, 0.0), (0.0, 3.0)])
+    == "the outline doubles back on itself at (9, 0)"
+  expect rejection_of([(0.0, 0.0), (1.6e308, 0.0), (0.0, 1.2e308)])
+    == "the outline is too large to measure"
+}
+
 test "a spike is rejected if only rounding gives it any width" {
   [a, b, c] = triangle
   tip = point(9.0, 0.0)

@@ -192,3 +192,29 @@ pub fn anywhere(points: [Point], scale: F64, edit rng: random.Rng) -> List<Point
   placed = displaced(points, scale, edit rng)
   if rng.below(2) == 0 { placed.reversed() } else { placed }
 }
+
+// A plate whose window is joined to its left end by a cut of no width, the segments 4 and 10.
+pub const windowed = [
+  point(0.0, 0.0),
+  point(80.0, 0.0),
+  point(80.0, 30.0),
+  point(0.0, 30.0),
+  point(0.0, 15.0),
+  point(20.0, 15.0),
+  point(20.0, 20.0),
+  point(60.0, 20.0),
+  point(60.0, 10.0),
+  point(20.0, 10.0),
+  point(20.0, 15.0),
+  point(0.0, 15.0),
+]
+
+// The plate, with near repeats of its second point and of its first.
+pub const redrawn_plate = [
+  point(0.0, 0.0),
+  point(80.0, 0.0),
+  point(80.000001, 0.0),
+  point(80.0, 30.0),
+  point(0.0, 30.0),
+  point(0.0, 0.000001),
+]

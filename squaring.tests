@@ -5,8 +5,8 @@ import ./grasp {
   Contact, Grasp, Gripper, OnLoop, Outline, Point, Position, SameStart, Stall, refine,
 }
 import ./shapes {
-  angle_bracket, anywhere, displaced, ellipse, hex_nut, notched, on, plate, point, samples, sharp,
-  tab,
+  angle_bracket, anywhere, channel, displaced, ellipse, hex_nut, notched, on, plate, point,
+  redrawn_plate, samples, sharp, tab, windowed,
 }
 
 const pads = Gripper { friction: 0.3, min_opening: 10.0, max_opening: 50.0 }
@@ -179,6 +179,53 @@ test "a slot that is at least as wide as the clearance is no bar to squaring" {
 test "a grasp that is already in its place in a slot counts as squared" {
   grasp = refine(hook(20.5), on(0, 0.4375), on(6, 0.5), wide_pads, squared: true)
   expect grasp.first.position == on(0, 0.4375) and grasp.second.position == on(6, 0.5)
+  expect grasp.is_squared
+}
+
+test "squaring looks behind a jaw that wouldn't move" {
+  (outline, first, second) = (hook(20.5), on(0, 0.4), on(6, 0.5))
+  expect_left_alone(outline, first, second, wide_pads)
+
+  askew = refine(outline, first, second, wide_pads, squared: true)
+  expect_at(askew, point(32.0, 0.0), point(35.0, 20.0))
+  expect numbers_of(askew) == "20.22, 8.17"
+
+  square = refine(outline, first, second, pads, squared: true)
+  expect_at(square, point(35.0, 0.0), point(35.0, 20.0))
+  expect square.is_squared
+}
+
+test "a jaw is squared inside a window only if the clearance fits there" {
+  (outline, first, second) = (sharp(windowed), on(0, 0.425), on(8, 0.625))
+  fitting = Gripper { ..pads, min_opening: 5.0, clearance: 9.5 }
+  square = refine(outline, first, second, fitting, squared: true)
+  expect_at(square, point(40.0, 0.0), point(40.0, 10.0))
+  expect square.is_squared
+
+  bulky = Gripper { ..fitting, clearance: 10.5 }
+  expect_left_alone(outline, first, second, bulky)
+
+  askew = refine(outline, first, second, bulky, squared: true)
+  expect_at(askew, point(34.0, 0.0), point(35.0, 10.0))
+  expect numbers_of(askew) == "10.05, 10.99"
+}
+
+test "squaring may move a grasp from a channel's base to across its gap" {
+  (outline, first, second) = (sharp(channel(5.0)), on(1, 0.05), on(7, 0.95))
+  gripper = Gripper { ..pads, clearance: 2.0 }
+  expect_at(refine(outline, first, second, gripper), point(40.0, 3.0), point(0.0, 3.0))
+
+  square = refine(outline, first, second, gripper, squared: true)
+  expect_at(square, point(40.0, 30.0), point(0.0, 30.0))
+  expect square.is_squared and numbers_of(square) == "40.00, 16.70"
+}
+
+test "near repeats, wrapped indexes and squaring work together" {
+  outline = Outline(redrawn_plate, corners: [5, 2, 3, 4])
+  gripper = Gripper { ..pads, max_opening: F64.infinity(), clearance: 5.0 }
+  grasp = refine(outline, on(-4, 0.25), on(6, 0.7), gripper, squared: true)
+  expect grasp.first.position == on(0, 0.5) and grasp.second.position == on(2, 0.5)
+  expect_at(grasp, point(40.0, 0.0), point(40.0, 30.0))
   expect grasp.is_squared
 }
 
