@@ -462,46 +462,11 @@ internal fn Outline.is_clear(self, contact: Contact, clearance: F64) -> Bool {
   @corners.is_empty() or (room >= clearance and room > @resolution)
 }
 
-// A contact that is this share of a segment from a corner is well clear of its rounding.
-const toehold = 1e-3
-
-// Returns a contact as it is, or if it's on a corner, just inside its own side.
-internal fn Outline.off_corner(self, contact: Contact) -> Contact {
-  claim if @has(contact) { @has(result) }
-
-  if @is_clear(contact, 0.0) { return contact }
-
-  @contact(off_ends(contact.position))
-}
-
-fn off_ends(position: Position) -> Position {
-  Position { ..position, fraction: position.fraction.clamp(toehold, 1.0 - toehold) }
-}
-
-// Returns a contact moved about this far toward its segment's further end, and so off any corner
-// that it's on. Returns none if the segment is too short for that.
-internal fn Outline.eased(self, contact: Contact, distance: F64) -> Contact? {
-  claim if result is some(moved) { @has(moved) }
-
-  Position { segment, fraction } = contact.position
-  share = distance / @piece_at(contact.position).chord.length()
-  reached = if fraction < 0.5 { fraction + share } else { fraction - share }
-  if 0.0 <= reached <= 1.0 { @contact(Position { segment, fraction: reached }) } else { none }
-}
-
-// Returns the contacts that are just round the corners at both ends of a contact's side.
-internal fn Outline.round_corners(self, contact: Contact) -> List<Contact> {
-  claim every each in result { @has(each) }
-
-  (start, end) = @side_at(contact.position) else return []
-  [
-    @contact(Position { segment: start - 1, fraction: 1.0 - toehold }),
-    @contact(Position { segment: end, fraction: toehold }),
-  ]
-}
-
 // A point that is this many times the resolution from the curve is clear of its rounding.
 const probe_depth = 16.0
+
+// This share of a segment into a cut, a probe is well past its mouth.
+const mouth_depth = 1e-3
 
 // Says whether a jaw at this contact is outside the part. It always is, unless the curve touches or
 // crosses itself, which can bury a contact in the part or put it on a loop that is inside out.
@@ -509,7 +474,8 @@ internal fn Outline.is_on_surface(self, contact: Contact) -> Bool {
   if not @is_open_behind(contact.position) { return false }
 
   // At the very mouth of a cut, a probe can slip out past the other wall, so this looks further in.
-  further = off_ends(contact.position)
+  fraction = contact.position.fraction.clamp(mouth_depth, 1.0 - mouth_depth)
+  further = Position { ..contact.position, fraction }
   @corners.is_empty()
     or further == contact.position
     or not @is_touched(contact)

@@ -3,6 +3,7 @@
 import ./descent { Effort, descend }
 import ./flats { Flats }
 import ./gripper { Gripper, Placement }
+import ./moves { detours, eased, off_corner }
 import ./outline { Outline }
 import ./rules { off_stroke }
 
@@ -28,7 +29,7 @@ pub fn search(outline: Outline, gripper: Gripper, start: Placement) -> Placement
   if outline.corners.is_empty() { return follow(outline, gripper, start) }
   if is_usable(outline, gripper, start) { return start }
 
-  own = gripper.place(outline.off_corner(start.first), outline.off_corner(start.second))
+  own = gripper.place(off_corner(outline, start.first), off_corner(outline, start.second))
   found = best_from(outline, gripper, [own], start)
   if is_usable(outline, gripper, found) { return found }
 
@@ -57,34 +58,14 @@ fn ease(outline: Outline, gripper: Gripper, held: Placement, before: Placement) 
   var best = before
   for i in 0..ease_count {
     distance = held.opening * longest_ease * F64(0.25).powi(i)
-    first = outline.eased(held.first, distance) else continue
-    second = outline.eased(held.second, distance) else continue
+    first = eased(outline, held.first, distance) else continue
+    second = eased(outline, held.second, distance) else continue
     moved = gripper.place(first, second)
     if is_usable(outline, gripper, moved) { return moved }
     if gripper.accepts(outline, moved) and not gripper.accepts(outline, best) { best = moved }
   }
 
   best
-}
-
-// The cost jumps at a corner, and its slope says nothing of what's beyond. So this returns the
-// placements that have one contact or both just round a corner of its side, nearest first.
-fn detours(outline: Outline, gripper: Gripper, start: Placement) -> List<Placement> {
-  claim if start.is_on(outline, gripper) {
-    every detour in result { detour.is_on(outline, gripper) }
-  }
-
-  firsts = outline.round_corners(start.first)
-  var placements = firsts.map(first => gripper.place(first, start.second))
-  for second in outline.round_corners(start.second) {
-    placements.push(gripper.place(start.first, second))
-    for first in firsts { placements.push(gripper.place(first, second)) }
-  }
-
-  placements.sorted_by(each => {
-    (each.first.point - start.first.point).length()
-      + (each.second.point - start.second.point).length()
-  })
 }
 
 // Returns the first grasp that any of the starts leads to, or else the nearest miss, counting one
