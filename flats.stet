@@ -175,8 +175,8 @@ pub fn square_up(outline: Outline, gripper: Gripper, held: Placement) -> Placeme
       or (gripper.accepts(outline, square)
         and outline.is_on_surface(square.first)
         and outline.is_on_surface(square.second)
-        and not outline.is_met_behind(square.first, 0.0, gripper.clearance)
-        and not outline.is_met_behind(square.second, 0.0, gripper.clearance))
+        and outline.has_room_behind(square.first, gripper.clearance)
+        and outline.has_room_behind(square.second, gripper.clearance))
   }
 
   flats = try Flats.under(outline, held)
@@ -194,9 +194,9 @@ pub fn square_up(outline: Outline, gripper: Gripper, held: Placement) -> Placeme
     and outline.is_on_surface(square.second)
   if not is_grasp { return none }
 
-  is_cramped = outline.is_met_behind(square.first, 0.0, gripper.clearance)
-    or outline.is_met_behind(square.second, 0.0, gripper.clearance)
-  if is_cramped { none } else { square }
+  has_room = outline.has_room_behind(square.first, gripper.clearance)
+    and outline.has_room_behind(square.second, gripper.clearance)
+  if has_room { square } else { none }
 }
 
 // The overlap is the stretch of the first side from which its normal leads to the second. Returns

@@ -146,8 +146,8 @@ pub fn refine(
   // Squaring never moves a jaw to where the part is found less than the clearance behind it.
   claim if succeeds
       and not identical((result.first, result.second), (reached.first, reached.second)) {
-    not outline.is_met_behind(result.first, 0.0, gripper.clearance)
-      and not outline.is_met_behind(result.second, 0.0, gripper.clearance)
+    outline.has_room_behind(result.first, gripper.clearance)
+      and outline.has_room_behind(result.second, gripper.clearance)
   }
 
   claim if succeeds {

@@ -491,7 +491,7 @@ internal fn Outline.is_shut_in(self, contact: Contact) -> Bool {
 // Says whether another segment passes so near a contact that a probe could cross it.
 fn Outline.is_touched(self, contact: Contact) -> Bool {
   reach = 2.0 * probe_depth * @resolution
-  @is_met_behind(contact, -reach, reach)
+  @is_met_along_normal(contact, from: contact.point + contact.normal * reach, length: 2.0 * reach)
 }
 
 // Says whether a probe just behind a position is outside the part.
@@ -577,21 +577,24 @@ fn Outline.first_to_reach(self, at: Int, distance: F64) -> Int {
   @marks.partition_point(mark => mark <= harmless) - 1
 }
 
-// Looks straight out of the part from a contact, and says whether another segment is met at a
-// distance from `near` up to, but not including, `far`.
-internal fn Outline.is_met_behind(self, contact: Contact, near: F64, far: F64) -> Bool {
-  if far <= near { return false }
+// Says whether a line straight out of the part from a contact meets no other segment within the
+// clearance. A gap of just the clearance is enough.
+internal fn Outline.has_room_behind(self, contact: Contact, clearance: F64) -> Bool {
+  clearance <= 0.0 or not @is_met_along_normal(contact, from: contact.point, length: clearance)
+}
 
-  start = contact.point - contact.normal * near
+// Says whether any segment but a contact's own meets a line that runs outward along its normal,
+// short of the line's far end.
+fn Outline.is_met_along_normal(self, contact: Contact, from: Point, length: F64) -> Bool {
   var at = 0
   while at < @points.size {
     decreases @points.size - at
 
-    next = @first_to_reach(at, (@points[at] - start).length() - (far - near))
+    next = @first_to_reach(at, (@points[at] - from).length() - length)
     if next > at {
       at = next
     } else if at != contact.position.segment
-        and @segments[at].meets(start, -contact.normal, far - near, detail: @resolution) {
+        and @segments[at].meets(from, -contact.normal, length, detail: @resolution) {
       return true
     } else {
       at += 1
