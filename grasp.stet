@@ -10,8 +10,8 @@ import ./gripper as grippers
 import ./outline as outlines
 import ./plane
 import ./rules {
-  distance, grips, is_friction, is_length, is_one_point, is_stroke, keeps_clear, margin,
-  margin_is_exact, off_normal, off_stroke, rests_on_rounding,
+  distance, grips, holds_only_by_rounding, is_friction, is_length, is_one_point, is_stroke,
+  keeps_clear, margin, margin_is_exact, off_normal, off_stroke,
 }
 import ./search { search }
 
@@ -87,24 +87,25 @@ pub fn refine(
   spec first_start = outline.contact(first)
   spec second_start = outline.contact(second)
   spec start_margin = margin(first_start, second_start, gripper.friction)
-  spec start_in_doubt = rests_on_rounding(outline, first_start, second_start, gripper.friction)
-  spec start_in_cone = start_margin >= 0.0 and not start_in_doubt
+  spec start_by_rounding =
+    holds_only_by_rounding(outline, first_start, second_start, gripper.friction)
+  spec start_in_cone = start_margin >= 0.0 and not start_by_rounding
   spec start_holds = start_in_cone
     and gripper.min_opening <= distance(first_start, second_start) <= gripper.max_opening
   spec can_grip =
     is_friction(gripper.friction) and is_stroke(gripper.min_opening, gripper.max_opening)
-  spec is_usable = can_grip and is_length(gripper.clearance)
+  spec is_valid_gripper = can_grip and is_length(gripper.clearance)
   spec is_apart = not is_one_point(outline, first_start, second_start)
   spec reached = search(outline, gripper, gripper.place(first_start, second_start))
 
   // Bad input is refused for its own reason, and good input is always searched.
   claim (fails :bad_friction) == not is_friction(gripper.friction)
   claim (fails :bad_stroke) == (is_friction(gripper.friction) and not can_grip)
-  claim (fails :bad_clearance) == (can_grip and not is_usable)
-  claim (fails SameStart {}) == (is_usable and not is_apart)
+  claim (fails :bad_clearance) == (can_grip and not is_valid_gripper)
+  claim (fails SameStart {}) == (is_valid_gripper and not is_apart)
 
   // Starting contacts that already hold and are clear are returned where they are, unless squared.
-  claim if is_usable
+  claim if is_valid_gripper
       and is_apart
       and outline.is_on_surface(first_start)
       and outline.is_on_surface(second_start)
@@ -120,7 +121,8 @@ pub fn refine(
   claim if succeeds and result.is_squared { squared }
 
   // What the search reached decides how a call ends, so `asking_is_safe` can compare two calls.
-  claim (fails Stall { .. }) == (is_usable and is_apart and not gripper.accepts(outline, reached))
+  claim (fails Stall { .. })
+    == (is_valid_gripper and is_apart and not gripper.accepts(outline, reached))
   claim if fails Stall { nearest, .. } { identical(nearest, reached) }
   claim if fails OnLoop { contact } {
     identical(
@@ -156,7 +158,7 @@ pub fn refine(
   }
 
   claim if succeeds {
-    not rests_on_rounding(outline, result.first, result.second, gripper.friction)
+    not holds_only_by_rounding(outline, result.first, result.second, gripper.friction)
   }
 
   claim if succeeds { gripper.min_opening <= result.opening <= gripper.max_opening }
@@ -182,11 +184,11 @@ pub fn refine(
   claim if fails Stall { limit, nearest } {
     (limit != :friction_cone)
       == (margin(nearest.first, nearest.second, gripper.friction) >= 0.0
-        and not rests_on_rounding(outline, nearest.first, nearest.second, gripper.friction))
+        and not holds_only_by_rounding(outline, nearest.first, nearest.second, gripper.friction))
   }
 
-  claim if fails Stall { nearest, .. } and not start_in_doubt {
-    not rests_on_rounding(outline, nearest.first, nearest.second, gripper.friction)
+  claim if fails Stall { nearest, .. } and not start_by_rounding {
+    not holds_only_by_rounding(outline, nearest.first, nearest.second, gripper.friction)
   }
 
   claim if fails Stall { limit: :stroke, nearest } {
@@ -203,7 +205,7 @@ pub fn refine(
   claim if fails Stall { limit: :clearance, .. } { not outline.corners.is_empty() }
 
   // The cone is blamed only if the start was outside it too, and the steps never made that worse.
-  claim if fails Stall { limit: :friction_cone, nearest } and not start_in_doubt {
+  claim if fails Stall { limit: :friction_cone, nearest } and not start_by_rounding {
     start_margin.is_nan() or start_margin <= nearest.margin < 0.0
   }
 
@@ -225,7 +227,7 @@ pub fn refine(
 
   prove outline.has(start.first) and outline.has(start.second)
   found = search(outline, gripper, start)
-  if not found.is_in_cone() or found.is_in_doubt(outline) {
+  if not found.is_in_cone() or found.holds_only_by_rounding(outline) {
     fail Stall { limit: :friction_cone, nearest: found }
   }
 

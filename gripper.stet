@@ -63,16 +63,17 @@ internal spec fn Placement.is_on(self, outline: Outline, gripper: Gripper) -> Bo
 
 internal fn Placement.is_in_cone(self) -> Bool { @margin >= 0.0 }
 
-// Doubt of less than this many radians is overlooked, so that the cone's edge counts as inside.
-const least_doubt = 1e-9
+// Rounding may turn a line this many radians past the cone's edge, so that the edge counts as
+// inside.
+const rounding_allowance = 1e-9
 
 // Says that the contacts seem to be inside the cone, but are so close together that rounding could
 // have turned the line between them by more than their margin, as at a wedge's tip. An outline with
 // no corners has no such tip, and is left out.
-internal fn Placement.is_in_doubt(self, outline: Outline) -> Bool {
+internal fn Placement.holds_only_by_rounding(self, outline: Outline) -> Bool {
   not outline.corners.is_empty()
     and @is_in_cone()
-    and outline.resolution / @opening > @margin + least_doubt
+    and outline.resolution / @opening > @margin + rounding_allowance
 }
 
 internal fn Gripper.fits(self, opening: F64) -> Bool { @min_opening <= opening <= @max_opening }
@@ -81,10 +82,10 @@ internal fn Gripper.holds(self, placement: Placement) -> Bool {
   placement.is_in_cone() and @fits(placement.opening)
 }
 
-// Says that the contacts hold beyond doubt, and that both are clear of the corners.
+// Says that the contacts hold, and not only by rounding, and that both are clear of the corners.
 internal fn Gripper.accepts(self, outline: Outline, placement: Placement) -> Bool {
   @holds(placement)
-    and not placement.is_in_doubt(outline)
+    and not placement.holds_only_by_rounding(outline)
     and outline.is_clear(placement.first, @clearance)
     and outline.is_clear(placement.second, @clearance)
 }

@@ -99,7 +99,12 @@ pub spec fn margin(a: Contact, b: Contact, friction: F64) -> F64 {
 
 // Rounding can shift one contact's point against the other's by up to the resolution. On an outline
 // with corners, that mustn't be able to turn their line out of the cone by over 1e-9 radians.
-pub spec fn rests_on_rounding(outline: Outline, a: Contact, b: Contact, friction: F64) -> Bool {
+pub spec fn holds_only_by_rounding(
+  outline: Outline,
+  a: Contact,
+  b: Contact,
+  friction: F64,
+) -> Bool {
   not outline.corners.is_empty()
     and margin(a, b, friction) >= 0.0
     and outline.resolution / distance(a, b) > margin(a, b, friction) + 1e-9

@@ -168,8 +168,8 @@ fn clear_corners(
 ) -> Placement {
   claim if start.is_on(outline, gripper) { result.is_on(outline, gripper) }
   claim if gripper.accepts(outline, start) { identical(result, start) }
-  claim if gripper.holds(start) and not start.is_in_doubt(outline) {
-    gripper.holds(result) and not result.is_in_doubt(outline)
+  claim if gripper.holds(start) and not start.holds_only_by_rounding(outline) {
+    gripper.holds(result) and not result.holds_only_by_rounding(outline)
   }
 
   var best = start, reached = start
@@ -194,7 +194,7 @@ fn enter_cone(
   claim if start.is_on(outline, gripper) { result.is_on(outline, gripper) }
   claim if start.is_in_cone() { identical(result, start) }
   claim if start.margin < 0.0 { result.margin >= start.margin }
-  claim if result.is_in_doubt(outline) { start.is_in_doubt(outline) }
+  claim if result.holds_only_by_rounding(outline) { start.holds_only_by_rounding(outline) }
 
   any_stroke = Gripper { ..gripper, min_opening: 0.0, max_opening: F64.infinity(), clearance: 0.0 }
   var best = start
@@ -202,18 +202,20 @@ fn enter_cone(
     if best.is_in_cone() { break }
 
     reached = descend(outline, any_stroke, best, inset, edit effort)
-    if reached.margin > best.margin and not reached.is_in_doubt(outline) { best = reached }
+    if reached.margin > best.margin and not reached.holds_only_by_rounding(outline) {
+      best = reached
+    }
   }
 
   best
 }
 
 // Misses are ranked by their margins until one is inside the cone, then by their openings until
-// one fits, and then by how far they are from the corners. One that's in doubt comes last of all,
-// and one that only has a jaw shut in gives way to none but a usable one.
+// one fits, and then by how far they are from the corners. One that holds only by rounding comes
+// last of all, and one that only has a jaw shut in gives way to none but a usable one.
 fn is_nearer(outline: Outline, gripper: Gripper, placement: Placement, than: Placement) -> Bool {
-  if placement.is_in_doubt(outline) { return false }
-  if than.is_in_doubt(outline) { return not placement.margin.is_nan() }
+  if placement.holds_only_by_rounding(outline) { return false }
+  if than.holds_only_by_rounding(outline) { return not placement.margin.is_nan() }
   if gripper.accepts(outline, than) { return is_usable(outline, gripper, placement) }
   if not than.is_in_cone() { return placement.margin > than.margin }
   if not gripper.holds(than) {
@@ -233,15 +235,15 @@ fn stroke_gap(gripper: Gripper, placement: Placement) -> F64 {
 }
 
 // A placement keeps each limit that another has met, and is no further from the first that it
-// hasn't. One that's in doubt sets no standard, and meets none.
+// hasn't. One that holds only by rounding sets no standard, and meets none.
 spec fn is_no_worse(
   outline: Outline,
   gripper: Gripper,
   placement: Placement,
   than: Placement,
 ) -> Bool {
-  than.is_in_doubt(outline)
-    or (not placement.is_in_doubt(outline) and keeps_limits(gripper, placement, than))
+  than.holds_only_by_rounding(outline)
+    or (not placement.holds_only_by_rounding(outline) and keeps_limits(gripper, placement, than))
 }
 
 spec fn keeps_limits(gripper: Gripper, placement: Placement, than: Placement) -> Bool {
