@@ -1,4 +1,4 @@
-// Slides two contacts by gradient steps until a gripper accepts them, or the steps stall.
+// Slides two contacts by gradient steps until they meet a gripper's limits, or the steps stall.
 
 import ./gripper { Gripper, Placement }
 import ./objective { Aim, Objective, Pair, Side }
@@ -56,7 +56,7 @@ fn Effort.spend(edit self) -> Bool {
 
 type Descent { aim: Aim, placement: Placement, objective: Objective, damping: F64 = first_damping }
 
-// Returns the first placement that the gripper accepts, or else the one where the steps stalled or
+// Returns the first placement that meets every limit, or else the one where the steps stalled or
 // ran out.
 pub fn descend(
   outline: Outline,
@@ -71,7 +71,7 @@ pub fn descend(
   var descent = Descent { aim, placement: start, objective: Objective(outline, start, aim) }
   has_corners = not outline.corners.is_empty()
   var height = descent.height(), steps = 0, earlier_cost = descent.objective.cost
-  while not gripper.accepts(outline, descent.placement) {
+  while not gripper.meets_every_limit(outline, descent.placement) {
     decreases (height.0, height.1)
 
     before = descent
@@ -108,7 +108,7 @@ fn Descent.has_stalled_since(self, before: Descent) -> Bool {
   @objective.cost >= before.objective.cost * (1.0 - least_progress) and @damping >= before.damping
 }
 
-// Tries shorter and shorter steps, and takes the first that gives a grasp or lowers the cost.
+// Tries shorter and shorter steps, and takes the first that meets every limit or lowers the cost.
 fn Descent.stepped(self, outline: Outline, gripper: Gripper, edit effort: Effort) -> Descent? {
   claim if result is some(next) { next.placement.is_on(outline, gripper) }
 
@@ -124,7 +124,7 @@ fn Descent.stepped(self, outline: Outline, gripper: Gripper, edit effort: Effort
 
     objective = Objective(outline, placement, @aim)
     promised = -@objective.gradient.dot(step)
-    if gripper.accepts(outline, placement)
+    if gripper.meets_every_limit(outline, placement)
         or @objective.cost - objective.cost >= least_yield * promised {
       return Descent { aim: @aim, placement, objective, damping: max(damping / 4.0, least_damping) }
     }
@@ -147,7 +147,7 @@ fn Descent.stepped_singly(
 
   var best = self
   for side in Side.all {
-    if gripper.accepts(outline, best.placement) { break }
+    if gripper.meets_every_limit(outline, best.placement) { break }
 
     alone = Descent { ..best, objective: best.objective.sliding_only(side), damping: first_damping }
     if alone.stepped(outline, gripper, edit effort) is some(next) {

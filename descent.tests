@@ -17,8 +17,8 @@ test "contacts on a disc slide until they face each other" {
   outline = Outline(ellipse(10.0, 10.0, 36))
   gripper = Gripper { friction: each(1e-6, 0.3), min_opening: 0.0, max_opening: 25.0 }
   start = place(outline, gripper, 0, each(1, 9, 30))
-  expect not gripper.holds(start)
-  expect gripper.holds(descended(outline, gripper, start))
+  expect not gripper.meets_cone_and_stroke(start)
+  expect gripper.meets_cone_and_stroke(descended(outline, gripper, start))
 }
 
 test "contacts travel together along a thin wedge to where it fits" {
@@ -26,7 +26,9 @@ test "contacts travel together along a thin wedge to where it fits" {
     Outline(polygon([point(0.0, -0.5), point(400.0, -1.5), point(400.0, 1.5), point(0.0, 0.5)], 40))
   (min_opening, max_opening) = each((1.3, 1.4), (2.6, 2.7))
   gripper = Gripper { friction: 0.1, min_opening, max_opening }
-  expect gripper.holds(descended(outline, gripper, place(outline, gripper, 20, 100)))
+  expect gripper.meets_cone_and_stroke(
+    descended(outline, gripper, place(outline, gripper, 20, 100))
+  )
 }
 
 test "contacts travel most of the way along a needle without crawling" {
@@ -42,7 +44,7 @@ test "contacts travel most of the way along a needle without crawling" {
       outline.contact(Position { segment: 2, fraction: 1.0 - fraction }),
     )
 
-    expect gripper.holds(descended(outline, gripper, start))
+    expect gripper.meets_cone_and_stroke(descended(outline, gripper, start))
   }
 }
 
@@ -57,7 +59,7 @@ test "the height falls at each step that makes progress, so it never cuts the st
   var descent = Descent { aim, placement: start, objective: Objective(outline, start, aim) }
   var effort = Effort(outline)
   while descent.stepped(outline, gripper, edit effort) is some(next) {
-    if gripper.holds(next.placement) or next.has_stalled_since(descent) { break }
+    if gripper.meets_cone_and_stroke(next.placement) or next.has_stalled_since(descent) { break }
 
     expect next.height() < descent.height()
     descent = next
@@ -92,7 +94,7 @@ test "the steps along a spike end soon, however thin it is" {
   var steps = 0
   var effort = Effort(outline)
   while descent.stepped(outline, gripper, edit effort) is some(next) {
-    if gripper.holds(next.placement) or next.has_stalled_since(descent) { break }
+    if gripper.meets_cone_and_stroke(next.placement) or next.has_stalled_since(descent) { break }
 
     steps += 1
     expect steps < 200

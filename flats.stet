@@ -172,9 +172,7 @@ pub fn square_up(outline: Outline, gripper: Gripper, held: Placement) -> Placeme
 
   claim if result is some(square) {
     identical(square, held)
-      or (gripper.accepts(outline, square)
-        and outline.is_on_surface(square.first)
-        and outline.is_on_surface(square.second)
+      or (gripper.is_grasp(outline, square)
         and outline.has_room_behind(square.first, gripper.clearance)
         and outline.has_room_behind(square.second, gripper.clearance))
   }
@@ -189,10 +187,7 @@ pub fn square_up(outline: Outline, gripper: Gripper, held: Placement) -> Placeme
     and outline.is_same_point(square.second.point, held.second.point)
   if is_in_place { return held }
 
-  is_grasp = gripper.accepts(outline, square)
-    and outline.is_on_surface(square.first)
-    and outline.is_on_surface(square.second)
-  if not is_grasp { return none }
+  if not gripper.is_grasp(outline, square) { return none }
 
   has_room = outline.has_room_behind(square.first, gripper.clearance)
     and outline.has_room_behind(square.second, gripper.clearance)

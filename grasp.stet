@@ -122,7 +122,7 @@ pub fn refine(
 
   // What the search reached decides how a call ends, so `asking_is_safe` can compare two calls.
   claim (fails Stall { .. })
-    == (is_valid_gripper and is_apart and not gripper.accepts(outline, reached))
+    == (is_valid_gripper and is_apart and not gripper.meets_every_limit(outline, reached))
   claim if fails Stall { nearest, .. } { identical(nearest, reached) }
   claim if fails OnLoop { contact } {
     identical(
@@ -227,14 +227,14 @@ pub fn refine(
 
   prove outline.has(start.first) and outline.has(start.second)
   found = search(outline, gripper, start)
-  if not found.is_in_cone() or found.holds_only_by_rounding(outline) {
-    fail Stall { limit: :friction_cone, nearest: found }
+  match gripper.standing(outline, found) {
+    :only_by_rounding | :outside_cone => fail Stall { limit: :friction_cone, nearest: found }
+    :outside_stroke => fail Stall { limit: :stroke, nearest: found }
+    :near_corner => fail Stall { limit: :clearance, nearest: found }
+    :within_limits => {}
   }
 
-  if not gripper.fits(found.opening) { fail Stall { limit: :stroke, nearest: found } }
-  if not gripper.accepts(outline, found) { fail Stall { limit: :clearance, nearest: found } }
-  if not outline.is_on_surface(found.first) { fail OnLoop { contact: found.first } }
-  if not outline.is_on_surface(found.second) { fail OnLoop { contact: found.second } }
+  if found.buried_contact(outline) is some(contact) { fail OnLoop { contact } }
 
   square = if squared { square_up(outline, gripper, found) } else { none }
   held = square else found

@@ -78,14 +78,54 @@ internal fn Placement.holds_only_by_rounding(self, outline: Outline) -> Bool {
 
 internal fn Gripper.fits(self, opening: F64) -> Bool { @min_opening <= opening <= @max_opening }
 
-internal fn Gripper.holds(self, placement: Placement) -> Bool {
+// How far a placement gets through the limits, which are taken in this order. One that holds only
+// by rounding seems to be inside the cone, but is worse than any honest miss.
+pub type Standing = only_by_rounding | outside_cone | outside_stroke | near_corner | within_limits
+
+internal fn Gripper.standing(self, outline: Outline, placement: Placement) -> Standing {
+  if placement.holds_only_by_rounding(outline) { return :only_by_rounding }
+  if not placement.is_in_cone() { return :outside_cone }
+  if not @fits(placement.opening) { return :outside_stroke }
+
+  is_clear =
+    outline.is_clear(placement.first, @clearance) and outline.is_clear(placement.second, @clearance)
+  if is_clear { :within_limits } else { :near_corner }
+}
+
+// Four questions lead up to a grasp, and each is stricter than the one before:
+// 1. `meets_cone_and_stroke` reads just the margin and the opening.
+// 2. `meets_every_limit` adds rounding and the clearance. The gradient steps stop here.
+// 3. `meets_every_limit_outside_cuts` adds that no jaw is shut in. The search stops here.
+// 4. `is_grasp` adds that no jaw is on a loop. Only such a placement is returned to a caller.
+
+internal fn Gripper.meets_cone_and_stroke(self, placement: Placement) -> Bool {
   placement.is_in_cone() and @fits(placement.opening)
 }
 
-// Says that the contacts hold, and not only by rounding, and that both are clear of the corners.
-internal fn Gripper.accepts(self, outline: Outline, placement: Placement) -> Bool {
-  @holds(placement)
-    and not placement.holds_only_by_rounding(outline)
-    and outline.is_clear(placement.first, @clearance)
-    and outline.is_clear(placement.second, @clearance)
+internal fn Gripper.meets_every_limit(self, outline: Outline, placement: Placement) -> Bool {
+  @standing(outline, placement) == :within_limits
+}
+
+// The search asks this and not `is_grasp`, because it treats cuts and loops differently. A cut is
+// how a sound part's window is drawn, so it searches on. A loop is a fault in the outline, so it
+// stops there, and `refine` reports it.
+internal fn Gripper.meets_every_limit_outside_cuts(
+  self,
+  outline: Outline,
+  placement: Placement,
+) -> Bool {
+  @meets_every_limit(outline, placement)
+    and not outline.is_shut_in(placement.first)
+    and not outline.is_shut_in(placement.second)
+}
+
+internal fn Gripper.is_grasp(self, outline: Outline, placement: Placement) -> Bool {
+  @meets_every_limit(outline, placement) and placement.buried_contact(outline) is none
+}
+
+// Returns the first contact whose jaw would be on a loop or in a cut, if there is one.
+internal fn Placement.buried_contact(self, outline: Outline) -> Contact? {
+  if not outline.is_on_surface(@first) { return @first }
+  if not outline.is_on_surface(@second) { return @second }
+  none
 }

@@ -23,22 +23,23 @@ test "the margin is what the worse contact leaves" {
   placement = rubber.place(contact(1.0, first), contact(16.0, second))
   expect placement.opening == 15.0
   expect placement.margin.to_degrees().is_near(degrees_left, 1e-12)
-  expect rubber.holds(placement) == (degrees_left > 0.0)
+  expect rubber.meets_cone_and_stroke(placement) == (degrees_left > 0.0)
 }
 
 test "jaws can't pull on the walls of a slot" {
   placement = rubber.place(contact(0.0, 180.0), contact(15.0, 0.0))
-  expect placement.margin.is_near(-0.75 * pi, 1e-12) and not rubber.holds(placement)
+  expect placement.margin.is_near(-0.75 * pi, 1e-12) and not rubber.meets_cone_and_stroke(placement)
 }
 
 test "the stroke includes both of its limits" {
   (opening, fits) = each((9.999, false), (10.0, true), (20.0, true), (20.001, false))
-  expect rubber.holds(rubber.place(contact(0.0, 0.0), contact(opening, 180.0))) == fits
+  expect rubber.meets_cone_and_stroke(rubber.place(contact(0.0, 0.0), contact(opening, 180.0)))
+    == fits
 }
 
 test "contacts at the same point don't hold" {
   closing = Gripper { ..rubber, min_opening: 0.0 }
-  expect not closing.holds(closing.place(contact(3.0, 0.0), contact(3.0, 180.0)))
+  expect not closing.meets_cone_and_stroke(closing.place(contact(3.0, 0.0), contact(3.0, 180.0)))
 }
 
 test "a gripper's numbers are checked" {

@@ -19,19 +19,19 @@ const shake = 1e-3
 const longest_ease = 1e-2
 const ease_count = 24
 
-// Returns a placement that the gripper accepts, or else the nearest miss. On an outline with
+// Returns a placement that meets every limit, or else the nearest miss. On an outline with
 // corners, one with a jaw shut in is returned only if no other was found.
 pub fn search(outline: Outline, gripper: Gripper, start: Placement) -> Placement {
   claim if start.is_on(outline, gripper) { result.is_on(outline, gripper) }
-  claim if is_usable(outline, gripper, start) { identical(result, start) }
+  claim if gripper.meets_every_limit_outside_cuts(outline, start) { identical(result, start) }
   claim is_no_worse(outline, gripper, result, than: start)
 
   if outline.corners.is_empty() { return follow(outline, gripper, start) }
-  if is_usable(outline, gripper, start) { return start }
+  if gripper.meets_every_limit_outside_cuts(outline, start) { return start }
 
   own = gripper.place(off_corner(outline, start.first), off_corner(outline, start.second))
   found = best_from(outline, gripper, [own], start)
-  if is_usable(outline, gripper, found) { return found }
+  if gripper.meets_every_limit_outside_cuts(outline, found) { return found }
 
   best = best_from(outline, gripper, detours(outline, gripper, own), found)
 
@@ -39,21 +39,17 @@ pub fn search(outline: Outline, gripper: Gripper, start: Placement) -> Placement
   ease(outline, gripper, start, before: ease(outline, gripper, best, before: best))
 }
 
-// Contacts in a cut can hold like any others, but a jaw can't get there, so the search goes on.
-fn is_usable(outline: Outline, gripper: Gripper, placement: Placement) -> Bool {
-  gripper.accepts(outline, placement)
-    and not outline.is_shut_in(placement.first)
-    and not outline.is_shut_in(placement.second)
-}
-
 // Moves contacts that hold a little way along their segments, to where they're usable. If they
 // have room to spare, a small enough move keeps them inside the cone and the stroke. Returns what
 // was found before, if that's usable or no move does better.
 fn ease(outline: Outline, gripper: Gripper, held: Placement, before: Placement) -> Placement {
   claim if before.is_on(outline, gripper) { result.is_on(outline, gripper) }
-  claim identical(result, before) or gripper.accepts(outline, result)
+  claim identical(result, before) or gripper.meets_every_limit(outline, result)
 
-  if not gripper.holds(held) or is_usable(outline, gripper, before) { return before }
+  if not gripper.meets_cone_and_stroke(held)
+      or gripper.meets_every_limit_outside_cuts(outline, before) {
+    return before
+  }
 
   var best = before
   for i in 0..ease_count {
@@ -61,8 +57,10 @@ fn ease(outline: Outline, gripper: Gripper, held: Placement, before: Placement) 
     first = eased(outline, held.first, distance) else continue
     second = eased(outline, held.second, distance) else continue
     moved = gripper.place(first, second)
-    if is_usable(outline, gripper, moved) { return moved }
-    if gripper.accepts(outline, moved) and not gripper.accepts(outline, best) { best = moved }
+    if gripper.meets_every_limit_outside_cuts(outline, moved) { return moved }
+    if gripper.meets_every_limit(outline, moved) and not gripper.meets_every_limit(outline, best) {
+      best = moved
+    }
   }
 
   best
@@ -86,7 +84,7 @@ fn best_from(
   var best = miss
   for start in starts { best = solve(outline, gripper, start, best) }
   for start in starts {
-    if is_usable(outline, gripper, best) { break }
+    if gripper.meets_every_limit_outside_cuts(outline, best) { break }
 
     found = follow(outline, gripper, start)
     if is_nearer(outline, gripper, found, than: best) { best = found }
@@ -101,7 +99,7 @@ fn solve(outline: Outline, gripper: Gripper, rough: Placement, before: Placement
   claim if before.is_on(outline, gripper) { result.is_on(outline, gripper) }
   claim is_no_worse(outline, gripper, result, than: before)
 
-  if is_usable(outline, gripper, before) { return before }
+  if gripper.meets_every_limit_outside_cuts(outline, before) { return before }
 
   flats = Flats.under(outline, rough) else return before
   var best = before
@@ -113,7 +111,9 @@ fn solve(outline: Outline, gripper: Gripper, rough: Placement, before: Placement
       if is_nearer(outline, gripper, found, than: best) { best = found }
 
       // If the outline touches a jaw's place at just a point, there's room right beside it.
-      if gripper.accepts(outline, found) { return ease(outline, gripper, found, before: best) }
+      if gripper.meets_every_limit(outline, found) {
+        return ease(outline, gripper, found, before: best)
+      }
     }
   }
 
@@ -123,11 +123,11 @@ fn solve(outline: Outline, gripper: Gripper, rough: Placement, before: Placement
 // Follows the gradient, along any kind of side.
 fn follow(outline: Outline, gripper: Gripper, start: Placement) -> Placement {
   claim if start.is_on(outline, gripper) { result.is_on(outline, gripper) }
-  claim if gripper.accepts(outline, start) { identical(result, start) }
+  claim if gripper.meets_every_limit(outline, start) { identical(result, start) }
   claim is_no_worse(outline, gripper, result, than: start)
 
   found = approach(outline, gripper, start)
-  if gripper.accepts(outline, found) { return found }
+  if gripper.meets_every_limit(outline, found) { return found }
 
   // The cost has no slope at a peak or a saddle either, as when the contacts are exactly opposite
   // on a symmetric part. Sliding just one of them breaks the symmetry.
@@ -140,7 +140,7 @@ fn follow(outline: Outline, gripper: Gripper, start: Placement) -> Placement {
 // once would stall at a compromise that misses each, and so couldn't say which was the limit.
 fn approach(outline: Outline, gripper: Gripper, start: Placement) -> Placement {
   claim if start.is_on(outline, gripper) { result.is_on(outline, gripper) }
-  claim if gripper.accepts(outline, start) { identical(result, start) }
+  claim if gripper.meets_every_limit(outline, start) { identical(result, start) }
   claim is_no_worse(outline, gripper, result, than: start)
 
   var effort = Effort(outline)
@@ -148,7 +148,7 @@ fn approach(outline: Outline, gripper: Gripper, start: Placement) -> Placement {
   if not best.is_in_cone() { return best }
 
   for i, inset in insets {
-    if gripper.holds(best) { break }
+    if gripper.meets_cone_and_stroke(best) { break }
 
     // Reaching for the stroke may pull the contacts out of the cone, so they slide back in.
     reached = descend(outline, Gripper { ..gripper, clearance: 0.0 }, best, inset, edit effort)
@@ -156,7 +156,11 @@ fn approach(outline: Outline, gripper: Gripper, start: Placement) -> Placement {
     if is_nearer(outline, gripper, settled, than: best) { best = settled }
   }
 
-  if gripper.holds(best) { clear_corners(outline, gripper, best, edit effort) } else { best }
+  if gripper.meets_cone_and_stroke(best) {
+    clear_corners(outline, gripper, best, edit effort)
+  } else {
+    best
+  }
 }
 
 // Slides contacts that hold away from the corners, to where they still do.
@@ -167,14 +171,14 @@ fn clear_corners(
   edit effort: Effort,
 ) -> Placement {
   claim if start.is_on(outline, gripper) { result.is_on(outline, gripper) }
-  claim if gripper.accepts(outline, start) { identical(result, start) }
-  claim if gripper.holds(start) and not start.holds_only_by_rounding(outline) {
-    gripper.holds(result) and not result.holds_only_by_rounding(outline)
+  claim if gripper.meets_every_limit(outline, start) { identical(result, start) }
+  claim if gripper.meets_cone_and_stroke(start) and not start.holds_only_by_rounding(outline) {
+    gripper.meets_cone_and_stroke(result) and not result.holds_only_by_rounding(outline)
   }
 
   var best = start, reached = start
   for inset in insets {
-    if gripper.accepts(outline, best) { break }
+    if gripper.meets_every_limit(outline, best) { break }
 
     reached = descend(outline, gripper, reached, inset, edit effort)
     if is_nearer(outline, gripper, reached, than: best) { best = reached }
@@ -216,13 +220,17 @@ fn enter_cone(
 fn is_nearer(outline: Outline, gripper: Gripper, placement: Placement, than: Placement) -> Bool {
   if placement.holds_only_by_rounding(outline) { return false }
   if than.holds_only_by_rounding(outline) { return not placement.margin.is_nan() }
-  if gripper.accepts(outline, than) { return is_usable(outline, gripper, placement) }
+  if gripper.meets_every_limit(outline, than) {
+    return gripper.meets_every_limit_outside_cuts(outline, placement)
+  }
+
   if not than.is_in_cone() { return placement.margin > than.margin }
-  if not gripper.holds(than) {
+  if not gripper.meets_cone_and_stroke(than) {
     return placement.is_in_cone() and stroke_gap(gripper, placement) < stroke_gap(gripper, than)
   }
 
-  gripper.holds(placement) and least_room(outline, placement) > least_room(outline, than)
+  gripper.meets_cone_and_stroke(placement)
+    and least_room(outline, placement) > least_room(outline, than)
 }
 
 fn least_room(outline: Outline, placement: Placement) -> F64 {
@@ -248,10 +256,10 @@ spec fn is_no_worse(
 
 spec fn keeps_limits(gripper: Gripper, placement: Placement, than: Placement) -> Bool {
   (if than.margin < 0.0 { placement.margin >= than.margin })
-    and (if gripper.holds(than) { gripper.holds(placement) })
+    and (if gripper.meets_cone_and_stroke(than) { gripper.meets_cone_and_stroke(placement) })
     and if than.is_in_cone() {
       placement.is_in_cone()
-        and (gripper.holds(placement) or is_no_further(gripper, placement, than))
+        and (gripper.meets_cone_and_stroke(placement) or is_no_further(gripper, placement, than))
     }
 }
 
