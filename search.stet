@@ -5,7 +5,7 @@ import ./flats { Flats }
 import ./gripper { Gripper, Placement }
 import ./moves { detours, eased, off_corner }
 import ./outline { Outline }
-import ./rules { off_stroke }
+import ./ranking { is_nearer, is_no_worse }
 
 // The first aim is well inside the limits, so that a grasp tends to have some margin. Where that's
 // out of reach, the later ones can still find a grasp that barely holds.
@@ -212,59 +212,4 @@ fn enter_cone(
   }
 
   best
-}
-
-// Misses are ranked by their margins until one is inside the cone, then by their openings until
-// one fits, and then by how far they are from the corners. One that holds only by rounding comes
-// last of all, and one that only has a jaw shut in gives way to none but a usable one.
-fn is_nearer(outline: Outline, gripper: Gripper, placement: Placement, than: Placement) -> Bool {
-  if placement.holds_only_by_rounding(outline) { return false }
-  if than.holds_only_by_rounding(outline) { return not placement.margin.is_nan() }
-  if gripper.meets_every_limit(outline, than) {
-    return gripper.meets_every_limit_outside_cuts(outline, placement)
-  }
-
-  if not than.is_in_cone() { return placement.margin > than.margin }
-  if not gripper.meets_cone_and_stroke(than) {
-    return placement.is_in_cone() and stroke_gap(gripper, placement) < stroke_gap(gripper, than)
-  }
-
-  gripper.meets_cone_and_stroke(placement)
-    and least_room(outline, placement) > least_room(outline, than)
-}
-
-fn least_room(outline: Outline, placement: Placement) -> F64 {
-  min(outline.room_at(placement.first), outline.room_at(placement.second))
-}
-
-// Returns how far the opening is outside the stroke, which is 0 or less if it fits.
-fn stroke_gap(gripper: Gripper, placement: Placement) -> F64 {
-  max(gripper.min_opening - placement.opening, placement.opening - gripper.max_opening)
-}
-
-// A placement keeps each limit that another has met, and is no further from the first that it
-// hasn't. One that holds only by rounding sets no standard, and meets none.
-spec fn is_no_worse(
-  outline: Outline,
-  gripper: Gripper,
-  placement: Placement,
-  than: Placement,
-) -> Bool {
-  than.holds_only_by_rounding(outline)
-    or (not placement.holds_only_by_rounding(outline) and keeps_limits(gripper, placement, than))
-}
-
-spec fn keeps_limits(gripper: Gripper, placement: Placement, than: Placement) -> Bool {
-  (if than.margin < 0.0 { placement.margin >= than.margin })
-    and (if gripper.meets_cone_and_stroke(than) { gripper.meets_cone_and_stroke(placement) })
-    and if than.is_in_cone() {
-      placement.is_in_cone()
-        and (gripper.meets_cone_and_stroke(placement) or is_no_further(gripper, placement, than))
-    }
-}
-
-spec fn is_no_further(gripper: Gripper, placement: Placement, than: Placement) -> Bool {
-  identical(placement.opening, than.opening)
-    or off_stroke(placement.opening, gripper.min_opening, gripper.max_opening)
-      < off_stroke(than.opening, gripper.min_opening, gripper.max_opening)
 }
