@@ -22,6 +22,11 @@ type Sloped = Dual<F64, 2>
 // the very edge would close in on it from outside and never arrive.
 pub data Aim { max_tilt: F64, min_opening: F64, max_opening: F64, clearance: F64 }
 
+// The aims that are tried in turn. The first is well inside the limits, so that a grasp tends to
+// have some margin. Where that's out of reach, the later ones can still find a grasp that barely
+// holds.
+pub const insets = [0.5, 0.1, 1e-2, 1e-4, 0.0]
+
 // A wide stroke's limits are moved by no more than about this share of themselves.
 const max_stroke_inset = 0.1
 
