@@ -38,19 +38,20 @@ const least_headway = 1e-2
 // under a microsecond, which keeps a call well within a quarter of a second.
 const tries_per_approach = 4000
 
-// What the descents of one approach have left to spend. With no corners, there's no limit.
-pub type Effort { tries_left: Size? }
+// What the descents of one approach may still spend, which also chooses their rule for stopping.
+pub type Effort = unlimited | tries_left(Size)
 
+// Outlines with no corners must keep their answers to the last digit, so their steps have no limit.
 pub fn Effort.new(outline: Outline) -> Effort {
-  Effort { tries_left: if outline.corners.is_empty() { none } else { tries_per_approach } }
+  if outline.corners.is_empty() { :unlimited } else { :tries_left(tries_per_approach) }
 }
 
 // Uses up one try, or returns false if there are none left.
 fn Effort.spend(edit self) -> Bool {
-  left = @tries_left else return true
+  :tries_left(left) = self else return true
   if left == 0 { return false }
 
-  @tries_left = left - 1
+  self = :tries_left(left - 1)
   true
 }
 
@@ -68,31 +69,68 @@ pub fn descend(
   claim if start.is_on(outline, gripper) { result.is_on(outline, gripper) }
 
   aim = Aim(gripper, inset)
-  var descent = Descent { aim, placement: start, objective: Objective(outline, start, aim) }
-  has_corners = not outline.corners.is_empty()
-  var height = descent.height(), steps = 0, earlier_cost = descent.objective.cost
+  descent = Descent { aim, placement: start, objective: Objective(outline, start, aim) }
+  match effort {
+    :unlimited => descent.until_stalled(outline, gripper)
+    :tries_left(_) => descent.until_crawling(outline, gripper, edit effort)
+  }
+}
+
+// The rule for an outline with no corners, which steps for as long as each step makes progress. Any
+// change here would change answers that must be kept.
+fn Descent.until_stalled(self, outline: Outline, gripper: Gripper) -> Placement {
+  claim if @placement.is_on(outline, gripper) { result.is_on(outline, gripper) }
+
+  var descent = self, effort = Effort.unlimited, height = @height(), steps = 0
   while not gripper.meets_every_limit(outline, descent.placement) {
     decreases (height.0, height.1)
 
     before = descent
-    descent = before.stepped(outline, gripper, edit effort)
-      else if has_corners { before } else { break }
+    descent = before.stepped(outline, gripper, edit effort) else break
     steps = (steps + 1) % patience
-
-    // A contact that has run up against a corner stops both, though the other could go on.
-    if steps == 0 or (has_corners and descent.has_stalled_since(before)) {
+    if steps == 0 {
       descent = descent.stepped_singly(outline, gripper, edit effort)
     }
 
-    if steps == 0 and has_corners {
+    if descent.height() >= height or descent.has_stalled_since(before) { break }
+
+    height = descent.height()
+  }
+
+  descent.placement
+}
+
+// The rule for an outline with corners, which also gives up on steps that make too little headway,
+// or that have used up their tries.
+fn Descent.until_crawling(
+  self,
+  outline: Outline,
+  gripper: Gripper,
+  edit effort: Effort,
+) -> Placement {
+  claim if @placement.is_on(outline, gripper) { result.is_on(outline, gripper) }
+
+  var descent = self, height = @height(), steps = 0, earlier_cost = @objective.cost
+  while not gripper.meets_every_limit(outline, descent.placement) {
+    decreases (height.0, height.1)
+
+    before = descent
+    descent = before.stepped(outline, gripper, edit effort) else before
+    steps = (steps + 1) % patience
+
+    // A contact that has run up against a corner stops both, though the other could go on.
+    if steps == 0 or descent.has_stalled_since(before) {
+      descent = descent.stepped_singly(outline, gripper, edit effort)
+    }
+
+    if steps == 0 {
       if descent.objective.cost > earlier_cost * (1.0 - least_headway) { break }
       earlier_cost = descent.objective.cost
     }
 
-    next_height = descent.height()
-    if next_height >= height or descent.has_stalled_since(before) { break }
+    if descent.height() >= height or descent.has_stalled_since(before) { break }
 
-    height = next_height
+    height = descent.height()
   }
 
   descent.placement
