@@ -1,16 +1,17 @@
-// Works out where two straight sides can be gripped or squared, with no steps that could stall.
+// Works out where two straight sides can be gripped, with no steps that could stall.
 //
 // A pair of contacts is a point in a plane of its own, whose x is the distance along the first side
 // and whose y is the distance along the second. The normals don't turn, so the pairs that are
 // inside the cone and clear of the corners fill a convex polygon there, called the region.
 
 import ./gripper { Gripper, Placement }
+import ./lines { between, clipped, share_at_length, share_nearest_origin }
 import ./objective { Aim }
 import ./outline { Contact, Outline, Position }
 import ./plane { Point }
 
 // A straight side, and how far along it a rough contact is.
-data Flat { segment: Int, start: Point, way: Point, length: F64, normal: Point, rough: F64 }
+pub data Flat { segment: Int, start: Point, way: Point, length: F64, normal: Point, rough: F64 }
 
 fn Flat.under(outline: Outline, contact: Contact) -> Flat? {
   piece = outline.piece_at(contact.position)
@@ -32,7 +33,7 @@ fn Flat.position(self, distance: F64) -> Position? {
   if 0.0 <= fraction <= 1.0 { Position { segment: @segment, fraction } } else { none }
 }
 
-pub type Flats { first: Flat, second: Flat }
+pub type Flats { pub readonly first: Flat, pub readonly second: Flat }
 
 // Returns the sides that two rough contacts are on, if both are straight.
 pub fn Flats.under(outline: Outline, rough: Placement) -> Flats? {
@@ -43,14 +44,22 @@ pub fn Flats.under(outline: Outline, rough: Placement) -> Flats? {
 }
 
 // Returns the line from a pair's first contact to its second.
-fn Flats.line(self, pair: Point) -> Point {
+pub fn Flats.line(self, pair: Point) -> Point {
   @second.start - @first.start + @second.way * pair.y - @first.way * pair.x
 }
 
 fn Flats.opening(self, pair: Point) -> F64 { @line(pair).length() }
 
 // Returns the angle by which the sides' normals miss being opposite.
-fn Flats.skew(self) -> F64 { @first.normal.angle_to(-@second.normal).abs() }
+pub fn Flats.skew(self) -> F64 { @first.normal.angle_to(-@second.normal).abs() }
+
+// Returns a pair's contacts, or none if either is past an end of its side.
+pub fn Flats.placement_at(self, pair: Point, outline: Outline, gripper: Gripper) -> Placement? {
+  gripper.place(
+    outline.contact(try @first.position(pair.x)),
+    outline.contact(try @second.position(pair.y)),
+  )
+}
 
 // An inset of 1 would add up to this share of the opening to the clearance.
 const clearance_inset = 0.1
@@ -81,13 +90,6 @@ pub fn Flats.place(self, outline: Outline, gripper: Gripper, inset: F64) -> Plac
   }
 
   @placement_at(try @fitted(near, landmarks, gripper, inset), outline, gripper)
-}
-
-fn Flats.placement_at(self, pair: Point, outline: Outline, gripper: Gripper) -> Placement? {
-  gripper.place(
-    outline.contact(try @first.position(pair.x)),
-    outline.contact(try @second.position(pair.y)),
-  )
 }
 
 // Returns the part of a convex polygon of pairs that lies in the region.
@@ -155,92 +157,4 @@ fn Flats.fitted(self, near: Point, landmarks: [Point], gripper: Gripper, inset: 
   })
 
   reached.min_by(pair => (pair - near).length()) else extreme
-}
-
-// Sides are parallel if their normals are opposite to within this angle, as drawings are rounded.
-const max_skew = F64(1.0).to_radians()
-
-// Returns a grasp's contacts, moved to face each other across the middle of their sides' overlap.
-// Returns none unless the sides are straight and parallel, and that place is a grasp too, with the
-// clearance free behind each jaw.
-pub fn square_up(outline: Outline, gripper: Gripper, held: Placement) -> Placement? {
-  claim if result is some(square) and held.is_on(outline, gripper) {
-    square.is_on(outline, gripper)
-      and square.first.position.segment == held.first.position.segment
-      and square.second.position.segment == held.second.position.segment
-  }
-
-  claim if result is some(square) {
-    identical(square, held)
-      or (gripper.is_grasp(outline, square)
-        and outline.has_room_behind(square.first, gripper.clearance)
-        and outline.has_room_behind(square.second, gripper.clearance))
-  }
-
-  flats = try Flats.under(outline, held)
-  if flats.skew() > max_skew { return none }
-
-  square = try flats.placement_at(try flats.middle_of_overlap(outline), outline, gripper)
-
-  // A move of no more than rounding could take a grasp that is already there just past a limit.
-  is_in_place = outline.is_same_point(square.first.point, held.first.point)
-    and outline.is_same_point(square.second.point, held.second.point)
-  if is_in_place { return held }
-
-  if not gripper.is_grasp(outline, square) { return none }
-
-  has_room = outline.has_room_behind(square.first, gripper.clearance)
-    and outline.has_room_behind(square.second, gripper.clearance)
-  if has_room { square } else { none }
-}
-
-// The overlap is the stretch of the first side from which its normal leads to the second. Returns
-// the pair that faces straight across its middle, or none if it has no length.
-fn Flats.middle_of_overlap(self, outline: Outline) -> Point? {
-  // The pairs that face straight across lie on a line. These two are at the second side's ends.
-  slope = @second.way.dot(@first.way)
-  start = Point { x: (@second.start - @first.start).dot(@first.way), y: 0.0 }
-  end = Point { x: start.x + slope * @second.length, y: @second.length }
-
-  // Where the sides cross, part of the second is behind the first. Where they only share a corner,
-  // rounding mustn't make it seem so.
-  ahead = clipped([start, end], pair => @line(pair).dot(@first.normal) + outline.resolution)
-  low = max((try ahead.min_by(pair => pair.x)).x, 0.0)
-  high = min((try ahead.max_by(pair => pair.x)).x, @first.length)
-  middle = (low + high) / 2.0
-  if low < high { Point { x: middle, y: (middle - start.x) / slope } } else { none }
-}
-
-// Returns the part of a convex polygon where `slack`, which must be linear, is at least 0.
-fn clipped(polygon: [Point], slack: fn(Point) -> F64) -> List<Point> {
-  var kept = List<Point>()
-  for i, a in polygon {
-    b = polygon[(i + 1) % polygon.size]
-    (at_a, at_b) = (slack(a), slack(b))
-    if at_a >= 0.0 { kept.push(a) }
-    if (at_a >= 0.0) != (at_b >= 0.0) { kept.push(between(a, b, at_a / (at_a - at_b))) }
-  }
-
-  kept
-}
-
-fn between(a: Point, b: Point, share: F64) -> Point { a + (b - a) * share }
-
-// Returns the share of the way from `a` to `b` at which a straight line is nearest to the origin.
-fn share_nearest_origin(a: Point, b: Point) -> F64 {
-  share = -a.dot((b - a).unit()) / (b - a).length()
-
-  // The share is NaN if the ends are the same.
-  if share > 0.0 { min(share, 1.0) } else { 0.0 }
-}
-
-// Returns the share of the way from `a` to `b` at which a vector first has this length, if it does.
-fn share_at_length(a: Point, b: Point, length: F64) -> F64? {
-  way = (b - a).unit()
-  aside = a.cross(way).abs()
-
-  // The squares could overflow, so this takes the roots first.
-  ahead = (length - aside).sqrt() * (length + aside).sqrt()
-  share = ((if a.length() < length { ahead } else { -ahead }) - a.dot(way)) / (b - a).length()
-  if 0.0 <= share <= 1.0 { share } else { none }
 }

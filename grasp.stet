@@ -5,7 +5,6 @@ pub module
 must not panic
 must terminate
 
-import ./flats { square_up }
 import ./gripper as grippers
 import ./outline as outlines
 import ./plane
@@ -14,6 +13,7 @@ import ./rules {
   keeps_clear, margin, margin_is_exact, off_normal, off_stroke,
 }
 import ./search { search }
+import ./squaring { square_up }
 
 pub type Point = plane.Point
 pub type Outline = outlines.Outline

@@ -1,9 +1,7 @@
 // Tests that a grasp on parallel flats is squared when that's asked for, and only then.
 
 import random
-import ./grasp {
-  Contact, Grasp, Gripper, OnLoop, Outline, Point, Position, SameStart, Stall, refine,
-}
+import ./grasp { Contact, Grasp, OnLoop, Position, SameStart, Stall, refine }
 import ./shapes {
   angle_bracket, anywhere, channel, displaced, ellipse, hex_nut, notched, on, plate, point,
   redrawn_plate, samples, sharp, tab, windowed,
