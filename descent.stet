@@ -1,7 +1,7 @@
 // Slides two contacts by gradient steps until they meet a gripper's limits, or the steps stall.
 
 import ./gripper { Gripper, Placement }
-import ./objective { Aim, Objective, Pair, Side }
+import ./objective { Aim, Jaw, Objective, Pair }
 import ./outline { Outline }
 
 // No step is longer than this many laps, so that the contacts follow the outline and don't leap to
@@ -184,10 +184,10 @@ fn Descent.stepped_singly(
   claim if @placement.is_on(outline, gripper) { result.placement.is_on(outline, gripper) }
 
   var best = self
-  for side in Side.all {
+  for jaw in Jaw.all {
     if gripper.meets_every_limit(outline, best.placement) { break }
 
-    alone = Descent { ..best, objective: best.objective.sliding_only(side), damping: first_damping }
+    alone = Descent { ..best, objective: best.objective.sliding_only(jaw), damping: first_damping }
     if alone.stepped(outline, gripper, edit effort) is some(next) {
       best = Descent { ..next, damping: @damping }
     }

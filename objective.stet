@@ -13,7 +13,7 @@ pub fn Pair.dot(self, other: Pair) -> F64 { @first * other.first + @second * oth
 
 pub fn Pair.largest(self) -> F64 { max(@first.abs(), @second.abs()) }
 
-pub type Side = first | second
+pub type Jaw = first | second
 
 // A number, with its derivatives with respect to sliding the first contact and the second.
 type Sloped = Dual<F64, 2>
@@ -157,15 +157,16 @@ pub fn Objective.step(self, damping: F64) -> Pair? {
   if step.first.is_finite() and step.second.is_finite() { step } else { none }
 }
 
-// Returns this objective with one contact held still, so that its steps slide only the other.
-pub fn Objective.sliding_only(self, side: Side) -> Objective {
+// Returns this objective with the other contact held still, so that its steps slide only this
+// jaw's.
+pub fn Objective.sliding_only(self, jaw: Jaw) -> Objective {
   Objective {
     cost: @cost,
-    gradient: match side {
+    gradient: match jaw {
       :first => Pair { ..@gradient, second: 0.0 }
       :second => Pair { ..@gradient, first: 0.0 }
     },
-    curvature: match side {
+    curvature: match jaw {
       :first => Stiffness { first: @curvature.alone().first }
       :second => Stiffness { second: @curvature.alone().second }
     },
