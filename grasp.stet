@@ -104,7 +104,48 @@ pub fn refine(
   claim (fails :bad_clearance) == (can_grip and not is_valid_gripper)
   claim (fails SameStart {}) == (is_valid_gripper and not is_apart)
 
-  // Starting contacts that already hold and are clear are returned where they are, unless squared.
+  // A grasp won't slip: each contact is inside its cone, and not only by rounding.
+  claim if succeeds {
+    off_normal(result.first, result.second) <= gripper.friction.atan()
+      and off_normal(result.second, result.first) <= gripper.friction.atan()
+  }
+
+  claim if succeeds {
+    not holds_only_by_rounding(outline, result.first, result.second, gripper.friction)
+  }
+
+  // The same in other terms: neither jaw pulls, and by Coulomb's law, neither slips.
+  tested claim if succeeds {
+    grips(result.first, result.second, gripper.friction)
+      and grips(result.second, result.first, gripper.friction)
+  }
+
+  // A grasp fits the stroke.
+  claim if succeeds { gripper.min_opening <= result.opening <= gripper.max_opening }
+
+  // A grasp keeps both jaws clear of the corners.
+  claim if succeeds {
+    keeps_clear(outline, result.first, gripper.clearance)
+      and keeps_clear(outline, result.second, gripper.clearance)
+  }
+
+  // A grasp has no jaw on a loop or in a cut, and an OnLoop names a contact that does.
+  claim if succeeds {
+    outline.is_on_surface(result.first) and outline.is_on_surface(result.second)
+  }
+
+  claim if fails OnLoop { contact } { outline.has(contact) and not outline.is_on_surface(contact) }
+
+  // The contacts of a grasp or a stall are the outline's, and the numbers are theirs.
+  claim if succeeds { outline.has(result.first) and outline.has(result.second) }
+  claim if succeeds { result.opening == distance(result.first, result.second) }
+  claim if succeeds {
+    result.margin == margin(result.first, result.second, gripper.friction)
+  }
+
+  claim if fails Stall { nearest, .. } { nearest.is_on(outline, gripper) }
+
+  // Starts that are already a grasp are returned where they are, unless they're squared.
   claim if is_valid_gripper
       and is_apart
       and outline.is_on_surface(first_start)
@@ -118,7 +159,50 @@ pub fn refine(
       }
   }
 
+  // A stall names the first limit that its nearest miss doesn't meet.
+  claim if fails Stall { limit, nearest } {
+    (limit != :friction_cone)
+      == (margin(nearest.first, nearest.second, gripper.friction) >= 0.0
+        and not holds_only_by_rounding(outline, nearest.first, nearest.second, gripper.friction))
+  }
+
+  claim if fails Stall { limit: :stroke, nearest } {
+    not (gripper.min_opening <= nearest.opening <= gripper.max_opening)
+  }
+
+  claim if fails Stall { limit: :clearance, nearest } {
+    gripper.min_opening <= nearest.opening <= gripper.max_opening
+      and not (keeps_clear(outline, nearest.first, gripper.clearance)
+        and keeps_clear(outline, nearest.second, gripper.clearance))
+  }
+
+  claim if fails Stall { limit: :clearance, .. } { not outline.corners.is_empty() }
+
+  // A stall's nearest miss is no worse than the starts: as to rounding, then the cone, then the
+  // stroke. If the starts met all of those, only the clearance can be the limit.
+  claim if fails Stall { nearest, .. } and not start_by_rounding {
+    not holds_only_by_rounding(outline, nearest.first, nearest.second, gripper.friction)
+  }
+
+  claim if fails Stall { limit: :friction_cone, nearest } and not start_by_rounding {
+    start_margin.is_nan() or start_margin <= nearest.margin < 0.0
+  }
+
+  claim if fails Stall { limit: :stroke, nearest } and start_in_cone {
+    not (off_stroke(nearest.opening, gripper.min_opening, gripper.max_opening)
+      > off_stroke(distance(first_start, second_start), gripper.min_opening, gripper.max_opening))
+  }
+
+  claim if fails Stall { limit, .. } and start_holds { limit == :clearance }
+
+  // A grasp is squared only if that's asked for, and never moved to where the part is found less
+  // than the clearance behind a jaw.
   claim if succeeds and result.is_squared { squared }
+  claim if succeeds
+      and not identical((result.first, result.second), (reached.first, reached.second)) {
+    outline.has_room_behind(result.first, gripper.clearance)
+      and outline.has_room_behind(result.second, gripper.clearance)
+  }
 
   // What the search reached decides how a call ends, so `asking_is_safe` can compare two calls.
   claim (fails Stall { .. })
@@ -143,82 +227,6 @@ pub fn refine(
       (result.first, result.second, result.opening, result.margin),
       (reached.first, reached.second, reached.opening, reached.margin),
     )
-  }
-
-  // Squaring never moves a jaw to where the part is found less than the clearance behind it.
-  claim if succeeds
-      and not identical((result.first, result.second), (reached.first, reached.second)) {
-    outline.has_room_behind(result.first, gripper.clearance)
-      and outline.has_room_behind(result.second, gripper.clearance)
-  }
-
-  claim if succeeds {
-    off_normal(result.first, result.second) <= gripper.friction.atan()
-      and off_normal(result.second, result.first) <= gripper.friction.atan()
-  }
-
-  claim if succeeds {
-    not holds_only_by_rounding(outline, result.first, result.second, gripper.friction)
-  }
-
-  claim if succeeds { gripper.min_opening <= result.opening <= gripper.max_opening }
-  claim if succeeds { outline.has(result.first) and outline.has(result.second) }
-  claim if succeeds {
-    outline.is_on_surface(result.first) and outline.is_on_surface(result.second)
-  }
-
-  claim if succeeds {
-    keeps_clear(outline, result.first, gripper.clearance)
-      and keeps_clear(outline, result.second, gripper.clearance)
-  }
-
-  claim if succeeds { result.opening == distance(result.first, result.second) }
-  claim if succeeds {
-    result.margin == margin(result.first, result.second, gripper.friction)
-  }
-
-  claim if fails OnLoop { contact } { outline.has(contact) and not outline.is_on_surface(contact) }
-  claim if fails Stall { nearest, .. } { nearest.is_on(outline, gripper) }
-
-  // The limit that a stall names is one that its contacts really miss.
-  claim if fails Stall { limit, nearest } {
-    (limit != :friction_cone)
-      == (margin(nearest.first, nearest.second, gripper.friction) >= 0.0
-        and not holds_only_by_rounding(outline, nearest.first, nearest.second, gripper.friction))
-  }
-
-  claim if fails Stall { nearest, .. } and not start_by_rounding {
-    not holds_only_by_rounding(outline, nearest.first, nearest.second, gripper.friction)
-  }
-
-  claim if fails Stall { limit: :stroke, nearest } {
-    not (gripper.min_opening <= nearest.opening <= gripper.max_opening)
-  }
-
-  claim if fails Stall { limit: :clearance, nearest } {
-    gripper.min_opening <= nearest.opening <= gripper.max_opening
-      and not (keeps_clear(outline, nearest.first, gripper.clearance)
-        and keeps_clear(outline, nearest.second, gripper.clearance))
-  }
-
-  claim if fails Stall { limit, .. } and start_holds { limit == :clearance }
-  claim if fails Stall { limit: :clearance, .. } { not outline.corners.is_empty() }
-
-  // The cone is blamed only if the start was outside it too, and the steps never made that worse.
-  claim if fails Stall { limit: :friction_cone, nearest } and not start_by_rounding {
-    start_margin.is_nan() or start_margin <= nearest.margin < 0.0
-  }
-
-  // If the start was inside the cone, the steps never took its opening further from the stroke.
-  claim if fails Stall { limit: :stroke, nearest } and start_in_cone {
-    not (off_stroke(nearest.opening, gripper.min_opening, gripper.max_opening)
-      > off_stroke(distance(first_start, second_start), gripper.min_opening, gripper.max_opening))
-  }
-
-  // Neither jaw pulls, and by Coulomb's law, neither slips. The 1e-12 allows for rounding.
-  tested claim if succeeds {
-    grips(result.first, result.second, gripper.friction)
-      and grips(result.second, result.first, gripper.friction)
   }
 
   gripper.check()

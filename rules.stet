@@ -115,6 +115,8 @@ pub spec fn off_stroke(opening: F64, smallest: F64, largest: F64) -> F64 {
   max(smallest - opening, opening - largest)
 }
 
+// The force along the line presses on the part, and friction can bear the rest of it. The 1e-12
+// allows for rounding.
 pub spec fn grips(contact: Contact, other: Contact, friction: F64) -> Bool {
   force = (other.point - contact.point).unit()
   pressing = force.dot(contact.normal) + 1e-12
