@@ -53,8 +53,8 @@ test "both jaws of a grasp are outside the part, however its outline crosses its
       outline = Outline(if seed % 2 == 0 { points } else { points.reversed() }, tolerance: 0.0)
       fine = samples(outline, 100)
       for _ in 0..20 {
-        first = Position { segment: rng.below(1000), fraction: rng.float() }
-        second = Position { segment: rng.below(1000), fraction: rng.float() }
+        first = on(rng.below(1000), rng.float())
+        second = on(rng.below(1000), rng.float())
         grasp = refine(outline, first, second, pads) catch _ { continue }
         expect turns_behind(grasp.first, fine) == 0 and turns_behind(grasp.second, fine) == 0
         found += 1

@@ -1,11 +1,8 @@
 import ./outline { Position }
-import ./shapes { blob, ellipse, point, polygon }
+import ./shapes { blob, ellipse, on, point, polygon }
 
 fn place(outline: Outline, gripper: Gripper, first: Int, second: Int) -> Placement {
-  gripper.place(
-    outline.contact(Position { segment: first }),
-    outline.contact(Position { segment: second }),
-  )
+  gripper.place(outline.contact(on(first, 0.0)), outline.contact(on(second, 0.0)))
 }
 
 fn descended(outline: Outline, gripper: Gripper, start: Placement) -> Placement {
@@ -39,10 +36,7 @@ test "contacts travel most of the way along a needle without crawling" {
   gripper = Gripper { friction: 0.3, min_opening: 1.0, max_opening: 1.1 }
   for i in 1..=100 {
     fraction = F64(i) / 500.0
-    start = gripper.place(
-      outline.contact(Position { segment: 1, fraction }),
-      outline.contact(Position { segment: 2, fraction: 1.0 - fraction }),
-    )
+    start = gripper.place(outline.contact(on(1, fraction)), outline.contact(on(2, 1.0 - fraction)))
 
     expect gripper.meets_cone_and_stroke(descended(outline, gripper, start))
   }

@@ -12,15 +12,13 @@ fn wedge() -> Outline {
   Outline(polygon(corners, 40))
 }
 
-fn at(segment: Int) -> Position { Position { segment } }
-
 fn stall_of(outline: Outline, first: Position, second: Position, gripper: Gripper) -> Stall {
   _ = refine(outline, first, second, gripper) catch Stall(stall) { return stall }
   panic("a grasp was found")
 }
 
 test "rough contacts on an oval slide to its narrow way" {
-  grasp = refine(oval(), at(7), at(39), Gripper { ..pads, friction: 0.001 })
+  grasp = refine(oval(), on(7, 0.0), on(39, 0.0), Gripper { ..pads, friction: 0.001 })
   expect (grasp.first.point - point(0.0, 20.0)).length() < 0.1
   expect (grasp.second.point - point(0.0, -20.0)).length() < 0.1
   expect (grasp.first.normal - point(0.0, -1.0)).length() < 0.01
@@ -28,27 +26,28 @@ test "rough contacts on an oval slide to its narrow way" {
 }
 
 test "contacts that already hold stay put, with their segments wrapped" {
-  grasp = refine(oval(), at(12 + 48), at(-12), pads)
-  expect grasp.first.position == at(12) and grasp.second.position == at(36)
+  grasp = refine(oval(), on(12 + 48, 0.0), on(-12, 0.0), pads)
+  expect grasp.first.position == on(12, 0.0) and grasp.second.position == on(36, 0.0)
   expect grasp.margin.is_near(pads.friction.atan(), 1e-12)
 }
 
 test "a contact slides across the seam, in either direction" {
   disc = Outline(ellipse(20.0, 20.0, 48))
   slippery = Gripper { ..pads, friction: 0.01 }
-  expect refine(disc, at(1), at(15), slippery).first.position.segment is 43 | 44
-  expect refine(disc, at(47), at(33), slippery).first.position.segment is 3 | 4
+  expect refine(disc, on(1, 0.0), on(15, 0.0), slippery).first.position.segment is 43 | 44
+  expect refine(disc, on(47, 0.0), on(33, 0.0), slippery).first.position.segment is 3 | 4
 }
 
 test "a part that is too wide or too narrow is limited by the stroke" {
   (min_opening, max_opening) = each((0.0, 0.001), (10.0, 35.0), (65.0, 80.0), (1e300, 1e301))
   gripper = Gripper { ..pads, min_opening, max_opening }
-  stall = stall_of(oval(), at(7), at(39), gripper)
+  stall = stall_of(oval(), on(7, 0.0), on(39, 0.0), gripper)
   expect stall.limit == :stroke and stall.nearest.margin >= 0.0
 }
 
 test "a stall at the stroke says how wide the jaws would have to open" {
-  stall = stall_of(oval(), at(7), at(39), Gripper { ..pads, friction: 0.01, max_opening: 35.0 })
+  stall =
+    stall_of(oval(), on(7, 0.0), on(39, 0.0), Gripper { ..pads, friction: 0.01, max_opening: 35.0 })
 
   // The cone lets both contacts sit 0.45 to one side of the center, where the oval is 39.9955 wide.
   expect stall.nearest.opening.is_near(39.9955, 1e-4)
@@ -57,18 +56,26 @@ test "a stall at the stroke says how wide the jaws would have to open" {
 
 test "a wedge holds only if half its angle is within the friction angle" {
   gripper = Gripper { friction: 0.251, min_opening: 0.0, max_opening: 500.0 }
-  expect refine(wedge(), at(18), at(97), gripper).margin < 0.001
+  expect refine(wedge(), on(18, 0.0), on(97, 0.0), gripper).margin < 0.001
 
-  stall = stall_of(wedge(), at(18), at(97), Gripper { ..gripper, friction: 0.249 })
+  stall = stall_of(wedge(), on(18, 0.0), on(97, 0.0), Gripper { ..gripper, friction: 0.249 })
   expect stall.limit == :friction_cone
   expect stall.nearest.margin.is_near(F64(0.249).atan() - F64(0.25).atan(), 1e-5)
   expect "{stall}" == "stalled 0.05 degrees outside the friction cone"
 }
 
 test "a bad gripper or a single starting point is refused" {
-  expect refine(oval(), at(7), at(39), Gripper { ..pads, friction: -0.3 }) fails :bad_friction
-  expect refine(oval(), at(7), at(39), Gripper { ..pads, max_opening: 9.0 }) fails :bad_stroke
-  expect refine(oval(), at(7), at(7 + 48), pads) fails SameStart {}
+  expect refine(oval(), on(7, 0.0), on(39, 0.0), Gripper {
+    ..pads,
+    friction: -0.3,
+  }) fails :bad_friction
+
+  expect refine(oval(), on(7, 0.0), on(39, 0.0), Gripper {
+    ..pads,
+    max_opening: 9.0,
+  }) fails :bad_stroke
+
+  expect refine(oval(), on(7, 0.0), on(7 + 48, 0.0), pads) fails SameStart {}
 }
 
 fn refusal_of(first: Position, second: Position, gripper: Gripper) -> Text {
@@ -89,7 +96,7 @@ test "a refused call says why" {
 test "the end of a segment and the start of the next are one starting point" {
   // Rounding puts these two 1.7e-16 apart.
   outline = Outline([point(0.1, 0.7), point(4.3, 0.2), point(0.3, 3.1)])
-  expect refine(outline, Position { segment: 1, fraction: 1.0 }, at(2), pads) fails SameStart {}
+  expect refine(outline, on(1, 1.0), on(2, 0.0), pads) fails SameStart {}
 }
 
 test "so they are at every joint, whatever the part's unit and place" (seed: u32) {
@@ -98,9 +105,9 @@ test "so they are at every joint, whatever the part's unit and place" (seed: u32
   outline = Outline(blob(seed).map(p => (p + shift) * scale))
   fraction = each(1.0, 1.0 - F64.epsilon() / 2.0)
   for segment in 0..outline.segment_count() {
-    end = Position { segment, fraction }
-    expect refine(outline, end, at(segment + 1), pads) fails SameStart {}
-    expect refine(outline, at(segment + 1), end, pads) fails SameStart {}
+    end = on(segment, fraction)
+    expect refine(outline, end, on(segment + 1, 0.0), pads) fails SameStart {}
+    expect refine(outline, on(segment + 1, 0.0), end, pads) fails SameStart {}
   }
 }
 
@@ -109,8 +116,10 @@ test "starting contacts that are only just apart are accepted" {
   outline = Outline(oval().points.map(p => p * scale))
 
   // They're 1e-13 of the part's size apart. No opening is exactly 10, so the steps stall.
-  beside = Position { segment: 7, fraction: 1e-12 }
-  expect refine(outline, at(7), beside, Gripper { ..pads, max_opening: 10.0 }) fails Stall { .. }
+  beside = on(7, 1e-12)
+  expect refine(outline, on(7, 0.0), beside, Gripper { ..pads, max_opening: 10.0 }) fails Stall {
+    ..,
+  }
 }
 
 type Percent = Int where 0 <= it <= 100
@@ -136,12 +145,7 @@ test "any answer for a lumpy part is true of its curve" (
     max_opening: F64(least + travel) / 2.0,
   }
 
-  grasp = refine(
-    outline,
-    at(first),
-    Position { segment: second, fraction: 0.5 },
-    gripper,
-  ) catch Stall(stall) {
+  grasp = refine(outline, on(first, 0.0), on(second, 0.5), gripper) catch Stall(stall) {
     Placement { first: a, second: b, opening, .. } = stall.nearest
     worst = max(measured_tilt(outline, a, b), measured_tilt(outline, b, a))
     match stall.limit {
@@ -168,8 +172,8 @@ test "a grasp that is known to exist is found from nearby" {
   for seed in 0..200 {
     outline = Outline(blob(u32(seed)))
     for _ in 0..40 {
-      a = outline.contact(Position { segment: rng.below(1000), fraction: rng.float() })
-      b = outline.contact(Position { segment: rng.below(1000), fraction: rng.float() })
+      a = outline.contact(on(rng.below(1000), rng.float()))
+      b = outline.contact(on(rng.below(1000), rng.float()))
       worst = max(measured_tilt(outline, a, b), measured_tilt(outline, b, a))
       if worst > 0.4 { continue }
 
@@ -195,7 +199,7 @@ test "four in five rough starts on a lumpy part reach a narrow cone" {
   var rng = random.new(2), found = 0
   for seed in 0..300 {
     outline = Outline(blob(u32(seed)))
-    first = Position { segment: rng.below(1000), fraction: rng.float() }
+    first = on(rng.below(1000), rng.float())
     second = outline.slide(outline.contact(first), 0.4 + 0.2 * rng.float()).position
     _ = refine(outline, first, second, Gripper {
       friction: 0.02,
@@ -213,18 +217,19 @@ test "four in five rough starts on a lumpy part reach a narrow cone" {
 
 test "contacts travel along a wedge that barely holds, to a narrow stroke" {
   (min_opening, max_opening) = each((60.0, 60.001), (180.0, 180.001))
-  grasp = refine(wedge(), at(18), at(97), Gripper { friction: 0.251, min_opening, max_opening })
+  grasp =
+    refine(wedge(), on(18, 0.0), on(97, 0.0), Gripper { friction: 0.251, min_opening, max_opening })
   expect min_opening <= grasp.opening <= max_opening
 }
 
 test "the grasp doesn't depend on the part's unit, place or direction" {
-  usual = refine(oval(), at(2), at(31), Gripper { ..pads, max_opening: 41.0 })
+  usual = refine(oval(), on(2, 0.0), on(31, 0.0), Gripper { ..pads, max_opening: 41.0 })
 
   scale = each(1e-290, 0.001, 1e290)
   shift = point(each(0.0, 1e5), -70.0)
   mirror = each(1.0, -1.0)
   outline = Outline(oval().points.map(p => (point(p.x * mirror, p.y) + shift) * scale))
-  grasp = refine(outline, at(2), at(31), Gripper {
+  grasp = refine(outline, on(2, 0.0), on(31, 0.0), Gripper {
     ..pads,
     min_opening: 10.0 * scale,
     max_opening: 41.0 * scale,
@@ -290,7 +295,12 @@ test "so do outlines that cross, touch and repeat themselves" (
     max_opening: F64(least + 1),
   }
 
-  expect_sound_answer(cells.map(((x, y)) => point(F64(x), F64(y))), at(first), at(second), gripper)
+  expect_sound_answer(
+    cells.map(((x, y)) => point(F64(x), F64(y))),
+    on(first, 0.0),
+    on(second, 0.0),
+    gripper,
+  )
 }
 
 test "a contact on a very sharp bend doesn't hold the other one back" {
@@ -298,14 +308,8 @@ test "a contact on a very sharp bend doesn't hold the other one back" {
   set_time_limit(5s)
 
   (seed, first, second, min_opening, stalls) = each(
-    (26, Position { segment: 7, fraction: 1e-9 }, at(1), 6.0, true),
-    (
-      299,
-      Position { segment: 7, fraction: 0.6037409403555377 },
-      Position { segment: 0, fraction: 0.2690558181213585 },
-      29.0,
-      false,
-    ),
+    (26, on(7, 1e-9), on(1, 0.0), 6.0, true),
+    (299, on(7, 0.6037409403555377), on(0, 0.2690558181213585), 29.0, false),
   )
 
   outline = Outline(scattered(channel(0.5), u32(seed)), tolerance: 0.0)
@@ -328,8 +332,8 @@ test "contacts that start exactly opposite still slide to a stroke that is near"
   )
 
   outline = Outline(points)
-  expect refine(outline, Position { segment: first, fraction: 0.01 }, at(second), gripper) succeeds
-  expect refine(outline, at(first), at(second), gripper) succeeds
+  expect refine(outline, on(first, 0.01), on(second, 0.0), gripper) succeeds
+  expect refine(outline, on(first, 0.0), on(second, 0.0), gripper) succeeds
 }
 
 test "a grasp that is known to exist is found from a line of symmetry beside it" {
@@ -346,20 +350,20 @@ test "a grasp that is known to exist is found from a line of symmetry beside it"
       (bar, quarter * rng.below(4) + quarter / 2),
     ] {
       outline = Outline(points)
-      second = at(first + 2 * quarter)
-      a = outline.slide(outline.contact(at(first)), 0.01 + 0.005 * rng.float())
+      second = on(first + 2 * quarter, 0.0)
+      a = outline.slide(outline.contact(on(first, 0.0)), 0.01 + 0.005 * rng.float())
       b = outline.contact(second)
 
       // This gripper holds those contacts, but its stroke stops short of the starting ones.
       opening = (a.point - b.point).length()
-      slack = ((outline.contact(at(first)).point - b.point).length() - opening).abs() / 2.0
+      slack = ((outline.contact(on(first, 0.0)).point - b.point).length() - opening).abs() / 2.0
       gripper = Gripper {
         friction: (max(measured_tilt(outline, a, b), measured_tilt(outline, b, a)) + 0.02).tan(),
         min_opening: opening - slack,
         max_opening: opening + slack,
       }
 
-      expect refine(outline, at(first), second, gripper) succeeds
+      expect refine(outline, on(first, 0.0), second, gripper) succeeds
     }
   }
 }
@@ -376,7 +380,7 @@ test "contacts don't crawl along a spike that is millions of times longer than i
   )
 
   slick = Gripper { friction: 2e-12, min_opening: 0.075, max_opening: 1.5 }
-  expect refine(spike, at(3), at(0), slick) fails Stall { .. }
+  expect refine(spike, on(3, 0.0), on(0, 0.0), slick) fails Stall { .. }
 
   two_spikes = Outline(
     [
@@ -391,16 +395,15 @@ test "contacts don't crawl along a spike that is millions of times longer than i
     tolerance: 0.0,
   )
 
-  second = Position { segment: 2, fraction: 0.585835219839563 }
+  second = on(2, 0.585835219839563)
   gripper = Gripper { friction: 1e-6, min_opening: 0.13553923873862506, max_opening: 35.0 }
-  expect refine(two_spikes, at(6), second, gripper) succeeds
+  expect refine(two_spikes, on(6, 0.0), second, gripper) succeeds
 }
 
 test "an outline with no corners gets the answers that it got before there were any" {
   var rng = random.new(1), found = 0, total = 0.0
   for seed in u32(0)..200 {
-    (first, second) =
-      (Position { segment: rng.below(20) }, Position { segment: rng.below(20), fraction: 0.5 })
+    (first, second) = (on(rng.below(20), 0.0), on(rng.below(20), 0.5))
     gripper = Gripper { friction: 0.2, min_opening: 25.0, max_opening: 25.0 + 20.0 * rng.float() }
     grasp = refine(Outline(blob(seed)), first, second, gripper) catch Stall(stall) {
       total += stall.nearest.opening

@@ -1,6 +1,6 @@
 import math { pi }
 import ./outline { Position }
-import ./shapes { point }
+import ./shapes { on, point }
 
 // Its friction angle is 45 degrees.
 const rubber = Gripper { friction: 1.0, min_opening: 10.0, max_opening: 20.0 }
@@ -8,7 +8,7 @@ const rubber = Gripper { friction: 1.0, min_opening: 10.0, max_opening: 20.0 }
 // Returns a contact on the x axis, whose normal has the given heading.
 fn contact(x: F64, degrees: F64) -> Contact {
   normal = point(degrees.to_radians().cos(), degrees.to_radians().sin())
-  Contact { position: Position { segment: 0 }, point: point(x, 0.0), normal }
+  Contact { position: on(0, 0.0), point: point(x, 0.0), normal }
 }
 
 test "the margin is what the worse contact leaves" {

@@ -4,7 +4,7 @@ import ./grasp { Gripper, Stall, refine }
 import ./outline { Outline, Position }
 import ./plane { Point }
 import ./shapes {
-  bracket, channel, ellipse, is_inside, notched, point, polygon, samples, scattered,
+  bracket, channel, ellipse, is_inside, notched, on, point, polygon, samples, scattered,
 }
 
 type Shape = notched | channel | bracket
@@ -76,7 +76,7 @@ fn expect_normals_enter_polygon(points: [Point], gap: F64) {
       chord = corners[(segment + 1) % corners.size] - corner
       incoming = corner - corners[(segment + corners.size - 1) % corners.size]
       probe = min(gap, min(chord.length(), incoming.length())) / 100.0
-      normal = outline.contact(Position { segment }).normal
+      normal = outline.contact(on(segment, 0.0)).normal
       expect is_inside(corners, corner + normal * probe)
       expect not is_inside(corners, corner - normal * probe)
 
@@ -84,7 +84,7 @@ fn expect_normals_enter_polygon(points: [Point], gap: F64) {
       left = chord.unit().turned_left()
       inward = if is_inside(corners, corner + chord / 2.0 + left * probe) { left } else { -left }
       for fraction in [0.1, 0.5, 0.9, 1.0] {
-        expect outline.contact(Position { segment, fraction }).normal.dot(inward) > 0.0
+        expect outline.contact(on(segment, fraction)).normal.dot(inward) > 0.0
       }
     }
   }

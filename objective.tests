@@ -1,13 +1,10 @@
 import ./outline { Position }
-import ./shapes { blob, ellipse }
+import ./shapes { blob, ellipse, on }
 
 const pads = Gripper { friction: 0.3, min_opening: 30.0, max_opening: 34.0, clearance: 12.0 }
 
 fn place(outline: Outline, first: Int, second: Int) -> Placement {
-  pads.place(
-    outline.contact(Position { segment: first, fraction: 0.3 }),
-    outline.contact(Position { segment: second, fraction: 0.6 }),
-  )
+  pads.place(outline.contact(on(first, 0.3)), outline.contact(on(second, 0.6)))
 }
 
 fn cost_after(outline: Outline, start: Placement, step: Pair) -> F64 {

@@ -1,6 +1,6 @@
 import math { tau }
 import extra/dual { Dual }
-import ./shapes { blob, ellipse, is_inside, point, samples, tangled, turns_round }
+import ./shapes { blob, ellipse, is_inside, on, point, samples, tangled, turns_round }
 
 const triangle = [point(0.0, 0.0), point(4.0, 0.0), point(0.0, 3.0)]
 
@@ -56,17 +56,21 @@ test "repeated points are left out" {
 test "a segment index wraps" {
   (given, wrapped) = each((2, 2), (3, 0), (-1, 2), (-3, 0), (Int.min_value(), 1))
   outline = Outline(triangle)
-  contact = outline.contact(Position { segment: given, fraction: 0.25 })
-  expect contact.position == Position { segment: wrapped, fraction: 0.25 }
+  contact = outline.contact(on(given, 0.25))
+  expect contact.position == on(wrapped, 0.25)
   expect contact == outline.contact(contact.position)
+}
+
+test "a position with no fraction is at the start of its segment" {
+  expect Position { segment: 2 } == on(2, 0.0)
 }
 
 test "the curve passes smoothly through every control point" (seed: u32) {
   points = blob(seed)
   outline = Outline(points)
   for i, control in points {
-    leaving = outline.contact(Position { segment: i })
-    arriving = outline.contact(Position { segment: i - 1, fraction: 1.0 })
+    leaving = outline.contact(on(i, 0.0))
+    arriving = outline.contact(on(i - 1, 1.0))
     expect leaving.point == control
     expect (arriving.point - control).length() < 1e-13
     expect (arriving.normal - leaving.normal).length() < 1e-13
@@ -78,7 +82,7 @@ test "a circle's normals point at its center, at any scale and either way round"
   circle = ellipse(radius, radius, 64)
   outline = Outline(if each(false, true) { circle.reversed() } else { circle })
   for segment in 0..64 {
-    contact = outline.contact(Position { segment, fraction: 0.3 })
+    contact = outline.contact(on(segment, 0.3))
     expect (contact.normal + contact.point / radius).length() < 1e-4
   }
 }
@@ -114,14 +118,14 @@ test "a slide wraps past either end" {
     each((1.0, 0, 0.5), (4.0, 1, 0.2), (-2.5, 2, 0.5), (12.0, 0, 0.25), (-32.0, 1, 0.2))
 
   outline = Outline(triangle)
-  start = outline.contact(Position { segment: 0, fraction: 0.25 })
+  start = outline.contact(on(0, 0.25))
   position = outline.slide(start, distance / 12.0).position
   expect position.segment == segment and position.fraction.is_near(fraction, 1e-14)
 }
 
 test "a slide that rounds to the seam stays on the outline" {
   outline = Outline(triangle)
-  start = outline.contact(each(Position { segment: 0 }, Position { segment: 2, fraction: 1.0 }))
+  start = outline.contact(each(on(0, 0.0), on(2, 1.0)))
   slid = outline.slide(start, each(-1e-300, -1e-16, 0.0, 1e-16, 1.0))
   expect 0 <= slid.position.segment < 3 and slid.point.length() < 1e-14
 }
@@ -132,7 +136,7 @@ test "a part lap is the remainder that floor_mod gives" (laps: F64) {
 
 test "a nudge's derivatives match a short slide" (seed: u32, segment: Int) {
   outline = Outline(blob(seed))
-  contact = outline.contact(Position { segment, fraction: 0.4 })
+  contact = outline.contact(on(segment, 0.4))
   behind = outline.slide(contact, -1e-7)
   ahead = outline.slide(contact, 1e-7)
 

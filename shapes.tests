@@ -7,6 +7,9 @@ import ./plane { Point }
 
 pub fn point(x: F64, y: F64) -> Point { Point { x, y } }
 
+// The position that is this fraction of the way along a segment.
+pub fn on(segment: Int, fraction: F64) -> Position { Position { segment, fraction } }
+
 // The first point is on the x axis.
 pub fn ellipse(half_width: F64, half_height: F64, count: Size) -> List<Point> {
   List.filled_by(count, i => {
@@ -99,10 +102,7 @@ pub fn scattered(corners: [Point], seed: u32) -> List<Point> {
 
 pub fn samples(outline: Outline, per_segment: Size) -> List<Contact> {
   List.filled_by(outline.segment_count() * per_segment, i => {
-    outline.contact(Position {
-      segment: i / per_segment,
-      fraction: F64(i % per_segment) / F64(per_segment),
-    })
+    outline.contact(on(i / per_segment, F64(i % per_segment) / F64(per_segment)))
   })
 }
 
@@ -158,8 +158,6 @@ pub fn tab() -> Outline {
 pub fn sharp(points: [Point]) -> Outline {
   Outline(points, corners: List.filled_by(points.size, i => i))
 }
-
-pub fn on(segment: Int, fraction: F64) -> Position { Position { segment, fraction } }
 
 pub const hex_nut = [
   point(20.0, 0.0),

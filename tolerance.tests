@@ -3,7 +3,7 @@
 import math { tau }
 import random
 import ./grasp { Gripper, Outline, OutlineError, Point, Position, Stall, refine }
-import ./shapes { blob, point }
+import ./shapes { blob, on, point }
 
 // It's 80 wide and 80 high, and 5.1 degrees too steep for `pads` to hold.
 const wedge: List<Point> = [
@@ -144,7 +144,7 @@ test "starting contacts that are within the tolerance aren't the same point" {
   outline = Outline(wedge, tolerance: 5.0)
   expect outline.points == wedge
 
-  (first, second) = (Position { segment: 3, fraction: 0.5 }, Position { segment: 3, fraction: 0.6 })
+  (first, second) = (on(3, 0.5), on(3, 0.6))
   expect (outline.contact(first).point - outline.contact(second).point).length().is_near(1.08, 0.01)
   expect refine(outline, first, second, pads) fails Stall { .. }
 }
