@@ -1,10 +1,9 @@
 // Tests that a grasp keeps its jaws clear of the corners.
 
 import random
-import ./grasp { Contact, Gripper, Outline, Point, Position, SameStart, Stall, refine }
+import ./grasp { Gripper, Outline, Point, Position, SameStart, Stall, refine }
+import ./helpers { expect_sound_answer, pads, stall_of }
 import ./shapes { blob, channel, notched, on, plate, point, polygon, scattered, sharp, tab }
-
-const pads = Gripper { friction: 0.3, min_opening: 10.0, max_opening: 50.0 }
 
 test "starts that hold and are clear are returned where they are" {
   (outline, first, second, clearance) = each(
@@ -38,12 +37,10 @@ test "a bad clearance is refused, before the starts are looked at" {
 
 test "a clearance that no side has room for is the limit" {
   gripper = Gripper { ..pads, clearance: each(41.0, F64.max_value()) }
-  (first, second) = (on(0, 0.0625), on(2, 0.9375))
-  expect refine(sharp(plate), first, second, gripper) fails Stall { limit: :clearance, .. }
-  _ = refine(sharp(plate), first, second, gripper) catch Stall(stall) {
-    expect stall.nearest.margin >= 0.0 and 10.0 <= stall.nearest.opening <= 50.0
-    expect "{stall}" == "stalled with a contact too near a corner"
-  }
+  stall = stall_of(sharp(plate), on(0, 0.0625), on(2, 0.9375), gripper)
+  expect stall.limit == :clearance
+  expect stall.nearest.margin >= 0.0 and 10.0 <= stall.nearest.opening <= 50.0
+  expect "{stall}" == "stalled with a contact too near a corner"
 }
 
 test "a contact slides along a curved side to a grasp that is clear" {
@@ -109,40 +106,11 @@ test "an outline with no corners gives the same answer with any clearance" (seed
   plain = Gripper { ..pads, max_opening: 20.0 + 30.0 * rng.float() }
   wary = Gripper { ..plain, clearance: each(1.0, F64.max_value()) }
   grasp = refine(outline, first, second, plain) catch Stall(stall) {
-    expect refine(outline, first, second, wary) fails Stall { .. }
-    _ = refine(outline, first, second, wary) catch Stall(same) { expect same == stall }
+    expect stall_of(outline, first, second, wary) == stall
     return
   }
 
   expect refine(outline, first, second, wary) == grasp
-}
-
-// Walks along the points in both directions, to the corners of a contact's side.
-fn walked_room(outline: Outline, contact: Contact) -> F64 {
-  count = outline.points.size
-  var back = contact.position.segment, ahead = (back + 1) % count
-  while not outline.corners.has(back) { back = (back + count - 1) % count }
-  while not outline.corners.has(ahead) { ahead = (ahead + 1) % count }
-  min(
-    (outline.points[back] - contact.point).length(),
-    (outline.points[ahead] - contact.point).length(),
-  )
-}
-
-fn expect_sound_answer(outline: Outline, first: Position, second: Position, gripper: Gripper) {
-  grasp = refine(outline, first, second, gripper) catch e {
-    if e is Stall(stall) {
-      expect stall.nearest.margin.is_finite() and stall.nearest.opening > 0.0
-    }
-
-    return
-  }
-
-  expect grasp.margin.is_finite() and grasp.opening.is_finite()
-  for contact in [grasp.first, grasp.second] {
-    expect walked_room(outline, contact) >= gripper.clearance
-      and walked_room(outline, contact) > 0.0
-  }
 }
 
 test "no jaw is near a corner of its side, on lumpy, notched or thin parts" (seed: u32) {

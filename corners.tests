@@ -1,7 +1,7 @@
 // Tests the shape of an outline that has corners, and which points get the marks.
 
 import ./grasp { Outline, Point }
-import ./shapes { blob, is_inside, on, plate, point, redrawn_plate, samples, sharp, tab }
+import ./shapes { Cell, blob, is_inside, on, plate, point, redrawn_plate, samples, sharp, tab }
 
 test "a plate has straight edges, and a corner has the normal of the segment that's named" {
   (position, place, normal) = each(
@@ -89,8 +89,6 @@ test "a spike of no width is rejected, even at a corner" {
   [a, b, c, d] = plate
   expect sharp([a, b, point(90.0, 0.0), b, c, d]) fails :doubles_back(_)
 }
-
-type Cell = Int where 0 <= it <= 6
 
 // Returns the index of the point that each point's mark ends up on, by following the rule.
 fn heirs(points: [Point], tolerance: F64) -> List<Int> {

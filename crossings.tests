@@ -2,19 +2,18 @@
 
 import random
 import ./grasp { Gripper, OnLoop, refine }
+import ./helpers { long_stroke_pads }
 import ./outline { Contact, Outline, Position }
 import ./shapes {
   blob, channel, ellipse, notched, on, point, polygon, samples, scattered, sharp, tangled,
   turns_round,
 }
 
-const pads = Gripper { friction: 0.3, min_opening: 0.0, max_opening: 100.0 }
-
 test "the walls of a slot aren't a grasp where the curve bulges across it" {
   // The curve's two walls pass through each other, so that their normals meet.
   outline = Outline(if each(false, true) { notched(2.0).reversed() } else { notched(2.0) })
   (left, right) = (outline.nearest(point(19.0, 35.0)), outline.nearest(point(21.0, 35.0)))
-  expect refine(outline, left, right, pads) fails OnLoop { .. }
+  expect refine(outline, left, right, long_stroke_pads) fails OnLoop { .. }
 }
 
 test "a loop that winds the other way isn't gripped from inside" {
@@ -31,7 +30,9 @@ test "a loop that winds the other way isn't gripped from inside" {
 
   // The first contact is on the small loop's near side, and its normal points out of that loop.
   (near, far) = (outline.nearest(point(2.0, 1.5)), outline.nearest(point(-9.0, 9.0)))
-  expect refine(outline, near, far, Gripper { ..pads, friction: 1.5 }) fails OnLoop { .. }
+  expect refine(outline, near, far, Gripper { ..long_stroke_pads, friction: 1.5 }) fails OnLoop {
+    ..,
+  }
 }
 
 // Counts the times that the curve winds round a point just behind a contact, where the jaw is. It
@@ -55,7 +56,7 @@ test "both jaws of a grasp are outside the part, however its outline crosses its
       for _ in 0..20 {
         first = on(rng.below(1000), rng.float())
         second = on(rng.below(1000), rng.float())
-        grasp = refine(outline, first, second, pads) catch _ { continue }
+        grasp = refine(outline, first, second, long_stroke_pads) catch _ { continue }
         expect turns_behind(grasp.first, fine) == 0 and turns_behind(grasp.second, fine) == 0
         found += 1
       }
@@ -68,7 +69,7 @@ test "both jaws of a grasp are outside the part, however its outline crosses its
 test "the failure says where the loop is" {
   outline = Outline(notched(2.0))
   (left, right) = (outline.nearest(point(19.0, 35.0)), outline.nearest(point(21.0, 35.0)))
-  _ = refine(outline, left, right, pads) catch OnLoop(e) {
+  _ = refine(outline, left, right, long_stroke_pads) catch OnLoop(e) {
     expect e.contact.position.segment == 3 and (e.contact.point - point(20.0, 35.0)).length() < 1.0
     expect "{e}".ends_with(") is on a loop where the outline crosses itself")
   }
@@ -125,7 +126,7 @@ test "both jaws are outside a polygon that crosses itself, even right through it
     for _ in 0..10 {
       (first, second) = (on(rng.below(99), rng.float()), on(rng.below(99), rng.float()))
       grasp = refine(outline, first, second, Gripper {
-        ..pads,
+        ..long_stroke_pads,
         friction: 1.5,
         clearance: 0.01,
       }) catch _ {

@@ -2,9 +2,8 @@
 
 import random
 import ./grasp { Gripper, OnLoop, Outline, Placement, Point, Stall, refine }
+import ./helpers { pads }
 import ./shapes { angle_bracket, blob, ellipse, on, point, polygon }
-
-const pads = Gripper { friction: 0.3, min_opening: 10.0, max_opening: 50.0 }
 
 // It has eight segments to a side, so none of them counts as straight.
 fn dotted_bracket() -> Outline {

@@ -1,9 +1,5 @@
-import ./outline { Position }
+import ./helpers { placement_of }
 import ./shapes { blob, ellipse, on, point, polygon }
-
-fn place(outline: Outline, gripper: Gripper, first: Int, second: Int) -> Placement {
-  gripper.place(outline.contact(on(first, 0.0)), outline.contact(on(second, 0.0)))
-}
 
 fn descended(outline: Outline, gripper: Gripper, start: Placement) -> Placement {
   var effort = Effort(outline)
@@ -13,7 +9,7 @@ fn descended(outline: Outline, gripper: Gripper, start: Placement) -> Placement 
 test "contacts on a disc slide until they face each other" {
   outline = Outline(ellipse(10.0, 10.0, 36))
   gripper = Gripper { friction: each(1e-6, 0.3), min_opening: 0.0, max_opening: 25.0 }
-  start = place(outline, gripper, 0, each(1, 9, 30))
+  start = placement_of(outline, on(0, 0.0), on(each(1, 9, 30), 0.0), gripper)
   expect not gripper.meets_cone_and_stroke(start)
   expect gripper.meets_cone_and_stroke(descended(outline, gripper, start))
 }
@@ -24,7 +20,7 @@ test "contacts travel together along a thin wedge to where it fits" {
   (min_opening, max_opening) = each((1.3, 1.4), (2.6, 2.7))
   gripper = Gripper { friction: 0.1, min_opening, max_opening }
   expect gripper.meets_cone_and_stroke(
-    descended(outline, gripper, place(outline, gripper, 20, 100))
+    descended(outline, gripper, placement_of(outline, on(20, 0.0), on(100, 0.0), gripper))
   )
 }
 
@@ -36,7 +32,7 @@ test "contacts travel most of the way along a needle without crawling" {
   gripper = Gripper { friction: 0.3, min_opening: 1.0, max_opening: 1.1 }
   for i in 1..=100 {
     fraction = F64(i) / 500.0
-    start = gripper.place(outline.contact(on(1, fraction)), outline.contact(on(2, 1.0 - fraction)))
+    start = placement_of(outline, on(1, fraction), on(2, 1.0 - fraction), gripper)
 
     expect gripper.meets_cone_and_stroke(descended(outline, gripper, start))
   }
@@ -48,7 +44,7 @@ test "the height falls at each step that makes progress, so it never cuts the st
 ) {
   outline = Outline(blob(seed))
   gripper = Gripper { friction: 0.01, min_opening: 30.0, max_opening: 31.0 }
-  start = place(outline, gripper, first, Int(first) + 3)
+  start = placement_of(outline, on(first, 0.0), on(Int(first) + 3, 0.0), gripper)
   aim = Aim(gripper, 0.5)
   var descent = Descent { aim, placement: start, objective: Objective(outline, start, aim) }
   var effort = Effort(outline)
@@ -69,7 +65,7 @@ test "the limit on tries at a step leaves out no finite damping" {
 test "contacts on one straight edge have no slope to follow" {
   outline = Outline(polygon([point(0.0, 0.0), point(9.0, 0.0), point(0.0, 9.0)], 9))
   gripper = Gripper { friction: 0.3, min_opening: 0.0, max_opening: 25.0 }
-  start = place(outline, gripper, 3, 6)
+  start = placement_of(outline, on(3, 0.0), on(6, 0.0), gripper)
   expect descended(outline, gripper, start) == start
 }
 
@@ -82,7 +78,7 @@ test "the steps along a spike end soon, however thin it is" {
     [point(0.0, width), point(length, 1.0), point(foot, 0.0), point(0.0, 0.0)],
     tolerance: 0.0,
   )
-  start = place(outline, gripper, 0, each(2, 3))
+  start = placement_of(outline, on(0, 0.0), on(each(2, 3), 0.0), gripper)
   aim = Aim(gripper, 0.5)
   var descent = Descent { aim, placement: start, objective: Objective(outline, start, aim) }
   var steps = 0

@@ -3,15 +3,10 @@
 import math { pi }
 import random
 import ./grasp { Grasp, OnLoop, Stall, refine }
+import ./helpers { closing_pads, pads, segments_of, stall_of }
 import ./shapes {
   angle_bracket, anywhere, blob, bracket, displaced, hex_nut, is_inside, notched, on, plate, point,
   sharp, tab, windowed,
-}
-
-const pads = Gripper { friction: 0.3, min_opening: 10.0, max_opening: 50.0 }
-
-fn segments_of(grasp: Grasp) -> (Int, Int) {
-  (grasp.first.position.segment, grasp.second.position.segment)
 }
 
 test "starts that aren't clear are moved along their sides, and not far" {
@@ -52,11 +47,8 @@ test "starts round the corners of a plate reach its long sides" {
 
 test "if those are too far apart as well, the stroke is the limit" {
   (first, second) = each((on(1, 0.5), on(3, 0.5)), (on(0, 0.9), on(1, 0.9)))
-  gripper = Gripper { ..pads, max_opening: 20.0 }
-  expect refine(sharp(plate), first, second, gripper) fails Stall { limit: :stroke, .. }
-  _ = refine(sharp(plate), first, second, gripper) catch Stall(stall) {
-    expect stall.nearest.opening.is_near(30.0, 1e-9)
-  }
+  stall = stall_of(sharp(plate), first, second, Gripper { ..pads, max_opening: 20.0 })
+  expect stall.limit == :stroke and stall.nearest.opening.is_near(30.0, 1e-9)
 }
 
 test "starts on neighboring flats of a nut reach opposite ones" {
@@ -103,40 +95,42 @@ test "starts at the tip of a wedge that holds don't give a pinch of no size" {
 
 const wedge = [point(0.0, 0.0), point(50.0, 0.0), point(50.0, 30.0)]
 const steep_wedge = [point(0.0, 0.0), point(60.0, 0.0), point(100.0, 60.0)]
-const closing = Gripper { ..pads, min_opening: 0.0 }
 
 test "a gripper that closes to 0 holds a wedge near its starts, and not by the tip" {
-  grasp = refine(sharp(wedge), on(0, 0.5), on(2, 0.5), closing)
+  grasp = refine(sharp(wedge), on(0, 0.5), on(2, 0.5), closing_pads)
   expect segments_of(grasp) == (0, 2)
   expect (grasp.first.point - point(25.0, 0.0)).length() <= 3.0
   expect (grasp.second.point - point(25.0, 15.0)).length() <= 3.0
 
-  narrow =
-    refine(sharp(steep_wedge), on(0, 0.3), on(2, 0.8), Gripper { ..closing, max_opening: 20.0 })
+  narrow = refine(sharp(steep_wedge), on(0, 0.3), on(2, 0.8), Gripper {
+    ..closing_pads,
+    max_opening: 20.0,
+  })
+
   expect segments_of(narrow) == (0, 2) and narrow.opening >= 5.0
 }
 
 test "so it does from anywhere along the wedge" {
   (first, second) = (on(0, F64(each(1..=9)) / 10.0), on(2, F64(each(1..=9)) / 10.0))
-  expect refine(sharp(wedge), first, second, closing).opening >= 1.0
+  expect refine(sharp(wedge), first, second, closing_pads).opening >= 1.0
 }
 
 test "starts at a wedge's tip that hold only by rounding are moved to a real grasp" {
   (first, second) = (on(0, 1.3381888190148553e-14), on(2, 0.9999999999999932))
-  grasp = refine(sharp(steep_wedge), first, second, closing)
+  grasp = refine(sharp(steep_wedge), first, second, closing_pads)
   expect segments_of(grasp) == (0, 2) and grasp.opening > 0.01
 }
 
 test "a foil keeps its grasp" {
   thickness = each(0.01, 1e-10)
   points = plate.map(p => point(p.x, p.y / 30.0 * thickness))
-  grasp = refine(Outline(points, 0.0, [0, 1, 2, 3]), on(0, 0.3), on(2, 0.4), closing)
+  grasp = refine(Outline(points, 0.0, [0, 1, 2, 3]), on(0, 0.3), on(2, 0.4), closing_pads)
   expect segments_of(grasp) == (0, 2) and thickness <= grasp.opening < 1.05 * thickness
 }
 
 test "starts on the very edge of the cone still hold on a foil" {
   foil = sharp(plate.map(p => point(p.x, p.y / 3000.0)))
-  grasp = refine(foil, on(0, 0.25), on(2, 0.75), Gripper { ..closing, friction: 0.0 })
+  grasp = refine(foil, on(0, 0.25), on(2, 0.75), Gripper { ..closing_pads, friction: 0.0 })
   expect grasp.first.position == on(0, 0.25) and grasp.second.position == on(2, 0.75)
 }
 
@@ -290,7 +284,7 @@ fn some_wedge(cone: F64, edit rng: random.Rng) -> List<Point> {
 test "a gripper that closes to 0 gets some of any wedge between its jaws" (seed: u32) {
   var rng = random.new(seed)
   for _ in 0..40 {
-    gripper = Gripper { ..closing, friction: 0.1 + rng.float() }
+    gripper = Gripper { ..closing_pads, friction: 0.1 + rng.float() }
     points = some_wedge(gripper.friction.atan(), edit rng)
     (first, second) = (on(0, rng.float()), on(rng.between(1, 2), rng.float()))
     grasp = refine(sharp(points), first, second, gripper)
@@ -305,7 +299,12 @@ test "a grasp holds on the very wedge, however near its tip the starts or the st
   var rng = random.new(seed)
   for _ in 0..10 {
     (friction, tip) = (0.1 + rng.float(), F64(0.1).powi(rng.between(10, 14)))
-    gripper = Gripper { ..closing, friction, max_opening: [50.0, 50.0, 50.0 * tip][rng.below(3)] }
+    gripper = Gripper {
+      ..closing_pads,
+      friction,
+      max_opening: [50.0, 50.0, 50.0 * tip][rng.below(3)],
+    }
+
     points = some_wedge(friction.atan(), edit rng)
     side = rng.below(3)
     (first, second) = (on(side, tip), on((side + 2) % 3, 1.0 - tip * (0.5 + rng.float())))

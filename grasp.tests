@@ -1,7 +1,8 @@
 import random
-import ./shapes { blob, channel, ellipse, notched, on, plate, point, polygon, scattered, sharp }
-
-const pads = Gripper { friction: 0.3, min_opening: 10.0, max_opening: 50.0 }
+import ./helpers { expect_sound_answer, pads, stall_of }
+import ./shapes {
+  Cell, blob, channel, ellipse, notched, on, plate, point, polygon, scattered, sharp,
+}
 
 // It's 60 long and 40 wide.
 fn oval() -> Outline { Outline(ellipse(30.0, 20.0, 48)) }
@@ -10,11 +11,6 @@ fn oval() -> Outline { Outline(ellipse(30.0, 20.0, 48)) }
 fn wedge() -> Outline {
   corners = [point(0.0, -10.0), point(400.0, -110.0), point(400.0, 110.0), point(0.0, 10.0)]
   Outline(polygon(corners, 40))
-}
-
-fn stall_of(outline: Outline, first: Position, second: Position, gripper: Gripper) -> Stall {
-  _ = refine(outline, first, second, gripper) catch Stall(stall) { return stall }
-  panic("a grasp was found")
 }
 
 test "rough contacts on an oval slide to its narrow way" {
@@ -239,19 +235,6 @@ test "the grasp doesn't depend on the part's unit, place or direction" {
   expect grasp.margin.is_near(usual.margin, 1e-6)
 }
 
-fn expect_sound_answer(points: [Point], first: Position, second: Position, gripper: Gripper) {
-  outline = Outline(points, tolerance: 0.0) catch _ { return }
-  grasp = refine(outline, first, second, gripper) catch e {
-    if e is Stall(stall) {
-      expect stall.nearest.margin.is_finite() and stall.nearest.opening > 0.0
-    }
-
-    return
-  }
-
-  expect grasp.margin.is_finite() and grasp.opening.is_finite()
-}
-
 test "any floats get a refusal, or an answer with finite numbers" (
   points: [Point],
   first: Position,
@@ -260,7 +243,8 @@ test "any floats get a refusal, or an answer with finite numbers" (
   a: F64,
   b: F64,
 ) {
-  expect_sound_answer(points, first, second, Gripper {
+  outline = Outline(points, tolerance: 0.0) catch _ { return }
+  expect_sound_answer(outline, first, second, Gripper {
     friction: friction.abs(),
     min_opening: min(a.abs(), b.abs()),
     max_opening: max(a.abs(), b.abs()),
@@ -275,18 +259,18 @@ test "so do notched and thin parts with very unevenly spaced points" (
 ) {
   gripper = Gripper { ..pads, min_opening: F64(least) / 2.0 }
   for corners in [notched(0.5), channel(0.5)] {
-    expect Outline(scattered(corners, seed), tolerance: 0.0) succeeds
-    expect_sound_answer(scattered(corners, seed), first, second, gripper)
+    expect_sound_answer(Outline(scattered(corners, seed), tolerance: 0.0), first, second, gripper)
   }
 }
 
-type Cell = Int where 0 <= it <= 4
+// On a still smaller grid, most outlines touch or cross themselves.
+type CrowdedCell = Cell where it <= 4
 
 test "so do outlines that cross, touch and repeat themselves" (
-  cells: [(Cell, Cell)],
+  cells: [(CrowdedCell, CrowdedCell)],
   first: Int,
   second: Int,
-  least: Cell,
+  least: CrowdedCell,
   friction: Percent,
 ) {
   gripper = Gripper {
@@ -295,12 +279,9 @@ test "so do outlines that cross, touch and repeat themselves" (
     max_opening: F64(least + 1),
   }
 
-  expect_sound_answer(
-    cells.map(((x, y)) => point(F64(x), F64(y))),
-    on(first, 0.0),
-    on(second, 0.0),
-    gripper,
-  )
+  points = cells.map(((x, y)) => point(F64(x), F64(y)))
+  outline = Outline(points, tolerance: 0.0) catch _ { return }
+  expect_sound_answer(outline, on(first, 0.0), on(second, 0.0), gripper)
 }
 
 test "a contact on a very sharp bend doesn't hold the other one back" {

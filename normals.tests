@@ -1,6 +1,7 @@
 // Tests that normals point into the part, on the shapes where that is hardest to tell.
 
-import ./grasp { Gripper, Stall, refine }
+import ./grasp { Stall, refine }
+import ./helpers { long_stroke_pads }
 import ./outline { Outline, Position }
 import ./plane { Point }
 import ./shapes {
@@ -109,10 +110,13 @@ test "a thin channel is squeezed from outside, though its inner curve bulges thr
   // the curve encloses winds the wrong way. Every normal used to point out of this part.
   points = polygon(channel(1.0), 2)[..5] + channel(1.0)[3..] + [point(0.0, 30.0)]
   outline = Outline(if each(false, true) { points.reversed() } else { points })
-  gripper = Gripper { friction: 0.3, min_opening: 0.0, max_opening: 100.0 }
 
-  grasp =
-    refine(outline, outline.nearest(point(0.0, 30.0)), outline.nearest(point(40.0, 30.0)), gripper)
+  grasp = refine(
+    outline,
+    outline.nearest(point(0.0, 30.0)),
+    outline.nearest(point(40.0, 30.0)),
+    long_stroke_pads,
+  )
   expect grasp.opening == 40.0
   expect grasp.first.normal == point(1.0, 0.0) and grasp.second.normal == point(-1.0, 0.0)
 }
@@ -122,17 +126,20 @@ test "the walls of a notch are never a grasp, but the sides of its block are" {
   outline = Outline(polygon(notched(width), 24))
   left = outline.nearest(point(20.0 - width / 2.0, 35.0))
   right = outline.nearest(point(20.0 + width / 2.0, 35.0))
-  gripper = Gripper { friction: 0.3, min_opening: 0.0, max_opening: 100.0 }
   if width == 8.0 {
-    expect refine(outline, left, right, gripper) fails Stall { limit: :friction_cone, .. }
+    expect refine(outline, left, right, long_stroke_pads) fails Stall { limit: :friction_cone, .. }
   } else {
     // From the narrow notch, the contacts slide round the top, and squeeze the left prong.
-    prong = refine(outline, left, right, gripper)
+    prong = refine(outline, left, right, long_stroke_pads)
     expect prong.first.point.x == 0.0 and prong.second.point.x == 19.75
   }
 
-  grasp =
-    refine(outline, outline.nearest(point(0.0, 20.0)), outline.nearest(point(40.0, 40.0)), gripper)
+  grasp = refine(
+    outline,
+    outline.nearest(point(0.0, 20.0)),
+    outline.nearest(point(40.0, 40.0)),
+    long_stroke_pads,
+  )
   expect grasp.first.normal == point(1.0, 0.0) and grasp.second.normal == point(-1.0, 0.0)
 }
 

@@ -1,30 +1,30 @@
-import ./outline { Position }
+import ./helpers { pads, placement_of }
 import ./shapes { blob, ellipse, on }
 
-const pads = Gripper { friction: 0.3, min_opening: 30.0, max_opening: 34.0, clearance: 12.0 }
-
-fn place(outline: Outline, first: Int, second: Int) -> Placement {
-  pads.place(outline.contact(on(first, 0.3)), outline.contact(on(second, 0.6)))
-}
+// Most placements on a lumpy part miss its stroke, and many miss its clearance.
+const fussy_pads = Gripper { ..pads, min_opening: 30.0, max_opening: 34.0, clearance: 12.0 }
 
 fn cost_after(outline: Outline, start: Placement, step: Pair) -> F64 {
-  moved =
-    pads.place(outline.slide(start.first, step.first), outline.slide(start.second, step.second))
-  Objective(outline, moved, Aim(pads, 0.5)).cost
+  moved = fussy_pads.place(
+    outline.slide(start.first, step.first),
+    outline.slide(start.second, step.second),
+  )
+  Objective(outline, moved, Aim(fussy_pads, 0.5)).cost
 }
 
 test "the aim lies inside the gripper's limits" {
   (min_opening, max_opening) = each((30.0, 34.0), (30.0, 30.001), (1.0, 1e9))
-  aim = Aim(Gripper { ..pads, min_opening, max_opening }, 0.5)
-  expect 0.0 < aim.max_tilt < pads.friction_angle()
+  aim = Aim(Gripper { ..fussy_pads, min_opening, max_opening }, 0.5)
+  expect 0.0 < aim.max_tilt < fussy_pads.friction_angle()
   expect min_opening < aim.min_opening < aim.max_opening < max_opening
   expect aim.min_opening < min_opening * 1.1 and aim.max_opening > max_opening / 1.1
-  expect pads.clearance < aim.clearance < pads.clearance * 1.1
+  expect fussy_pads.clearance < aim.clearance < fussy_pads.clearance * 1.1
 }
 
 test "contacts that meet the aim cost nothing, and get no step" {
   outline = Outline(ellipse(16.0, 16.0, 24))
-  objective = Objective(outline, place(outline, 0, 12), Aim(pads, 0.5))
+  start = placement_of(outline, on(0, 0.3), on(12, 0.6), fussy_pads)
+  objective = Objective(outline, start, Aim(fussy_pads, 0.5))
   expect objective.cost == 0.0 and objective.step(0.01) is none
 }
 
@@ -35,8 +35,8 @@ test "the gradient matches finite differences" (seed: u32, first: u8, second: u8
     Outline(blob(seed))
   }
 
-  start = place(outline, first, second)
-  gradient = Objective(outline, start, Aim(pads, 0.5)).gradient
+  start = placement_of(outline, on(first, 0.3), on(second, 0.6), fussy_pads)
+  gradient = Objective(outline, start, Aim(fussy_pads, 0.5)).gradient
   for way in [Pair { first: 1.0, second: 0.0 }, Pair { first: 0.0, second: 1.0 }] {
     change = cost_after(outline, start, way * 1e-8) - cost_after(outline, start, way * -1e-8)
     expect gradient.dot(way).is_near(change / 2e-8, 1e-4 * (1.0 + gradient.largest()))
@@ -45,8 +45,8 @@ test "the gradient matches finite differences" (seed: u32, first: u8, second: u8
 
 test "a step leads downhill" (seed: u32, first: u8, second: u8) {
   outline = Outline(blob(seed))
-  start = place(outline, first, second)
-  objective = Objective(outline, start, Aim(pads, 0.5))
+  start = placement_of(outline, on(first, 0.3), on(second, 0.6), fussy_pads)
+  objective = Objective(outline, start, Aim(fussy_pads, 0.5))
   if objective.cost == 0.0 { return }
 
   step = objective.step(each(1e-3, 1.0)) else panic("the cost has a slope")

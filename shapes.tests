@@ -1,4 +1,5 @@
-// Shapes and helpers that several modules' tests share. All of the shapes run counterclockwise.
+// Shapes that several modules' tests share, and ways to draw and sample them. All of the shapes run
+// counterclockwise.
 
 import math { tau }
 import random
@@ -9,6 +10,9 @@ pub fn point(x: F64, y: F64) -> Point { Point { x, y } }
 
 // The position that is this fraction of the way along a segment.
 pub fn on(segment: Int, fraction: F64) -> Position { Position { segment, fraction } }
+
+// A coordinate on a grid that is small enough for generated points to repeat and to line up.
+pub type Cell = Int where 0 <= it <= 6
 
 // The first point is on the x axis.
 pub fn ellipse(half_width: F64, half_height: F64, count: Size) -> List<Point> {

@@ -1,13 +1,12 @@
 // Tests that a grasp on parallel flats is squared when that's asked for, and only then.
 
 import random
-import ./grasp { Contact, Grasp, OnLoop, Position, SameStart, Stall, refine }
+import ./grasp { Contact, Grasp, OnLoop, Position, SameStart, refine }
+import ./helpers { closing_pads, pads, stall_of }
 import ./shapes {
   angle_bracket, anywhere, channel, displaced, ellipse, hex_nut, notched, on, plate, point,
   redrawn_plate, samples, sharp, tab, windowed,
 }
-
-const pads = Gripper { friction: 0.3, min_opening: 10.0, max_opening: 50.0 }
 
 fn expect_at(grasp: Grasp, first: Point, second: Point) {
   expect (grasp.first.point - first).length() < 0.005
@@ -229,14 +228,8 @@ test "near repeats, wrapped indexes and squaring work together" {
 
 test "where the two sides cross, the overlap ends" {
   outline = sharp([point(0.0, 0.0), point(100.0, 0.0), point(100.0, -0.25), point(0.0, 1.0)])
-  gripper = Gripper { ..pads, min_opening: 0.0 }
-  grasp = refine(outline, on(0, 0.1), on(2, 0.9), gripper, squared: true)
+  grasp = refine(outline, on(0, 0.1), on(2, 0.9), closing_pads, squared: true)
   expect_at(grasp, point(40.0, 0.0), point(40.0, 0.5))
-}
-
-fn stall_of(first: Position, second: Position, gripper: Gripper, squared: Bool) -> Stall {
-  _ = refine(sharp(plate), first, second, gripper, squared) catch Stall(stall) { return stall }
-  panic("a grasp was found")
 }
 
 test "a stall has the same limit and nearest miss as without asking" {
@@ -245,15 +238,15 @@ test "a stall has the same limit and nearest miss as without asking" {
     (on(0, 0.0625), on(2, 0.9375), Gripper { ..pads, clearance: 41.0 }, "clearance"),
   )
 
-  stall = stall_of(first, second, gripper, squared: true)
-  expect stall.limit.name == limit and stall == stall_of(first, second, gripper, squared: false)
+  stall = stall_of(sharp(plate), first, second, gripper, squared: true)
+  expect stall.limit.name == limit
+    and stall == stall_of(sharp(plate), first, second, gripper, squared: false)
 }
 
 test "loops and refusals are reported when squaring too" {
   slot = Outline(notched(2.0))
   (left, right) = (slot.nearest(point(19.0, 35.0)), slot.nearest(point(21.0, 35.0)))
-  any_stroke = Gripper { ..pads, min_opening: 0.0 }
-  expect refine(slot, left, right, any_stroke, squared: true) fails OnLoop { .. }
+  expect refine(slot, left, right, closing_pads, squared: true) fails OnLoop { .. }
   expect refine(sharp(plate), on(0, 1.0), on(1, 0.0), pads, squared: true) fails SameStart {}
 
   bad = Gripper { ..pads, friction: -1.0 }

@@ -3,9 +3,10 @@
 import math { tau }
 import random
 import ./grasp { Gripper, Outline, OutlineError, Point, Position, Stall, refine }
-import ./shapes { blob, on, point }
+import ./helpers { pads, stall_of }
+import ./shapes { Cell, blob, on, point }
 
-// It's 80 wide and 80 high, and 5.1 degrees too steep for `pads` to hold.
+// It's 80 wide and 80 high, and 5.1 degrees too steep for `narrow_stroke_pads` to hold.
 const wedge: List<Point> = [
   point(40.0, 0.0),
   point(32.0, 20.0),
@@ -23,7 +24,7 @@ const wedge: List<Point> = [
   point(-40.0, 0.0),
 ]
 
-const pads = Gripper { friction: 0.3, min_opening: 40.0, max_opening: 56.0 }
+const narrow_stroke_pads = Gripper { ..pads, min_opening: 40.0, max_opening: 56.0 }
 
 // Returns the wedge with one more point after (24, 40).
 fn wedge_with(extra: Point) -> List<Point> { wedge[..4] + [extra] + wedge[4..] }
@@ -33,15 +34,13 @@ fn expect_wedge_stalls(outline: Outline, unit: F64 = 1.0) {
   first = outline.nearest(point(22.0, 45.0) / unit)
   second = outline.nearest(point(-22.0, 45.0) / unit)
   gripper = Gripper {
-    ..pads,
-    min_opening: pads.min_opening / unit,
-    max_opening: pads.max_opening / unit,
+    ..narrow_stroke_pads,
+    min_opening: narrow_stroke_pads.min_opening / unit,
+    max_opening: narrow_stroke_pads.max_opening / unit,
   }
 
-  expect refine(outline, first, second, gripper) fails Stall { limit: :friction_cone, .. }
-  _ = refine(outline, first, second, gripper) catch Stall(stall) {
-    expect stall.nearest.margin.to_degrees().to_fixed(2) == "-5.10"
-  }
+  stall = stall_of(outline, first, second, gripper)
+  expect stall.limit == :friction_cone and stall.nearest.margin.to_degrees().to_fixed(2) == "-5.10"
 }
 
 test "the wedge is too steep to hold" { expect_wedge_stalls(Outline(wedge)) }
@@ -146,7 +145,7 @@ test "starting contacts that are within the tolerance aren't the same point" {
 
   (first, second) = (on(3, 0.5), on(3, 0.6))
   expect (outline.contact(first).point - outline.contact(second).point).length().is_near(1.08, 0.01)
-  expect refine(outline, first, second, pads) fails Stall { .. }
+  expect refine(outline, first, second, narrow_stroke_pads) fails Stall { .. }
 }
 
 // Gives any point up to two near repeats, and may end with some of the first. Each is off in any
@@ -173,8 +172,6 @@ test "slips in the sixth decimal never change an outline, whatever its unit and 
     expect Outline(redrawn(points, slip: 9e-6 * scale, seed)) == Outline(points)
   }
 }
-
-type Cell = Int where 0 <= it <= 6
 
 // Follows the rule in whole numbers, which are exact, so that ties are tested too.
 fn kept_cells(cells: [(Cell, Cell)], tolerance: Int) -> List<(Cell, Cell)> {
