@@ -68,10 +68,10 @@ test "a nut stalls at the stroke, though it would fit across its corners" {
   expect refine(sharp(hex_nut), on(0, 0.5), on(3, 0.5), gripper) fails Stall { limit: :stroke, .. }
 }
 
-const triangle = [point(0.0, 0.0), point(50.0, 0.0), point(25.0, 43.3)]
+const equilateral = [point(0.0, 0.0), point(50.0, 0.0), point(25.0, 43.3)]
 
 test "a triangle stalls at the cone from any two starts" {
-  outline = sharp(triangle)
+  outline = sharp(equilateral)
   for i in 0..12 {
     for j in 0..12 {
       (first, second) = (on(i / 4, F64(i % 4) / 3.0), on(j / 4, F64(j % 4) / 3.0))
@@ -82,14 +82,14 @@ test "a triangle stalls at the cone from any two starts" {
 }
 
 test "with more friction, the middles of its sides hold" {
-  grasp = refine(sharp(triangle), on(0, 0.5), on(1, 0.5), Gripper { ..pads, friction: 0.7 })
+  grasp = refine(sharp(equilateral), on(0, 0.5), on(1, 0.5), Gripper { ..pads, friction: 0.7 })
   expect grasp.first.position == on(0, 0.5) and grasp.second.position == on(1, 0.5)
   expect grasp.opening.to_fixed(2) == "25.00" and grasp.margin.to_degrees().to_fixed(2) == "4.99"
 }
 
 test "starts at the tip of a wedge that holds don't give a pinch of no size" {
   gripper = Gripper { friction: 0.7, min_opening: 0.0, max_opening: 50.0 }
-  grasp = refine(sharp(triangle), on(0, 1.0), on(1, 1e-14), gripper)
+  grasp = refine(sharp(equilateral), on(0, 1.0), on(1, 1e-14), gripper)
   expect segments_of(grasp) == (0, 1) and grasp.opening > 0.01
 }
 

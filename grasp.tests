@@ -8,7 +8,7 @@ import ./shapes {
 fn oval() -> Outline { Outline(ellipse(30.0, 20.0, 48)) }
 
 // Each long side has a slope of 0.25.
-fn wedge() -> Outline {
+fn long_taper() -> Outline {
   corners = [point(0.0, -10.0), point(400.0, -110.0), point(400.0, 110.0), point(0.0, 10.0)]
   Outline(polygon(corners, 40))
 }
@@ -50,11 +50,11 @@ test "a stall at the stroke says how wide the jaws would have to open" {
   expect "{stall}" == "stalled at an opening of {stall.nearest.opening}, outside the stroke"
 }
 
-test "a wedge holds only if half its angle is within the friction angle" {
+test "a taper holds only if half its angle is within the friction angle" {
   gripper = Gripper { friction: 0.251, min_opening: 0.0, max_opening: 500.0 }
-  expect refine(wedge(), on(18, 0.0), on(97, 0.0), gripper).margin < 0.001
+  expect refine(long_taper(), on(18, 0.0), on(97, 0.0), gripper).margin < 0.001
 
-  stall = stall_of(wedge(), on(18, 0.0), on(97, 0.0), Gripper { ..gripper, friction: 0.249 })
+  stall = stall_of(long_taper(), on(18, 0.0), on(97, 0.0), Gripper { ..gripper, friction: 0.249 })
   expect stall.limit == :friction_cone
   expect stall.nearest.margin.is_near(F64(0.249).atan() - F64(0.25).atan(), 1e-5)
   expect "{stall}" == "stalled 0.05 degrees outside the friction cone"
@@ -211,10 +211,14 @@ test "four in five rough starts on a lumpy part reach a narrow cone" {
   expect found >= 240
 }
 
-test "contacts travel along a wedge that barely holds, to a narrow stroke" {
+test "contacts travel along a taper that barely holds, to a narrow stroke" {
   (min_opening, max_opening) = each((60.0, 60.001), (180.0, 180.001))
-  grasp =
-    refine(wedge(), on(18, 0.0), on(97, 0.0), Gripper { friction: 0.251, min_opening, max_opening })
+  grasp = refine(long_taper(), on(18, 0.0), on(97, 0.0), Gripper {
+    friction: 0.251,
+    min_opening,
+    max_opening,
+  })
+
   expect min_opening <= grasp.opening <= max_opening
 }
 

@@ -1,22 +1,33 @@
 import math { tau }
 import extra/dual { Dual }
-import ./shapes { blob, ellipse, is_inside, on, point, samples, tangled, turns_round }
-
-const triangle = [point(0.0, 0.0), point(4.0, 0.0), point(0.0, 3.0)]
+import ./shapes {
+  blob, ellipse, is_inside, on, point, right_triangle, samples, tangled, turns_round,
+}
 
 test "fewer than three control points are rejected" {
-  expect Outline(triangle[..each(0..3)]) fails :too_few_points
-  expect Outline([triangle[0], triangle[1], triangle[1], triangle[0]]) fails :too_few_points
-  expect Outline(triangle).segment_count() == 3
+  expect Outline(right_triangle[..each(0..3)]) fails :too_few_points
+  expect Outline([
+    right_triangle[0],
+    right_triangle[1],
+    right_triangle[1],
+    right_triangle[0],
+  ]) fails :too_few_points
+  expect Outline(right_triangle).segment_count() == 3
 }
 
 test "points that make no outline are rejected" {
   bad = each(F64.nan(), F64.infinity())
-  expect Outline([triangle[0], point(1.0, bad), triangle[2]]) fails :not_finite(1)
-  expect Outline(triangle.map(corner => corner * 4e307)) fails :too_large
+  expect Outline([right_triangle[0], point(1.0, bad), right_triangle[2]]) fails :not_finite(1)
+  expect Outline(right_triangle.map(corner => corner * 4e307)) fails :too_large
   expect Outline([point(0.1, 0.3), point(0.2, 0.6), point(0.7, 2.1)]) fails :no_area
 
-  spiked = [triangle[0], triangle[1], point(9.0, 0.0), triangle[1], triangle[2]]
+  spiked = [
+    right_triangle[0],
+    right_triangle[1],
+    point(9.0, 0.0),
+    right_triangle[1],
+    right_triangle[2],
+  ]
   expect Outline(spiked) fails :doubles_back(_)
   _ = Outline(spiked) catch e { expect e == :doubles_back(point(9.0, 0.0)) }
 }
@@ -38,14 +49,14 @@ test "a rejected outline says why" {
 }
 
 test "a spike is rejected if only rounding gives it any width" {
-  [a, b, c] = triangle
+  [a, b, c] = right_triangle
   tip = point(9.0, 0.0)
   expect Outline([a, b, tip, point(4.0, 4e-15), c], tolerance: 0.0) fails :doubles_back(_)
   expect Outline([a, b, tip, point(4.0, 1e-12), c], tolerance: 0.0) succeeds
 }
 
 test "repeated points are left out" {
-  [a, b, c] = triangle
+  [a, b, c] = right_triangle
   tolerance: F64? = each(none, 0.0)
   expect Outline([a, b, b, c, a], tolerance).points == [a, b, c]
 
@@ -55,7 +66,7 @@ test "repeated points are left out" {
 
 test "a segment index wraps" {
   (given, wrapped) = each((2, 2), (3, 0), (-1, 2), (-3, 0), (Int.min_value(), 1))
-  outline = Outline(triangle)
+  outline = Outline(right_triangle)
   contact = outline.contact(on(given, 0.25))
   expect contact.position == on(wrapped, 0.25)
   expect contact == outline.contact(contact.position)
@@ -117,14 +128,14 @@ test "a slide wraps past either end" {
   (distance, segment, fraction) =
     each((1.0, 0, 0.5), (4.0, 1, 0.2), (-2.5, 2, 0.5), (12.0, 0, 0.25), (-32.0, 1, 0.2))
 
-  outline = Outline(triangle)
+  outline = Outline(right_triangle)
   start = outline.contact(on(0, 0.25))
   position = outline.slide(start, distance / 12.0).position
   expect position.segment == segment and position.fraction.is_near(fraction, 1e-14)
 }
 
 test "a slide that rounds to the seam stays on the outline" {
-  outline = Outline(triangle)
+  outline = Outline(right_triangle)
   start = outline.contact(each(on(0, 0.0), on(2, 1.0)))
   slid = outline.slide(start, each(-1e-300, -1e-16, 0.0, 1e-16, 1.0))
   expect 0 <= slid.position.segment < 3 and slid.point.length() < 1e-14
@@ -157,7 +168,7 @@ test "an outline whose curve would bulge past the largest float is rejected" {
 test "points that are too close for floats to give a direction are repeats" {
   // At a scale of 2e-323, a normal used to have a length of 1.08.
   scale = each(2e-323, 1e-320)
-  expect Outline(triangle.map(corner => corner * scale), tolerance: 0.0) fails :too_few_points
+  expect Outline(right_triangle.map(corner => corner * scale), tolerance: 0.0) fails :too_few_points
 }
 
 test "at any scale, an outline is rejected or has finite points and unit normals" (seed: u32) {

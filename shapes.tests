@@ -110,17 +110,7 @@ pub fn samples(outline: Outline, per_segment: Size) -> List<Contact> {
   })
 }
 
-// Counts the edges that a ray to the right of `probe` crosses.
-pub fn is_inside(corners: [Point], probe: Point) -> Bool {
-  var inside = false
-  for i, a in corners {
-    b = corners[(i + 1) % corners.size]
-    if (a.y > probe.y) == (b.y > probe.y) { continue }
-    if probe.x < a.x + (b.x - a.x) * (probe.y - a.y) / (b.y - a.y) { inside = not inside }
-  }
-
-  inside
-}
+pub fn is_inside(corners: [Point], probe: Point) -> Bool { turns_round(corners, probe) % 2 != 0 }
 
 // Counts the edges that a ray to the right of `probe` crosses upward, less those that go down.
 pub fn turns_round(corners: [Point], probe: Point) -> Int {
@@ -220,3 +210,6 @@ pub const redrawn_plate = [
   point(0.0, 30.0),
   point(0.0, 0.000001),
 ]
+
+// Its sides are 4, 5 and 3 long.
+pub const right_triangle = [point(0.0, 0.0), point(4.0, 0.0), point(0.0, 3.0)]

@@ -4,10 +4,10 @@ import math { tau }
 import random
 import ./grasp { Gripper, Outline, OutlineError, Point, Position, Stall, refine }
 import ./helpers { pads, stall_of }
-import ./shapes { Cell, blob, on, point }
+import ./shapes { Cell, blob, on, point, right_triangle }
 
 // It's 80 wide and 80 high, and 5.1 degrees too steep for `narrow_stroke_pads` to hold.
-const wedge: List<Point> = [
+const trapezoid: List<Point> = [
   point(40.0, 0.0),
   point(32.0, 20.0),
   point(28.0, 30.0),
@@ -26,11 +26,11 @@ const wedge: List<Point> = [
 
 const narrow_stroke_pads = Gripper { ..pads, min_opening: 40.0, max_opening: 56.0 }
 
-// Returns the wedge with one more point after (24, 40).
-fn wedge_with(extra: Point) -> List<Point> { wedge[..4] + [extra] + wedge[4..] }
+// Returns the trapezoid with one more point after (24, 40).
+fn trapezoid_with(extra: Point) -> List<Point> { trapezoid[..4] + [extra] + trapezoid[4..] }
 
-// `unit` is the length of the outline's unit, in the wedge's.
-fn expect_wedge_stalls(outline: Outline, unit: F64 = 1.0) {
+// `unit` is the length of the outline's unit, in the trapezoid's.
+fn expect_trapezoid_stalls(outline: Outline, unit: F64 = 1.0) {
   first = outline.nearest(point(22.0, 45.0) / unit)
   second = outline.nearest(point(-22.0, 45.0) / unit)
   gripper = Gripper {
@@ -43,38 +43,38 @@ fn expect_wedge_stalls(outline: Outline, unit: F64 = 1.0) {
   expect stall.limit == :friction_cone and stall.nearest.margin.to_degrees().to_fixed(2) == "-5.10"
 }
 
-test "the wedge is too steep to hold" { expect_wedge_stalls(Outline(wedge)) }
+test "the trapezoid is too steep to hold" { expect_trapezoid_stalls(Outline(trapezoid)) }
 
 test "a point that almost repeats its neighbor gives no kink to grip" {
-  outline = Outline(wedge_with(each(point(24.000001, 40.0), point(24.0, 40.000001))))
-  expect_wedge_stalls(outline)
-  expect outline.points == wedge
+  outline = Outline(trapezoid_with(each(point(24.000001, 40.0), point(24.0, 40.000001))))
+  expect_trapezoid_stalls(outline)
+  expect outline.points == trapezoid
 }
 
 test "nor does it in meters" {
-  outline = Outline(wedge_with(point(24.000001, 40.0)).map(p => p / 1000.0))
-  expect_wedge_stalls(outline, unit: 1000.0)
+  outline = Outline(trapezoid_with(point(24.000001, 40.0)).map(p => p / 1000.0))
+  expect_trapezoid_stalls(outline, unit: 1000.0)
   expect outline.segment_count() == 14
 }
 
 test "a last point that just overshoots the first isn't a spike" {
-  outline = Outline(wedge[3..] + wedge[..3] + [point(23.999998, 40.000005)])
+  outline = Outline(trapezoid[3..] + trapezoid[..3] + [point(23.999998, 40.000005)])
   expect outline.segment_count() == 14 and outline.points[0] == point(24.0, 40.0)
-  expect_wedge_stalls(outline)
+  expect_trapezoid_stalls(outline)
 }
 
 test "a tolerance of 0 keeps a near repeat" {
-  points = wedge_with(each(point(24.000001, 40.0), point(24.0, 40.000001)))
+  points = trapezoid_with(each(point(24.000001, 40.0), point(24.0, 40.000001)))
   expect Outline(points, tolerance: each(0.0, -0.0)).points == points
 }
 
 test "a larger slip needs a tolerance from the caller" {
-  points = wedge_with(point(24.004, 40.0))
+  points = trapezoid_with(point(24.004, 40.0))
   expect Outline(points).segment_count() == 15
 
   outline = Outline(points, tolerance: 0.01)
   expect outline.segment_count() == 14
-  expect_wedge_stalls(outline)
+  expect_trapezoid_stalls(outline)
 }
 
 test "the default is a millionth of the larger span, wherever the part is" {
@@ -101,24 +101,22 @@ test "a point is measured from the last one kept, and then the last ones from th
   ]
 }
 
-const triangle = [point(0.0, 0.0), point(4.0, 0.0), point(0.0, 3.0)]
-
 test "three points must remain" {
-  expect Outline(triangle, tolerance: 2.9).segment_count() == 3
-  expect Outline(triangle, tolerance: each(3.0, F64.max_value())) fails :too_few_points
+  expect Outline(right_triangle, tolerance: 2.9).segment_count() == 3
+  expect Outline(right_triangle, tolerance: each(3.0, F64.max_value())) fails :too_few_points
 }
 
 test "a bad tolerance is rejected, after too few points or one that isn't finite" {
-  [a, b, c] = triangle
+  [a, b, c] = right_triangle
   tolerance = each(-1.0, -5e-324, F64.infinity(), -F64.infinity(), F64.nan())
-  expect Outline(triangle, tolerance) fails :bad_tolerance
+  expect Outline(right_triangle, tolerance) fails :bad_tolerance
   expect Outline([a, b], tolerance) fails :too_few_points
   expect Outline([a, point(F64.nan(), 0.0), c], tolerance) fails :not_finite(1)
 
   // Which points are repeats, and how large the rest are, depends on the tolerance.
   expect Outline([a, b, b], tolerance) fails :bad_tolerance
-  expect Outline(triangle.map(corner => corner * 4e307), tolerance) fails :bad_tolerance
-  _ = Outline(triangle, tolerance) catch e {
+  expect Outline(right_triangle.map(corner => corner * 4e307), tolerance) fails :bad_tolerance
+  _ = Outline(right_triangle, tolerance) catch e {
     expect "{e}" == "the tolerance must be finite and at least 0"
   }
 }
@@ -140,8 +138,8 @@ test "only the kept points are measured" {
 }
 
 test "starting contacts that are within the tolerance aren't the same point" {
-  outline = Outline(wedge, tolerance: 5.0)
-  expect outline.points == wedge
+  outline = Outline(trapezoid, tolerance: 5.0)
+  expect outline.points == trapezoid
 
   (first, second) = (on(3, 0.5), on(3, 0.6))
   expect (outline.contact(first).point - outline.contact(second).point).length().is_near(1.08, 0.01)
@@ -167,7 +165,7 @@ fn redrawn(points: [Point], slip: F64, seed: u32) -> List<Point> {
 test "slips in the sixth decimal never change an outline, whatever its unit and place" (seed: u32) {
   scale = each(1e-290, 0.001, 1.0, 1e290)
   shift = point(each(0.0, 1e5), 0.0)
-  for part in [copy wedge, blob(seed), blob(seed).reversed()] {
+  for part in [copy trapezoid, blob(seed), blob(seed).reversed()] {
     points = part.map(p => (p + shift) * scale)
     expect Outline(redrawn(points, slip: 9e-6 * scale, seed)) == Outline(points)
   }
