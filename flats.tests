@@ -1,9 +1,11 @@
 // Tests that grasps between straight sides are found, and that they hold on the polygon itself.
 
-import math { pi }
 import random
 import ./grasp { Grasp, OnLoop, Stall, refine }
 import ./helpers { closing_pads, pads, segments_of, stall_of }
+import ./polygon_model {
+  edge_under, expect_holds_on, modeled_contact, modeled_point, snug_gripper, worst_tilt,
+}
 import ./shapes {
   angle_bracket, anywhere, blob, bracket, displaced, hex_nut, is_inside, notched, on, plate, point,
   sharp, tab, windowed,
@@ -139,48 +141,6 @@ test "the clearance is blamed if only it is in the way, though the starts are ou
   expect refine(sharp(plate), on(0, 0.1), on(2, 0.1), gripper) fails Stall { limit: :clearance, .. }
 }
 
-// A place on a polygon, worked out from its points alone.
-data Touch { point: Point, normal: Point, room: F64 }
-
-fn touch(points: [Point], position: Position) -> Touch {
-  start = points[position.segment]
-  edge = points[(position.segment + 1) % points.size] - start
-  left = edge.unit().turned_left()
-  Touch {
-    point: start + edge * position.fraction,
-    normal: if is_inside(points, start + edge / 2.0 + left * 1e-6) { left } else { -left },
-    room: edge.length() * min(position.fraction, 1.0 - position.fraction),
-  }
-}
-
-fn worst_tilt(a: Touch, b: Touch) -> F64 {
-  way = (b.point - a.point).unit()
-  max(a.normal.angle_to(way).abs(), b.normal.angle_to(-way).abs())
-}
-
-fn expect_holds_on(points: [Point], grasp: Grasp, gripper: Gripper) {
-  (a, b) = (touch(points, grasp.first.position), touch(points, grasp.second.position))
-  expect worst_tilt(a, b) <= gripper.friction.atan() + 1e-9
-  expect gripper.min_opening <= (b.point - a.point).length() <= gripper.max_opening
-  expect min(a.room, b.room) > 0.0 and min(a.room, b.room) >= gripper.clearance - 1e-12
-}
-
-// Returns a gripper that has just room to spare at two places, if any does. Sometimes a limit is
-// left wide open.
-fn snug_gripper(a: Touch, b: Touch, edit rng: random.Rng) -> Gripper? {
-  opening = (b.point - a.point).length()
-  cone = worst_tilt(a, b) + F64(0.1).to_radians()
-  clearance = min(a.room, b.room) - opening / 1000.0
-  if not (cone < pi / 2.0 and clearance >= 0.0) { return none }
-
-  Gripper {
-    friction: if rng.below(4) == 0 { cone.tan() * 1e3 } else { cone.tan() },
-    min_opening: if rng.below(4) == 0 { 0.0 } else { opening * 0.999 },
-    max_opening: if rng.below(4) == 0 { F64.infinity() } else { opening * 1.001 },
-    clearance: if rng.below(4) == 0 { 0.0 } else { clearance },
-  }
-}
-
 // Lumpy, parallel, thin and notched polygons, each listed either way round.
 fn some_polygon(edit rng: random.Rng) -> List<Point> {
   points: List<Point> = match rng.below(6) {
@@ -197,6 +157,11 @@ fn some_polygon(edit rng: random.Rng) -> List<Point> {
 // A third of these are on a corner.
 fn some_fraction(edit rng: random.Rng) -> F64 { (rng.float() * 1.5 - 0.25).clamp(0.0, 1.0) }
 
+// Such starts would be refused.
+fn are_together(points: [Point], first: Position, second: Position) -> Bool {
+  (modeled_point(points, first) - modeled_point(points, second)).length() < 1e-9
+}
+
 // A polygon, and a gripper that has room to spare on two of its sides.
 data Puzzle { points: List<Point>, sides: (Int, Int), gripper: Gripper }
 
@@ -204,10 +169,10 @@ fn some_puzzle(edit rng: random.Rng) -> Puzzle {
   loop {
     points = some_polygon(edit rng)
     first = on(rng.below(points.size), rng.float())
-    a = touch(points, first)
+    a = modeled_contact(points, first)
     facing = sharp(points).nearest(a.point + a.normal * (0.01 * F64(10.0).pow(4.0 * rng.float())))
     second = if rng.below(2) == 0 { facing } else { on(rng.below(points.size), rng.float()) }
-    gripper = snug_gripper(a, touch(points, second), edit rng) else continue
+    gripper = snug_gripper(points, first, second, edit rng) else continue
     return Puzzle { points, sides: (first.segment, second.segment), gripper }
   }
 }
@@ -217,7 +182,7 @@ test "a grasp with room to spare is found on the starts' own sides" (seed: u32) 
   for _ in 0..20 {
     Puzzle { points, sides, gripper } = some_puzzle(edit rng)
     (first, second) = (on(sides.0, some_fraction(edit rng)), on(sides.1, some_fraction(edit rng)))
-    if (touch(points, first).point - touch(points, second).point).length() < 1e-9 { continue }
+    if are_together(points, first, second) { continue }
 
     grasp = refine(sharp(points), first, second, gripper)
     expect segments_of(grasp) == sides
@@ -232,7 +197,7 @@ test "some grasp is found from starts that are round any corner from there" (see
     for j in -1..=1 {
       first = on((sides.0 + i).floor_mod(points.size), some_fraction(edit rng))
       second = on((sides.1 + j).floor_mod(points.size), some_fraction(edit rng))
-      if (touch(points, first).point - touch(points, second).point).length() < 1e-9 { continue }
+      if are_together(points, first, second) { continue }
 
       expect_holds_on(points, refine(sharp(points), first, second, gripper), gripper)
     }
@@ -258,18 +223,17 @@ test "the grasp on a polygon doesn't depend on its unit, place or direction" {
   expect grasp.second.position.fraction.is_near(usual.second.position.fraction, 1e-6)
 }
 
-// Returns a place on a triangle, measured from a corner of its side, so that it keeps its precision
-// however near to that corner it is.
-fn touch_from(corner: Int, points: [Point], position: Position) -> Touch {
-  edge = points[(position.segment + 1) % 3] - points[position.segment]
+// Returns a contact on a triangle, measured from a corner of its side, so that it keeps its
+// precision however near to that corner it is.
+fn contact_from(corner: Int, points: [Point], position: Position) -> Contact {
   share = if position.segment == corner { position.fraction } else { position.fraction - 1.0 }
-  Touch { ..touch(points, position), point: edge * share }
+  Contact { ..modeled_contact(points, position), point: edge_under(points, position).chord * share }
 }
 
 // Returns the tilt and the opening of two places on different sides of a triangle.
 fn measured_on(points: [Point], first: Position, second: Position) -> (F64, F64) {
   corner = if (first.segment + 1) % 3 == second.segment { second.segment } else { first.segment }
-  (a, b) = (touch_from(corner, points, first), touch_from(corner, points, second))
+  (a, b) = (contact_from(corner, points, first), contact_from(corner, points, second))
   (worst_tilt(a, b), (b.point - a.point).length())
 }
 
@@ -396,7 +360,7 @@ test "the promise holds on any polygon that only touches itself, and no jaw is s
     b = on(rng.below(points.size), rng.float())
     if is_cut(points, a.segment) or is_cut(points, b.segment) { continue }
 
-    gripper = snug_gripper(touch(points, a), touch(points, b), edit rng) else continue
+    gripper = snug_gripper(points, a, b, edit rng) else continue
     own = refine(sharp(points), a, b, gripper)
     expect segments_of(own) == (a.segment, b.segment)
 

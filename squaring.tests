@@ -1,8 +1,9 @@
 // Tests that a grasp on parallel flats is squared when that's asked for, and only then.
 
 import random
-import ./grasp { Contact, Grasp, OnLoop, Position, SameStart, refine }
+import ./grasp { Grasp, OnLoop, Position, SameStart, refine }
 import ./helpers { closing_pads, pads, stall_of }
+import ./polygon_model { edge_under, modeled_point, modeled_room }
 import ./shapes {
   angle_bracket, anywhere, channel, displaced, ellipse, hex_nut, notched, on, plate, point,
   redrawn_plate, samples, sharp, tab, windowed,
@@ -267,56 +268,37 @@ test "starts that are already in place count as squared, though the stroke has n
   }
 }
 
-// A side of a polygon, worked out from its points alone.
-data Edge { start: Point, way: Point, length: F64 }
-
-fn edge_under(points: [Point], contact: Contact) -> Edge {
-  start = points[contact.position.segment]
-  chord = points[(contact.position.segment + 1) % points.size] - start
-  Edge { start, way: chord.unit(), length: chord.length() }
-}
-
-fn Edge.at(self, distance: F64) -> Point { @start + @way * distance }
-
-// Returns where a ray meets this edge, if it does.
-fn Edge.hit(self, from: Point, direction: Point) -> Point? {
-  along = (from - @start).cross(direction) / @way.cross(direction)
-  if 0.0 <= along <= @length and (@at(along) - from).dot(direction) > 0.0 {
-    @at(along)
-  } else {
-    none
-  }
-}
-
-// Returns where the ticket's words put a grasp's contacts, on a polygon that doesn't cross itself.
-// It cuts the first side level with each of the polygon's points, and tries a ray from each piece.
-fn modeled_place(points: [Point], grasp: Grasp) -> (Point, Point)? {
+// Returns where README.md says that squaring puts a grasp's contacts, on a polygon that doesn't
+// cross itself. It cuts the first side level with each of the polygon's points, and tries a ray
+// from each piece.
+fn modeled_square(points: [Point], grasp: Grasp) -> (Position, Position)? {
   normal = grasp.first.normal
   if normal.dot(grasp.second.normal) > -F64(1.0).to_radians().cos() { return none }
 
-  (own, other) = (edge_under(points, grasp.first), edge_under(points, grasp.second))
-  cuts = points.map(p => (p - own.start).dot(own.way).clamp(0.0, own.length)).sorted_by(cut => cut)
+  (first, second) = (grasp.first.position, grasp.second.position)
+  (own, other) = (edge_under(points, first), edge_under(points, second))
+  cuts = points.map(p => own.fraction_level_with(p).clamp(0.0, 1.0)).sorted_by(cut => cut)
   var overlap = List<F64>()
   for i in 1..cuts.size {
-    is_hit = other.hit(own.at((cuts[i - 1] + cuts[i]) / 2.0), normal) is not none
+    is_hit = other.hit(own.point_at((cuts[i - 1] + cuts[i]) / 2.0), normal) is not none
     if is_hit and cuts[i - 1] < cuts[i] { overlap.extend(cuts[i - 1..=i]) }
   }
 
-  middle = own.at(((try overlap.first()) + (try overlap.last())) / 2.0)
-  (middle, try other.hit(middle, normal))
+  middle = ((try overlap.first()) + (try overlap.last())) / 2.0
+  (on(first.segment, middle), on(second.segment, try other.hit(own.point_at(middle), normal)))
 }
 
-fn Edge.room_at(self, place: Point) -> F64 {
-  min((place - @start).length(), (place - @at(@length)).length())
-}
-
-// Says whether a gripper would hold at two places on a grasp's sides.
-fn would_hold(points: [Point], grasp: Grasp, places: (Point, Point), gripper: Gripper) -> Bool {
-  line = places.1 - places.0
+// Says whether a gripper would hold at the squared positions on a grasp's sides.
+fn would_hold(
+  points: [Point],
+  grasp: Grasp,
+  square: (Position, Position),
+  gripper: Gripper,
+) -> Bool {
+  line = modeled_point(points, square.1) - modeled_point(points, square.0)
   grasp.second.normal.angle_to(-line.unit()).abs() <= gripper.friction.atan()
     and gripper.min_opening <= line.length() <= gripper.max_opening
-    and edge_under(points, grasp.first).room_at(places.0) >= gripper.clearance
-    and edge_under(points, grasp.second).room_at(places.1) >= gripper.clearance
+    and modeled_room(points, square.0, square.1) >= gripper.clearance
 }
 
 // A part whose top is up to 1.5 degrees from parallel to its bottom, and may be off to one side.
@@ -349,10 +331,11 @@ test "a grasp is squared just when and where the model says, whatever the part's
 
     plain = refine(outline, first, second, gripper) catch _ { continue }
     asked = refine(outline, first, second, gripper, squared: true)
-    if modeled_place(points, plain) is some(places) and would_hold(points, plain, places, gripper) {
+    if modeled_square(points, plain) is some(square)
+        and would_hold(points, plain, square, gripper) {
       expect asked.is_squared
-      expect outline.is_same_point(asked.first.point, places.0)
-      expect outline.is_same_point(asked.second.point, places.1)
+      expect outline.is_same_point(asked.first.point, modeled_point(points, square.0))
+      expect outline.is_same_point(asked.second.point, modeled_point(points, square.1))
     } else {
       expect asked == plain and not asked.is_squared
     }
