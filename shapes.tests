@@ -213,3 +213,5 @@ pub const redrawn_plate = [
 
 // Its sides are 4, 5 and 3 long.
 pub const right_triangle = [point(0.0, 0.0), point(4.0, 0.0), point(0.0, 3.0)]
+
+pub const equilateral = [point(0.0, 0.0), point(50.0, 0.0), point(25.0, 43.3)]
