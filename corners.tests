@@ -63,7 +63,7 @@ test "a corner that is left out passes its mark to the point that it was too nea
   expect Outline(redrawn_plate).corners == []
 }
 
-test "and on to the first point, if that one is left out too" {
+test "a corner's mark passes on to the first point, if the one that it was too near is left out too" {
   // The last point is too near the one before it, though not too near the first.
   points: List<Point> = plate[..] + [point(0.0, 0.9), point(0.0, 1.5)]
   outline = Outline(points, tolerance: 1.0, corners: [5])
@@ -102,7 +102,7 @@ fn heirs(points: [Point], tolerance: F64) -> List<Int> {
   heir.map(i => if i > last { 0 } else { i })
 }
 
-test "any corners end up where the rule says, and give the same outline by themselves" (
+test "any corners pass to the kept points that the model says, which give the same outline" (
   cells: [(Cell, Cell, Bool)],
 ) {
   points = cells.map(((x, y, _)) => point(F64(x), F64(y)))

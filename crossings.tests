@@ -66,7 +66,7 @@ test "both jaws of a grasp are outside the part, however its outline crosses its
   expect found > 1000
 }
 
-test "the failure says where the loop is" {
+test "an OnLoop says where the loop is" {
   outline = Outline(notched(2.0))
   (left, right) = (outline.nearest(point(19.0, 35.0)), outline.nearest(point(21.0, 35.0)))
   _ = refine(outline, left, right, long_stroke_pads) catch OnLoop(e) {
@@ -86,7 +86,7 @@ test "all of a lumpy part is its surface, whatever its unit, place and direction
   expect is_all_surface(Outline(points)) and is_all_surface(Outline(points.reversed()))
 }
 
-test "so is all of a sliver, a narrow slot, and a wall that the curve bulges through" {
+test "a sliver, a narrow slot and a wall that the curve bulges through are all surface" {
   points = each(
     polygon([point(0.0, 0.0), point(100.0, 0.0), point(100.0, 1e-7), point(0.0, 1e-7)], 7),
     polygon(notched(0.5), 24),
@@ -96,7 +96,7 @@ test "so is all of a sliver, a narrow slot, and a wall that the curve bulges thr
   expect is_all_surface(Outline(points, tolerance: 0.0))
 }
 
-test "so is all of a polygon, right up to the tip of a narrow notch" {
+test "all of a polygon is its surface, right up to the tip of a narrow notch" {
   width = each(10.0, 0.1, 1e-4)
   points = [
     point(0.0, 0.0),

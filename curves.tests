@@ -85,7 +85,7 @@ test "with no clearance, a stall's nearest miss never has room to spare" (seed: 
   }
 }
 
-test "and starts that have it never stall, though they're on corners" (seed: u32) {
+test "with no clearance, starts on corners that have room to spare never stall" (seed: u32) {
   var rng = random.new(seed)
 
   // On the thin parts, a thousandth of a segment is far more than the room to spare.

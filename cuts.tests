@@ -28,7 +28,7 @@ test "starts on the ends of a plate with a window get a grasp, with no jaw in it
   expect_out_of_cuts(points, grasp)
 }
 
-test "starts that hold are moved if one is in the cut, and otherwise stay" {
+test "starts that hold are moved if one is in a window's cut, and otherwise stay" {
   expect_out_of_cuts(windowed, refine(sharp(windowed), on(4, 0.5), on(2, 0.875), pads))
 
   grasp = refine(sharp(windowed), on(0, 0.5), on(2, 0.5), pads)
@@ -36,7 +36,7 @@ test "starts that hold are moved if one is in the cut, and otherwise stay" {
   expect grasp.opening == 30.0
 }
 
-test "if contacts hold only with a jaw in the cut, that's reported as a loop" {
+test "if contacts hold only with a jaw in a cut, that's reported as a loop" {
   gripper = Gripper { ..pads, min_opening: 14.0, max_opening: 16.0, friction: 0.1 }
   expect refine(sharp(windowed), on(4, 0.5), on(2, 0.875), gripper) fails OnLoop { .. }
 }
@@ -69,7 +69,7 @@ fn some_touching_polygon(edit rng: random.Rng) -> List<Point> {
   if rng.below(2) == 0 { points.reversed() } else { points }
 }
 
-test "the promise holds on any polygon that only touches itself, and no jaw is shut in" (
+test "a grasp with room to spare is found on a polygon that touches itself, with no jaw shut in" (
   seed: u32,
 ) {
   var rng = random.new(seed)

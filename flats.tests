@@ -14,7 +14,7 @@ test "starts that aren't clear are moved along their sides, and not far" {
   expect 12.0 <= grasp.first.point.x <= 15.0 and 12.0 <= grasp.second.point.x <= 15.0
 }
 
-test "starts on the corners are moved off them" {
+test "starts on a plate's corners are moved off them" {
   grasp = refine(sharp(plate), on(0, 0.0), on(2, 1.0), pads)
   expect segments_of(grasp) == (0, 2)
   expect 0.1 < grasp.first.point.x < 5.0 and 0.1 < grasp.second.point.x < 5.0
@@ -44,7 +44,7 @@ test "starts round the corners of a plate reach its long sides" {
   expect segments_of(grasp) is (0, 2) | (2, 0) and 30.0 <= grasp.opening <= 31.33
 }
 
-test "if those are too far apart as well, the stroke is the limit" {
+test "if even a plate's long sides are too far apart, the stroke is the limit" {
   (first, second) = each((on(1, 0.5), on(3, 0.5)), (on(0, 0.9), on(1, 0.9)))
   stall = stall_of(sharp(plate), first, second, Gripper { ..pads, max_opening: 20.0 })
   expect stall.limit == :stroke and stall.nearest.opening.is_near(30.0, 1e-9)
@@ -78,7 +78,7 @@ test "a triangle stalls at the cone from any two starts" {
   }
 }
 
-test "with more friction, the middles of its sides hold" {
+test "with enough friction, the middles of a triangle's sides hold" {
   grasp = refine(sharp(equilateral), on(0, 0.5), on(1, 0.5), Gripper { ..pads, friction: 0.7 })
   expect grasp.first.position == on(0, 0.5) and grasp.second.position == on(1, 0.5)
   expect grasp.opening.to_fixed(2) == "25.00" and grasp.margin.to_degrees().to_fixed(2) == "4.99"
@@ -138,7 +138,9 @@ test "a grasp with room to spare is found on the starts' own sides" (seed: u32) 
   }
 }
 
-test "some grasp is found from starts that are round any corner from there" (seed: u32) {
+test "some grasp is found from starts that are round a corner from one with room to spare" (
+  seed: u32,
+) {
   var rng = random.new(seed)
   Puzzle { points, sides, gripper } = some_puzzle(edit rng)
   for i in -1..=1 {

@@ -95,7 +95,7 @@ test "the end of a segment and the start of the next are one starting point" {
   expect refine(outline, on(1, 1.0), on(2, 0.0), pads) fails SameStart {}
 }
 
-test "so they are at every joint, whatever the part's unit and place" (seed: u32) {
+test "the two positions at every joint are one starting point, in any unit and place" (seed: u32) {
   scale = each(1e-290, 1.0, 1e290)
   shift = point(each(0.0, 1e9), 0.0)
   outline = Outline(blob(seed).map(p => (p + shift) * scale))
@@ -255,7 +255,7 @@ test "any floats get a refusal, or an answer with finite numbers" (
   })
 }
 
-test "so do notched and thin parts with very unevenly spaced points" (
+test "notched and thin parts with very unevenly spaced points get finite answers" (
   seed: u32,
   first: Position,
   second: Position,
@@ -270,7 +270,7 @@ test "so do notched and thin parts with very unevenly spaced points" (
 // On a still smaller grid, most outlines touch or cross themselves.
 type CrowdedCell = Cell where it <= 4
 
-test "so do outlines that cross, touch and repeat themselves" (
+test "outlines that cross, touch and repeat themselves get a refusal or a finite answer" (
   cells: [(CrowdedCell, CrowdedCell)],
   first: Int,
   second: Int,

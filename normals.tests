@@ -42,13 +42,13 @@ test "a normal leads into the curve of a deep notch or a thin wall" {
   expect_normals_enter_curve(turned(polygon(corners, 24), 25.0), probe: 1e-6)
 }
 
-test "and of a sliver that is a billion times longer than it is wide" {
+test "a normal leads into a sliver that is a billion times longer than it is wide" {
   width = each(1.0, 1e-3, 1e-7)
   corners = [point(0.0, 0.0), point(100.0, 0.0), point(100.0, width), point(0.0, width)]
   expect_normals_enter_curve(turned(polygon(corners, each(1, 7)), 25.0), probe: width * 1e-4)
 }
 
-test "and of a disc whose points are up to a billion times further apart on one side" {
+test "a normal leads into a disc whose points are up to a billion times further apart on one side" {
   var angles: List<F64> = [0.0]
   for power in reverse 0..=9 { angles.push(F64(0.1).powi(power)) }
   points = (angles + [2.0, 4.0]).map(angle => point(angle.cos(), angle.sin()))
@@ -59,7 +59,7 @@ fn half_circle(radius: F64, chords: Size) -> List<Point> {
   ellipse(radius, radius, 2 * chords).first_items(chords + 1)
 }
 
-test "and of a curved wall whose outer chords cut across its inner ones" {
+test "a normal leads into a curved wall whose outer chords cut across its inner ones" {
   // Straight lines through these points would wind the wrong way.
   points = half_circle(20.1, 10) + half_circle(20.0, 40).reversed()
   outline = Outline(if each(false, true) { points.reversed() } else { points })

@@ -29,7 +29,7 @@ test "a gripper that closes to 0 holds a wedge near its starts, and not by the t
   expect segments_of(narrow) == (0, 2) and narrow.opening >= 5.0
 }
 
-test "so it does from anywhere along the wedge" {
+test "a gripper that closes to 0 avoids a wedge's tip from any starts along it" {
   (first, second) = (on(0, F64(each(1..=9)) / 10.0), on(2, F64(each(1..=9)) / 10.0))
   expect refine(sharp(wedge), first, second, closing_pads).opening >= 1.0
 }

@@ -36,7 +36,7 @@ test "a grasp on a plate is squared only if that's asked for" {
   expect not askew.is_squared and numbers_of(askew) == "30.32, 8.35"
 }
 
-test "starts that already hold are moved to the middle, each along its own side" {
+test "squaring moves starts that already hold to the middle, each along its own side" {
   gripper = Gripper { ..pads, clearance: 5.0 }
   grasp = refine(sharp(plate), on(0, 0.0625), on(2, 0.9375), gripper, squared: true)
   expect_at(grasp, point(40.0, 0.0), point(40.0, 30.0))
@@ -132,7 +132,7 @@ test "a grasp is left alone if the middle would miss the stroke, the cone or the
   expect_left_alone(leaning(6.0), on(0, 0.5), on(2, 0.5), Gripper { ..pads, clearance: 3.0 })
 }
 
-test "so it is if either jaw would be buried where the outline crosses itself" {
+test "a grasp isn't squared if either jaw would be buried where the outline crosses itself" {
   // The outline runs on from the plate's left end, and goes round the middle of its bottom again.
   curl = [point(10.0, 10.0), point(30.0, -5.0), point(50.0, -5.0), point(45.0, 5.0)]
   outline = sharp(plate[..] + curl[..])
@@ -227,13 +227,13 @@ test "near repeats, wrapped indexes and squaring work together" {
   expect grasp.is_squared
 }
 
-test "where the two sides cross, the overlap ends" {
+test "the overlap for squaring ends where the two sides cross" {
   outline = sharp([point(0.0, 0.0), point(100.0, 0.0), point(100.0, -0.25), point(0.0, 1.0)])
   grasp = refine(outline, on(0, 0.1), on(2, 0.9), closing_pads, squared: true)
   expect_at(grasp, point(40.0, 0.0), point(40.0, 0.5))
 }
 
-test "a stall has the same limit and nearest miss as without asking" {
+test "asking for squaring changes neither a stall's limit nor its nearest miss" {
   (first, second, gripper, limit) = each(
     (on(1, 0.5), on(3, 0.5), Gripper { ..pads, max_opening: 20.0 }, "stroke"),
     (on(0, 0.0625), on(2, 0.9375), Gripper { ..pads, clearance: 41.0 }, "clearance"),

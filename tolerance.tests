@@ -43,7 +43,9 @@ fn expect_trapezoid_stalls(outline: Outline, unit: F64 = 1.0) {
   expect stall.limit == :friction_cone and stall.nearest.margin.to_degrees().to_fixed(2) == "-5.10"
 }
 
-test "the trapezoid is too steep to hold" { expect_trapezoid_stalls(Outline(trapezoid)) }
+test "a steep trapezoid with no near repeats stalls at the cone" {
+  expect_trapezoid_stalls(Outline(trapezoid))
+}
 
 test "a point that almost repeats its neighbor gives no kink to grip" {
   outline = Outline(trapezoid_with(each(point(24.000001, 40.0), point(24.0, 40.000001))))
@@ -51,7 +53,7 @@ test "a point that almost repeats its neighbor gives no kink to grip" {
   expect outline.points == trapezoid
 }
 
-test "nor does it in meters" {
+test "a near repeat gives no kink to grip when the part is in meters" {
   outline = Outline(trapezoid_with(point(24.000001, 40.0)).map(p => p / 1000.0))
   expect_trapezoid_stalls(outline, unit: 1000.0)
   expect outline.segment_count() == 14
@@ -68,7 +70,7 @@ test "a tolerance of 0 keeps a near repeat" {
   expect Outline(points, tolerance: each(0.0, -0.0)).points == points
 }
 
-test "a larger slip needs a tolerance from the caller" {
+test "a slip that is larger than the default tolerance needs one from the caller" {
   points = trapezoid_with(point(24.004, 40.0))
   expect Outline(points).segment_count() == 15
 
@@ -77,7 +79,7 @@ test "a larger slip needs a tolerance from the caller" {
   expect_trapezoid_stalls(outline)
 }
 
-test "the default is a millionth of the larger span, wherever the part is" {
+test "the default tolerance is a millionth of the larger span, wherever the part is" {
   // This part is 80 by 20, so its default is 0.00008.
   (slip, count) = each((0.00008, 4), (F64(0.00008).nextafter(1.0), 5))
   (left, way) = (each(-40.0, 1000.0), each(1.0, -1.0))
@@ -101,7 +103,7 @@ test "a point is measured from the last one kept, and then the last ones from th
   ]
 }
 
-test "three points must remain" {
+test "an outline is rejected if its tolerance leaves fewer than three points" {
   expect Outline(right_triangle, tolerance: 2.9).segment_count() == 3
   expect Outline(right_triangle, tolerance: each(3.0, F64.max_value())) fails :too_few_points
 }
@@ -131,7 +133,7 @@ test "an outline whose width or height overflows is still too large" {
   expect Outline(points, tolerance: each(none, 0.0, 1.0)) fails :too_large
 }
 
-test "only the kept points are measured" {
+test "only the kept points decide whether an outline is too large" {
   sliver = [point(0.0, 0.0), point(1e308, 0.0), point(0.0, 1e300)]
   expect Outline(sliver, tolerance: 0.0) fails :too_large
   expect Outline(sliver) fails :too_few_points
