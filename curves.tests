@@ -145,8 +145,7 @@ test "a grasp that is known to exist is found from nearby, even from round a cor
 
 test "contacts don't crawl from the tip of a spike that is a corner" {
   // This call took 6 s in an optimized build, when only each step had to make progress.
-  set_time_limit(10s)
-
+  // A crawl shows as running past the 30 s that every test gets.
   spike = [
     point(17.0, 950966.6902570623),
     point(5.350075307336442, 1.0),

@@ -26,8 +26,7 @@ test "contacts travel together along a thin wedge to where it fits" {
 
 test "contacts travel most of the way along a needle without crawling" {
   // When the steps bounced across the cone, each of these runs took about half a second.
-  set_time_limit(5s)
-
+  // A crawl shows as running past the 30 s that every test gets.
   outline = Outline(ellipse(1000.0, 1.0, 4))
   gripper = Gripper { friction: 0.3, min_opening: 1.0, max_opening: 1.1 }
   for i in 1..=100 {

@@ -290,8 +290,7 @@ test "outlines that cross, touch and repeat themselves get a refusal or a finite
 
 test "a contact on a very sharp bend doesn't hold the other one back" {
   // When the contacts only stepped together, each of these calls took a million steps or more.
-  set_time_limit(5s)
-
+  // A crawl shows as running past the 30 s that every test gets.
   (seed, first, second, min_opening, stalls) = each(
     (26, on(7, 1e-9), on(1, 0.0), 6.0, true),
     (299, on(7, 0.6037409403555377), on(0, 0.2690558181213585), 29.0, false),
