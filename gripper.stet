@@ -103,7 +103,8 @@ internal fn Gripper.meets_cone_and_stroke(self, placement: Placement) -> Bool {
 }
 
 internal fn Gripper.meets_every_limit(self, outline: Outline, placement: Placement) -> Bool {
-  @standing(outline, placement) == :within_limits
+  // The steps ask this at every try, and the cheaper question settles most of them.
+  @meets_cone_and_stroke(placement) and @standing(outline, placement) == :within_limits
 }
 
 // The search asks this and not `is_grasp`, because it treats cuts and loops differently. A cut is
