@@ -92,9 +92,11 @@ fn Descent.until_stalled(self, outline: Outline, gripper: Gripper) -> Placement 
       descent = descent.stepped_singly(outline, gripper, edit effort)
     }
 
-    if descent.height() >= height or descent.has_stalled_since(before) { break }
+    // Without this variable, `stet add` tells users that this loop and the next may not end.
+    next_height = descent.height()
+    if next_height >= height or descent.has_stalled_since(before) { break }
 
-    height = descent.height()
+    height = next_height
   }
 
   descent.placement
@@ -128,9 +130,10 @@ fn Descent.until_crawling(
       earlier_cost = descent.objective.cost
     }
 
-    if descent.height() >= height or descent.has_stalled_since(before) { break }
+    next_height = descent.height()
+    if next_height >= height or descent.has_stalled_since(before) { break }
 
-    height = descent.height()
+    height = next_height
   }
 
   descent.placement
