@@ -1,7 +1,8 @@
 # grasp
-A Stet package that finds where a two-jaw gripper can hold a flat part without slipping. Give it the part's outline, two rough contacts and the gripper. It slides both contacts along the outline by gradient steps, until both normals lie inside the friction cone and the opening fits the stroke. The outline may have sharp corners, which the jaws keep clear of.
+This Stet package finds where a two-jaw gripper can hold a flat part without slipping. You give it the part's outline, two rough contacts and the gripper. It slides the contacts along the outline until both are inside the friction cone, and the opening between them fits the gripper's stroke.
 
-Add it to your project with `stet add DIR local/grasp`, where DIR is this folder.
+## Getting a grasp
+Add the package to your project with `stet add DIR local/grasp`, where DIR is this folder. This program then grips an oval part:
 
 ```stet
 import local/grasp { Gripper, Outline, Point, Stall }
@@ -19,12 +20,7 @@ fn main() {
   second = outline.nearest(Point { x: 5.0, y: -22.0 })
 
   found = grasp.refine(outline, first, second, gripper) catch Stall(stall) {
-    match stall.limit {
-      :friction_cone => Console.print("it would slip here")
-      :stroke => Console.print("the part is {stall.nearest.opening.to_fixed(1)} across here")
-      :clearance => Console.print("a jaw would be too near a corner")
-    }
-
+    Console.print("no grasp here: {stall}")
     return
   }
 
@@ -32,144 +28,113 @@ fn main() {
   Console.print("open to {found.opening.to_fixed(1)}, with {margin.to_fixed(1)} degrees to spare")
 }
 ```
-This prints `open to 39.2, with 6.6 degrees to spare`. demo/main.stet tries three grippers on one part. Build it with `stet build demo/main.stet -o tmp/demo`, and run `tmp/demo`.
+It prints `open to 39.2, with 6.6 degrees to spare`. For a longer example, `stet run demo/main.stet` tries three grippers on one part.
 
-| Name | What it is |
-|-|-|
-| `Outline(points)` | The closed curve through the points, in either direction and any unit. A point that almost repeats its neighbor is left out, and `outline.points` has the rest. It fails with an `OutlineError`. |
-| `Outline(points, tolerance: 0.01)` | The same, with your own limit on how near a repeat is. See below. |
-| `Outline(points, corners: [0, 1, 4])` | The same, with sharp corners at those indexes of your list, in any order. `outline.corners` has them as indexes of `outline.points`, rising. |
-| `Gripper { friction, min_opening, max_opening, clearance }` | The `clearance` is how far a jaw must stay from the corners of its side, and how much room squaring must leave behind it. It's 0 if you leave it out. |
-| `Position { segment, fraction }` | A place on the outline. Segment i starts at `outline.points[i]`, any index wraps, and the fraction is from 0 to 1. |
-| `outline.nearest(point)` | The position nearest to a finite point. |
-| `outline.contact(position)` | The `Contact` there: its wrapped `position`, its `point` and its inward unit `normal`. |
-| `refine(outline, first, second, gripper)` | Returns a `Grasp`, or fails with a `Stall` or an `OnLoop`. Bad input fails with a `GripperError` or `SameStart`. |
-| `refine(outline, first, second, gripper, squared: true)` | The same, but a grasp on parallel flats is straightened and centered. See below. |
-| `Grasp` | The contacts `first` and `second`, the `opening` between them, and the `margin`: the angle in radians that the worse contact has left inside its cone. `is_squared` says whether it was squared. |
-| `Stall` | The `limit`, which is `:friction_cone`, `:stroke` or `:clearance`, and the `nearest` miss, with contacts, an opening and a margin like a grasp's. |
-| `OnLoop` | The steps ended on a loop where the outline crosses itself, so a jaw at its `contact` would be inside the part. Or the only contacts that held had it in a cut of no width. Mend the outline there, or try other starting contacts. |
+An `Outline` is a smooth closed curve through your points (a centripetal Catmull-Rom spline). The points may be in any unit, and may run either way round. If they make no outline, you get an `OutlineError` that says why.
 
-- **The curve is smooth, except at the corners that you name.** It's a centripetal Catmull-Rom spline, so four points make a rounded shape, and not a rectangle, unless you say that they're corners. Along a thin wall or a narrow notch, put them close together, or the curve may bulge across the gap and cross itself. That isn't rejected, but near the crossing you may get an `OnLoop`, or an opening that isn't the part's.
-- **The search is local.** A stall doesn't mean that the part has no grasp, so try other starting contacts. It doesn't check that the jaws have room to reach the contacts, which may slide into a slot.
-- **It stops at the first grasp that holds,** so the margin may be small. For a safety factor, pass less friction than you have.
+A `Position { segment, fraction }` is a place on the outline. Segment i starts at `outline.points[i]`, any index wraps, and the fraction runs from 0 to 1. `outline.nearest(point)` finds the position nearest to a point. `outline.contact(position)` gives the `Contact` there, which has its wrapped `position`, its `point` and its inward unit `normal`.
 
-`refine` typically takes 0.1 ms to find a grasp and 0.3 ms to stall, even with a million control points. Making that outline takes about 0.25 s, and `nearest` on it 0.1 s, or 5 s if the whole outline is equally near, as it is from a disc's center. With corners, a grasp typically takes under 1 ms and a stall 3 ms, or 30 ms with a million corners, since the search has up to nine starts. The steps from each are limited, so that with up to 20 points, any answer comes within a quarter of a second. The slowest that was found took 0.07 s. The limit very rarely costs a grasp, mostly on a long thin spike, and never one that is promised below.
+`refine` returns a `Grasp`, which has the contacts `first` and `second`, the `opening` between them, and a `margin`. The margin is the angle in radians that the worse contact has left inside its cone. Starts that are already a grasp stay where they are. A call can also fail in three ways:
+- A `Stall` means that no grasp was found. Its `limit` is `:friction_cone`, `:stroke` or `:clearance`, and its `nearest` is the nearest miss, with contacts, an opening and a margin.
+- An `OnLoop` means that a jaw at its `contact` would be inside the part, on a loop where the outline crosses itself. You also get one if the only contacts that held had a jaw in a *cut* of no width, such as joins a window to the edge. Mend the outline there, or try other starts.
+- A `GripperError` means that the friction, the stroke or the clearance is bad, and `SameStart` means that both starts are at one point.
 
-## Corners and clearance
+## Corners
+To make some points sharp, list their indexes as `corners`, in any order. This program grips a rectangular plate, and also uses the clearance and squaring, which are described next.
+
 ```stet
-plate = Outline(
-  [Point { x: 0.0, y: 0.0 }, Point { x: 80.0, y: 0.0 }, Point { x: 80.0, y: 30.0 }, Point { x: 0.0, y: 30.0 }],
-  corners: [0, 1, 2, 3],
-)
-gripper = Gripper { friction: 0.3, min_opening: 10.0, max_opening: 50.0, clearance: 5.0 }
-```
-A segment between two corners is a straight line. A *side* runs from one corner to the next, and is *straight* if it's a single segment. At a corner, a position has the normal of the segment that it names. A corner that's left out as a near repeat passes its mark to the point that it was too near.
+import local/grasp { Gripper, Outline, Point }
 
-Both contacts of a grasp are at least the clearance, in a straight line, from both corners of their own sides, and are never on one. Starts that are too near are moved. With no clearance, a contact may be very near a corner, so give at least half the width of a jaw. But contacts on a corner that have room to spare in the cone and the stroke are then moved off it, and never end as a stall.
+fn main() {
+  points = [
+    Point { x: 0.0, y: 0.0 },
+    Point { x: 80.0, y: 0.0 },
+    Point { x: 80.0, y: 30.0 },
+    Point { x: 0.0, y: 30.0 },
+  ]
 
-A corner doesn't trap the contacts, so long as the outline doesn't cross itself:
-- If both starts are on straight sides that have a grasp with room to spare, you get a grasp on those sides. It's worked out directly, with no steps.
-- Otherwise, take each start's side and the two next to it. If two straight sides, one from each three, have a grasp with room to spare, you get a grasp.
-- Room to spare is a tenth of a degree in the cone, and a thousandth of the opening in the stroke and in the clearance.
+  plate = Outline(points, corners: [0, 1, 2, 3])
+  gripper = Gripper { friction: 0.3, min_opening: 10.0, max_opening: 50.0, clearance: 5.0 }
+  first = plate.nearest(Point { x: 10.0, y: 0.0 })
+  second = plate.nearest(Point { x: 15.0, y: 30.0 })
 
-The outline may touch itself, as it does where a window is joined to the edge by a cut of no width. A jaw is never in such a cut, so those promises leave out any side that another runs along.
-
-Along curved sides, and further than one corner away, the search is still local. So **give a straight edge as just its two corners.** With points between them it doesn't count as straight, and if those are corners too, each piece is a side with its own clearance.
-
-## Squaring a grasp
-A grasp that holds may still be askew, and flat jaws then twist the part as they close. Ask for it to be squared, here with the plate and the gripper above:
-```stet
-(first, second) = (plate.nearest(Point { x: 10.0, y: 0.0 }), plate.nearest(Point { x: 15.0, y: 30.0 }))
-found = grasp.refine(plate, first, second, gripper, squared: true)
-if found.is_squared {
-  Console.print("squared at x = {found.first.point.x}, open to {found.opening}")
+  found = grasp.refine(plate, first, second, gripper, squared: true)
+  if found.is_squared {
+    Console.print("squared at x = {found.first.point.x}, open to {found.opening}")
+  }
 }
 ```
-This prints `squared at x = 40, open to 30`. Without `squared: true`, those starts hold and stay where they are, 9.5 degrees askew.
+It prints `squared at x = 40, open to 30`.
 
-Squaring begins from the grasp that you'd get without it. It applies if both contacts are on straight sides that are *parallel*, which means that their normals are opposite to within one degree. The *overlap* is the stretch of the first contact's side from which a line along its inward normal meets the second's side. The first contact moves to the middle of the overlap, and the second to where that line meets its own side. You get the opening and the margin of the new contacts. A grasp that was already there counts as squared.
+A *side* runs from one corner to the next. If it's a single segment, it's a straight line, and is called *straight*. At a corner, a position has the normal of the segment that it names.
 
-**Check `is_squared`.** It's false, and you get the grasp that you'd get without asking, if:
-- a side is curved, the sides aren't parallel, or there's no overlap of any length.
-- the squared contacts would be outside the cone or the stroke, too near a corner, or on a loop. Squaring usually narrows the opening, so a part that only fills the smallest opening when it's held askew stays askew.
-- a line straight out of the part from either squared contact, along its normal, meets the outline again nearer than the clearance. A grasp that was already there still counts as squared.
+Straight sides come with a promise, so long as the outline doesn't cross itself. If both starts are on straight sides that have a grasp with room to spare, you get a grasp on those sides. Otherwise, you get some grasp if two straight sides have one with room to spare, where each is a start's side or next to it. *Room to spare* is a tenth of a degree in the cone, and a thousandth of the opening in the stroke and in the clearance. The outline may touch itself, but the promise leaves out any side that another runs along, since a jaw is never put in a cut.
 
-**That line is the only check of a jaw's room.** It doesn't see what's beside the line, or whether the jaw can get there, and a grasp that squaring doesn't move isn't checked at all.
+## Clearance
+A gripper's `clearance` is how far each contact must stay, in a straight line, from both corners of its own side. Starts that are too near are moved. The default is 0, which keeps a contact off a corner but lets it be very near one, so give at least half the width of a jaw.
 
-Stalls, loops and refusals are the same whether or not you ask.
+## Squaring
+A grasp that holds may still be askew, and flat jaws then twist the part as they close. The plate's starts above are 9.5 degrees askew, and would stay so without `squared: true`.
 
-## Choosing a tolerance
-In a drawing or a scan, the end of one edge and the start of the next often differ slightly. A curve through both would have a kink that seems to hold a jaw. So a point is left out if it's no further than the tolerance from the last point that was kept, and so are last points that are as near to the first.
+Squaring begins from the grasp that you'd get without it. It needs both contacts to be on straight sides that are parallel to within one degree. The *overlap* is the stretch of the first contact's side from which a line along its inward normal meets the second's side. The first contact moves to the middle of the overlap, and the second to where that line meets its own side. A grasp that is already there counts as squared.
 
-The tolerance is a length in the points' unit, and must be finite and at least 0. If you give none, it's a millionth of the larger of the points' width and height, which is 0.00008 on a part that is 80 across.
-- **Make it larger than the worst slip** between two points that are meant to be one. If your coordinates are rounded to 0.001, or your scanner is only that accurate, the default is too small for such a part, so give about 0.005.
-- **Keep it well below the smallest real feature,** such as a thin wall's thickness or the spacing of points round a tight corner. Otherwise that feature loses points, and the outline may change shape or be rejected.
-- **Give 0 if the points are exact** and their details are that fine, as on a sliver or an outline of several million points. Then only points within rounding are merged.
+**Check `is_squared`.** It's false, and you get the same grasp as without asking, in these cases:
+- A side is curved, the sides aren't parallel, or they have no overlap of any length.
+- The squared contacts wouldn't be a grasp. Squaring usually narrows the opening, so it may no longer fit the stroke.
+- The grasp would have to move, and the outline is nearer than the clearance straight behind either squared jaw.
 
-**It doesn't smooth.** A ripple between points that are further apart than the tolerance still counts as part of the shape. It can trap the contacts, or give a grasp that holds only on the ripple and slips on the real part. So smooth a noisy scan first.
+## The tolerance
+In a drawing or a scan, the end of one edge and the start of the next often differ slightly. A curve through both would have a kink that seems to hold a jaw. So a point is left out if it's within the *tolerance* of the last one that was kept, and so are last points that are as near to the first. If it was a corner, the point that it was too near becomes one. `outline.points` has the points that were kept, and `outline.corners` has indexes of those.
+
+The default tolerance is a millionth of the points' width or height, whichever is larger. You can give any finite length from 0 up, as in `Outline(points, tolerance: 0.01)`. It only chooses which points are kept.
+
+Make it larger than the worst slip between two points that are meant to be one, such as 0.005 if your coordinates are rounded to 0.001. Keep it well below the smallest real feature, or the outline may change shape or be rejected. Give 0 if the points are exact and their details are very fine, as on a sliver or with several million points.
+
+## Limits
+**The search is local.** Apart from the promise on straight sides, a stall doesn't mean that the part has no grasp, so try other starts. A wider stroke or more friction can occasionally lose a grasp. The search stops at the first grasp that holds, so the margin may be small. For a safety factor, pass less friction than you have.
+
+**How you draw the part matters.**
+- Give a straight edge as just its two corners. With points between them it doesn't count as straight, and if those are corners too, each piece is a side with its own clearance.
+- A round part that's drawn as many short sides usually stalls, so give it with no corners.
+- Put points close together along a thin wall or a narrow notch, or the curve may bulge across the gap and cross itself. That isn't rejected, but near the crossing you may get an `OnLoop`, or an opening that isn't the part's.
+- Smooth a noisy scan first, since the tolerance doesn't. A ripple can trap the contacts, or give a grasp that slips on the real part.
+
+**The jaws have no size, apart from the clearance.** Nothing checks that they can reach the contacts, which may slide into a slot. Squaring looks along one line behind each jaw, and doesn't see what's beside that line. A grasp that it doesn't move isn't checked for room at all.
+
+**Squaring has two more limits.** It may move a grasp from solid material to across a gap, as on a fork. Rounding decides whether a part that is exactly at a limit is squared.
+
+**Time isn't limited on an outline with no corners.** `refine` typically takes 0.1 ms to find a grasp there and 0.3 ms to stall, even with a million points, but a rare call on a very thin spike or sliver takes seconds. Making an outline that large takes about 0.25 s. `nearest` on it takes 0.1 s, or 5 s if the whole outline is equally near, as it is from a disc's center.
+
+**The steps are limited on an outline with corners.** With up to 20 points, any answer comes within a quarter of a second. That very rarely costs a grasp, mostly on a long thin spike, and never a promised one. A grasp typically takes under 1 ms and a stall 3 ms, or 30 ms with a million corners.
+
+**Two mistakes cause a panic.** They are a fraction outside 0 to 1, and a point for `nearest` that isn't finite.
 
 ## What's proved
-The angles and distances are those that 64-bit floats give. Two points are "the same" if they're within rounding, which NOTES.md defines.
+The proofs are about the angles and distances that 64-bit floats give. Points are "the same" if they're within rounding, which NOTES.md defines.
 
-These rules are checked on every call, and it's proved that no grasp is returned without passing, whether or not it's squared:
-- At each contact, the angle between the normal and the line to the other contact is within the friction angle.
-- On an outline with corners, the contacts don't hold only by rounding. That is, rounding divided by the opening is at most the margin plus 1e-9 radians. That this is enough for them to hold on the exact polygon is only tested.
-- The opening lies between the two stroke limits.
-- Neither contact is at the same point as a corner of its side, or nearer to one than the clearance.
-- Neither contact is found to be on a loop or in a cut. Finding those is only tested.
+**Every grasp is checked before it's returned,** and it's proved that none skips these checks, whether or not it's squared. Both contacts are inside the friction cone, and on an outline with corners, not only by rounding. The opening fits the stroke. Neither contact is on a corner of its side, or nearer to one than the clearance. Neither was found to be on a loop or in a cut. If squaring moved the grasp, no outline was found within the clearance behind either jaw.
 
-The rest are proved for every input.
+The rest is proved for every input.
 
-**What `refine` returns**
-- The opening and the margin of a grasp or a stall are those of its two contacts. Each contact is the one that `outline.contact` gives for its position.
-- Input is refused exactly when the friction, the stroke or the clearance is bad, or the starts are at the same point, and you're given the right reason. Any other input gets a grasp, a stall or an `OnLoop`, whose contact was found to be on a loop or in a cut.
-- Starts that already pass the five checks above, and aren't at the same point, are returned where they are, unless they're squared.
+**Answers.** Each contact of a grasp or a stall is the one that `outline.contact` gives, and the opening and the margin are theirs. Input is refused exactly when the gripper is bad or the starts are the same, and for the right reason. Other starts that pass the checks above are returned where they are, unless they're squared. An `OnLoop` names a contact that was found to be on a loop or in a cut.
 
-**Squaring**
-- A grasp says that it was squared only if you asked.
-- Asking never costs you a grasp, never moves a contact to another segment, and changes no stall, loop or refusal.
-- A grasp that isn't squared is exactly the one that you'd get without asking.
-- Whenever squaring moves a grasp, it has looked behind both jaws, and found no outline nearer than the clearance. That's checked on every call, and finding the outline there is only tested.
+**Stalls.** A stall names the first limit that its nearest miss doesn't meet: the cone, then the stroke, then the clearance. It never names the clearance on an outline with no corners. Unless your starts held only by rounding, neither does the nearest miss, and it's no worse than they were. If they were outside the cone, it's no further outside. If they were inside, so is it, and its opening fits the stroke or is no further from it than theirs.
 
-**Stalls**
-- A stall names the first limit that its nearest miss doesn't meet: the friction cone, then the stroke, then the clearance. Contacts that hold only by rounding don't meet the cone, and are never the nearest miss unless your starts were like that too. On an outline with no corners, it never names the clearance.
-- The nearest miss is no worse than your starts, unless they held only by rounding. If they were outside the cone, it's no further outside. If they were inside, so is it, and its opening either fits or is no further from the stroke. If their opening fit too, so does its own.
+**Squaring.** A grasp says that it was squared only if you asked. Asking never costs a grasp, moves a contact to another segment, or changes a failure. A grasp that isn't squared is exactly the one that you'd get without asking.
 
-**Outlines**
-- An outline is rejected if it has fewer than three control points, or a coordinate that isn't finite.
-- Otherwise, it's rejected for its tolerance exactly when the one that you gave is negative, infinite or NaN. After that, it's rejected for a corner exactly when one isn't an index of your points, and you're told the first such corner.
-- No two neighbors in `outline.points`, counting the last and the first, are within the tolerance of each other. The default tolerance is finite and at least 0, but its size is only tested.
-- If no neighbors that you gave were within the tolerance or within rounding, an accepted outline has all your points, in order, and just your corners.
-- `outline.points` and `outline.corners` alone give the very same outline again, with a tolerance of 0 or with the one that you gave. So a point that is left out doesn't bend the curve, though if it was a corner, it passes its mark on.
-- `outline.corners` holds indexes of `outline.points`, rising.
+**Outlines.** An outline is rejected if it has fewer than three points, or a coordinate that isn't finite. After that, it's rejected for its tolerance, and then for the first bad corner, exactly when those are bad. An accepted outline has no two neighbors within the tolerance. If none of yours were within that or within rounding, it has all your points and just your corners. Its corners are rising indexes of its points. Those points and corners alone give the same outline again, with a tolerance of 0 or the one that you gave.
 
-**Every call**
-- Every segment index that the package returns is from zero up to, but not including, the number of segments.
-- Every call ends. For the gradient steps, that's because each one is checked for progress, and they stop if it made none.
-- Nothing panics, apart from two mistakes of a caller's: a fraction outside 0 to 1, and a point for `nearest` that isn't finite.
-
-**Where the proofs stop**
-- They take the points and normals that `outline.contact` gives, and say nothing of whether those are right.
-- They don't promise a grasp, unless your starts already are one.
-- They don't say which grasps are squared, or where along their sides those end up.
-- If some points are near repeats, they don't say which are kept, or which become corners.
-- They would allow any outline to be rejected as too large, as having no area or as doubling back.
-- They put no useful limit on time. On an outline with no corners, a rare call takes seconds, which has been seen on very thin spikes and slivers.
+**Every call.** Each segment index that you get back is in range. Nothing panics, apart from the two mistakes above. Every call ends, since each gradient step is checked for progress, but the proofs put no useful limit on time.
 
 ## What's only tested
-- That the curve matches the textbook spline, that its points and normals are finite, and that `nearest` finds the nearest position.
-- That the normals point into the part, listed either way round. The tests have round and lumpy parts, deep notches, thin walls, slivers, and points whose spacing varies a billionfold. Where the curve crosses itself, they take the part to be what straight lines through the points enclose.
-- That both jaws of a grasp are outside the part, on tangled outlines and in slots that the curve closes, and that sound parts and thin walls get no `OnLoop`.
-- That a grasp obeys Coulomb's law of friction, and that its margin matches normals which are measured from the curve.
-- That the gradient is right, and that the steps find a grasp when one is near, even from exactly opposite contacts, and don't crawl along a simple spike.
-- That an outline whose points are all corners is that polygon, and that its grasps hold on it, listed either way round. That includes the tip of a wedge, where a gripper that closes to 0 gets some of the part between its jaws, and a foil.
-- That a grasp with room to spare is found on the starts' straight sides, or round a corner from them, and that contacts slide along curved sides to one that is near.
-- That the grasps promised on straight sides are also found on a polygon that touches itself, at a point or along a cut, and that no jaw is in the cut.
-- That a grasp is squared just when its sides are straight and parallel and the middle of their overlap holds, with the clearance free behind each jaw under a straight or a curved roof. Its first contact is then in that middle, and its second straight along the first's normal, to within rounding.
-- That a stall names the clearance when the contacts that hold were found during the search, and not given as its start.
-- That with no clearance, neither a stall's nearest miss nor its starts have room to spare.
-- That the clearance changes no answer on an outline with no corners, and that a sample of those answers is what it was before there were corners.
-- That a call on an outline with corners and up to 20 points takes under a quarter of a second, in a built program. `stet test --scripts` times 1,200 of them.
-- That the end of a segment and the start of the next count as the same point.
-- Which points are left out when some are near repeats, which points get their corners, and that the default tolerance is a millionth of the larger span. Also that the kept points alone give the same outline with their own default, and the same reason if they're rejected.
-- That degenerate outlines are rejected, and that sound ones are accepted.
+**The curve.** The proofs take its points and normals as given. Tests check that it matches the textbook spline, or the polygon if every point is a corner, and that `nearest` finds the nearest position. They check that points and normals are finite, and that normals point into the part, even on deep notches, thin walls and slivers.
+
+**That a grasp is real.** Tests check that it obeys Coulomb's law of friction, and that it holds on the exact polygon, even at a wedge's tip or across a foil. Finding loops, cuts and the outline behind a jaw is only tested, and so is that sound parts get no `OnLoop`.
+
+**That a grasp is found.** The proofs promise one only if your starts already are one. Tests check the promise on straight sides, the gradient, and that the steps reach a grasp that is near, without crawling. They check that a stall names the clearance when only that is in the way, and that with no clearance, neither a stall's nearest miss nor its starts have room to spare.
+
+**Squaring.** Which grasps are squared, and where they end up, is tested against a model.
+
+**Which points are kept.** Tests check which near repeats are left out, which points get their corners, and the size of the default tolerance. They check that degenerate outlines are rejected and sound ones accepted, and that the end of a segment is the same point as the start of the next.
+
+**Smooth outlines and time.** Tests check that the clearance changes no answer on an outline with no corners, and that a sample of those answers stays the same. `stet test --scripts` holds 1,200 calls on outlines with corners to the quarter of a second.
