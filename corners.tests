@@ -63,7 +63,7 @@ test "a corner that is left out passes its mark to the point that it was too nea
   expect Outline(redrawn_plate).corners == []
 }
 
-test "a corner's mark passes on to the first point, if the one that it was too near is left out too" {
+test "a corner's mark passes on to the first point, if its new point is left out too" {
   // The last point is too near the one before it, though not too near the first.
   points: List<Point> = plate[..] + [point(0.0, 0.9), point(0.0, 1.5)]
   outline = Outline(points, tolerance: 1.0, corners: [5])

@@ -14,7 +14,7 @@ test "contacts on a disc slide until they face each other" {
   expect gripper.meets_cone_and_stroke(descended(outline, gripper, start))
 }
 
-test "contacts travel together along a thin wedge to where it fits" {
+test "contacts travel together along a thin taper to where it fits" {
   outline =
     Outline(polygon([point(0.0, -0.5), point(400.0, -1.5), point(400.0, 1.5), point(0.0, 0.5)], 40))
   (min_opening, max_opening) = each((1.3, 1.4), (2.6, 2.7))
